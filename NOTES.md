@@ -1,0 +1,27 @@
+# Notes
+
+## Open questions about the spec
+SPEC.md is a short brief. These are the readings that were chosen.
+
+- **What is a forecast the probability of?** Of a dzud in one district in the coming winter, decided
+  by the weather alone. If it were decided by losses, a warning that saved the herds would be scored
+  as wrong.
+- **When can players act?** In September, October and November. Waiting brings clearer signs and
+  worse prices. The winter is then resolved in one go, week by week, with no moves during it.
+- **How is a forecaster who keeps silent scored?** As if their last forecast still stood, or the
+  long-run rate if they've issued none. Otherwise it would pay to skip the hard districts.
+- **Who is asked to share distant pasture?** The herders who live there. The first of them to answer
+  decides. The facilitator may answer too, as the district's governor.
+- **What does "without its preparations" leave out?** That one household's hay purchases, sales and
+  move in that one autumn. Its earlier winters, and all that its neighbors did, stay as they were.
+- **Where do the numbers come from?** They're invented to make the choices hard, and aren't fitted to
+  Mongolian records. There's one kind of animal, roughly a sheep.
+
+## Rules that must always hold
+1. Exaggerating or playing down a forecast never improves the score that I can expect.
+2. The replay without my preparations has exactly the weather that I lived through.
+3. Herds that share a pasture never eat more than the snow leaves reachable.
+4. Every animal is accounted for: it's alive, or it was sold, or it died.
+5. I never spend money or sell animals that I don't have, and nobody else makes my moves.
+6. No player sees the winter before it comes, and only forecasters see its signs.
+7. What has been played stays played: a past forecast or a finished winter is never rewritten.
