@@ -1,0 +1,28 @@
+// What a facilitator decides before an exercise begins. None of it changes afterward.
+import json { Json }
+
+pub const max_winters = 10
+pub const max_districts = 21
+pub const max_households = 60
+pub const max_forecasters = 20
+
+pub type Name = Text where 1 <= it.size <= 200 and not it.is_blank()
+pub type WinterCount = Int where 1 <= it <= max_winters
+pub type HouseholdCount = Int where 0 <= it <= max_households
+pub type ForecasterCount = Int where 1 <= it <= max_forecasters
+
+// A district with no households is a reserve, which is only grazed by guests.
+pub data District is Json { name: Name, households: HouseholdCount }
+
+pub type Districts = List<District>
+  where 1 <= it.size <= max_districts, "must have 1 to 21 districts",
+    1 <= it.sum(district => district.households) <= max_households,
+    "must have 1 to 60 households in all"
+
+// Districts, households, forecasters and winters are each numbered from 1.
+pub data Setup {
+  name: Name,
+  winters: WinterCount,
+  forecasters: ForecasterCount,
+  districts: Districts,
+}
