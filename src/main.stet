@@ -9,14 +9,21 @@ import server/auth
 import server/config
 import server/http
 import server/members
+import server/private_rows
 import server/saved_state
+import ./access
 import ./accounts
 import ./exercises
+import ./players
 import ./state { database }
+
+// An exercise's rows can only be read for someone who has a seat in it.
+claim never uses private_rows.read_as except [access.viewer_for, access.writer_for]
 
 fn add_routes(edit router: http.Router<Text>) {
   accounts.add_routes(edit router)
   exercises.add_routes(edit router)
+  players.add_routes(edit router)
   router.health("/healthz", () => true)
 }
 

@@ -1,7 +1,9 @@
 // These tests run the real server on a simulated network, disk and clock.
+import json
+import tasks
 import server/access_test { Customer }
 import server/request_search
-import server/scenarios { TestClient, anonymous, as_user, day, wait }
+import server/scenarios { Reply, TestClient, anonymous, as_user, becomes_true, day, wait }
 
 with scenarios
 
@@ -14,6 +16,59 @@ fn sign_up(name: Str) -> TestClient {
 fn log_in(name: Str) -> TestClient {
   as_user(name)
     .with_login(anonymous().post("/login", "name={name}&password={name}+password", :form))
+}
+
+// Fay facilitates, and Oyun has desk 1 of two. Bat and Saran herd households 1 and 2, in Uvs, and
+// Tuya herds household 3, in Khovd. District 3 is a reserve.
+data Team {
+  path: Text,
+  fay: TestClient,
+  oyun: TestClient,
+  bat: TestClient,
+  saran: TestClient,
+  tuya: TestClient,
+}
+
+const two_winters = """
+  \{"name": "Drill", "winters": 2, "forecasters": 2, "districts": [
+    \{"name": "Uvs", "households": 2},
+    \{"name": "Khovd", "households": 1},
+    \{"name": "Reserve", "households": 0}]}
+  """
+
+fn invite(facilitator: TestClient, path: Str, role: Str, number: Int) -> Reply {
+  facilitator.post(
+    "{path}/invitations",
+    json.object().put("role", role).put("number", number).finish(),
+  )
+}
+
+fn accept(client: TestClient, invitation: Reply) -> Reply {
+  client.post("/seats", json.object().put("code", invitation.text_at("code")).finish())
+}
+
+// `prefix` keeps the names of two teams apart.
+fn new_team(prefix: Str = "") -> Team {
+  fay = sign_up("{prefix}fay")
+  path = "/exercises/{fay.post("/exercises", two_winters).text_at("id")}"
+  seats = [
+    ("oyun", "forecaster", 1),
+    ("bat", "herder", 1),
+    ("saran", "herder", 2),
+    ("tuya", "herder", 3),
+  ]
+  clients = seats.map(((name, role, number)) => {
+    client = sign_up("{prefix}{name}")
+    expect accept(client, invite(fay, path, role, number)).status() == 201
+    client
+  })
+
+  Team { path, fay, oyun: clients[0], bat: clients[1], saran: clients[2], tuya: clients[3] }
+}
+
+// The players are listed in the order of Team's fields.
+fn Team.player_path(self, position: Int) -> Text {
+  "{@path}/players/{@fay.get("{@path}/players").text_at("players.{position}.member")}"
 }
 
 fn with_districts(districts: Str) -> Text { `{"name":"Drill","districts":[` + districts + "]}" }
@@ -50,6 +105,66 @@ test "a member runs at most 50 exercises" {
   })
 }
 
+test "a seat holds one member, and a member holds one seat" {
+  with_server(() => {
+    Team { path, fay, bat, .. } = new_team()
+    dorj = sign_up("dorj")
+    expect dorj.get("{path}/players").status() == 404
+    expect invite(bat, path, "forecaster", 2).status() == 403
+    expect invite(fay, path, "herder", 1).text_at("error") == "seat_taken"
+    for (role, number) in [("herder", 0), ("herder", 4), ("forecaster", 3)] {
+      expect invite(fay, path, role, number).text_at("error") == "no_such_seat"
+    }
+
+    (replaced, invitation) =
+      (invite(fay, path, "forecaster", 2), invite(fay, path, "forecaster", 2))
+    expect accept(dorj, replaced).status() == 404
+    for seated in [fay, bat] {
+      expect accept(seated, invitation).text_at("error") == "already_seated"
+    }
+
+    expect accept(dorj, invitation).status() == 201
+    expect dorj.get("/exercises").text_at("exercises.0.role") == "forecaster"
+  })
+}
+
+test "when two members use one invitation at once, only one is seated" {
+  with_server(() => {
+    fay = sign_up("fay")
+    path = "/exercises/{fay.post("/exercises", two_winters).text_at("id")}"
+    (invitation, rivals) = (invite(fay, path, "herder", 1), [sign_up("bat"), sign_up("dorj")])
+    statuses =
+      simulate(only: [], () => tasks.map_index(2, i => accept(rivals[i], invitation).status()))
+    expect statuses.sorted() == [201, 404]
+  })
+}
+
+test "players may leave or be unseated, and the facilitator may only delete the exercise" {
+  with_server(() => {
+    team = new_team()
+    Team { path, fay, oyun, bat, saran, .. } = team
+    expect saran.delete(team.player_path(2)).status() == 403
+    expect bat.delete(team.player_path(2)).status() == 204
+    expect fay.delete(team.player_path(1)).status() == 204
+    for gone in [bat, oyun] { expect gone.get("{path}/players").status() == 404 }
+
+    expect fay.delete(team.player_path(0)).status() == 409
+    expect saran.delete(path).status() == 403
+    expect fay.delete(path).status() == 204
+    expect saran.get("/exercises").int_at("exercises.size") == 0
+  })
+}
+
+test "deleting an account frees its seats, and deletes the exercises that it ran" {
+  with_server(() => {
+    Team { path, fay, bat, saran, .. } = new_team()
+    expect bat.delete("/me").status() == 204
+    expect becomes_true(1m, () => fay.get("{path}/players").int_at("players.size") == 4)
+    expect fay.delete("/me").status() == 204
+    expect becomes_true(1m, () => saran.get("{path}/players").status() == 404)
+  })
+}
+
 test "an old session needs the password to delete the account" {
   with_server(() => {
     ann = sign_up("ann")
@@ -61,14 +176,19 @@ test "an old session needs the password to delete the account" {
 
 // A customer is one team with its own exercise. The next two tests find each route by themselves.
 fn set_up_customer(name: Str) -> Customer {
-  (owner, spare) = (sign_up(name), log_in(name))
-  expect owner.post("/exercises", with_districts(one_district)).status() == 201
-  Customer { people: [owner], leavers: [(spare, spare.new_request("POST", "/logout", ""))] }
+  team = new_team(name)
+  Team { fay, oyun, bat, saran, tuya, .. } = team
+  Customer {
+    people: [fay, oyun, bat, tuya],
+    leavers: [(saran, fay.new_request("DELETE", team.player_path(3), ""))],
+  }
 }
 
 test "each route keeps teams apart" {
   set_time_limit(5m)
-  access_test.run(with_server, set_up_customer)
+
+  // An invitation's code seats whoever has it.
+  access_test.run(with_server, set_up_customer, [:shared_input("POST /seats", "code")])
 }
 
 test "no sequence of requests breaks a rule" (seed: request_search.Seed) {

@@ -1,35 +1,174 @@
 // The stored data, and the rules that every change to it has to pass.
-import server/private_rows { Private }
+import sha256
+import server/private_rows { Private, Reader }
 import server/saved_state { Tx }
 import server/store
 import ./game/exercise { Exercise }
 
 const max_exercises = 50
 
-// An exercise's key is its facilitator and its id.
-pub type State { pub exercises: store.Table<(Text, Text), Private<Exercise>> = store.Table() }
+// A forecaster's seat has the number of their desk, and a herder's that of their household.
+pub type Seat = facilitator | forecaster(Int) | herder(Int)
+
+pub fn Seat.role(self) -> Str {
+  match self {
+    :facilitator => "facilitator"
+    :forecaster(_) => "forecaster"
+    :herder(_) => "herder"
+  }
+}
+
+pub fn Seat.number(self) -> Int? {
+  match self {
+    :facilitator => none
+    :forecaster(number) | :herder(number) => number
+  }
+}
+
+fn Seat.key(self, exercise_id: Str) -> (Text, Text, Int) {
+  (exercise_id, @role(), @number() else 0)
+}
+
+pub data Player { name: Text, seat: Seat }
+
+data PlayerIndexes {
+  member: store.Index<Text>,
+  facilitator: store.Index<Text>,
+  seat: store.Index<(Text, Text, Int)>,
+}
+
+PlayerIndexes is store.Indexes<(Text, Text), Player> {
+  fn add_keys(edit self, key: (Text, Text), player: Player) {
+    (exercise_id, member_id) = key
+    @member.add(member_id)
+    if player.seat is :facilitator { @facilitator.add(member_id) }
+    @seat.add_unique(player.seat.key(exercise_id))
+  }
+}
+
+// Whoever has an invitation's code may take its seat, once. Only a hash of the code is stored.
+data Invitation { seat: Seat, code_hash: [u8; 32] }
+data InvitationIndexes { code_hash: store.Index<[u8; 32]> }
+
+InvitationIndexes is store.Indexes<(Text, Text, Int), Invitation> {
+  fn add_keys(edit self, _key: (Text, Text, Int), invitation: Invitation) {
+    @code_hash.add_unique(invitation.code_hash)
+  }
+}
+
+// A private row's owner is its exercise, and access.stet lets only that exercise's players read it.
+pub type State {
+  pub exercises: store.Table<Text, Private<Exercise>> = store.Table(),
+  // by exercise and member
+  players: store.Table<(Text, Text), Player, store.InMemory, PlayerIndexes> = store.Table(),
+  // by `Seat.key`
+  invitations: store.Table<(Text, Text, Int), Invitation, store.InMemory, InvitationIndexes> =
+    store.Table(),
+}
+
 pub State is store.Tables
 
 pub const database = saved_state.Database<State>.new()
 
-// Deletes a removed member's exercises. The library calls it as that member.
+pub fn State.seat_of(self, exercise_id: Str, member_id: Str) -> Seat? {
+  @players.get((exercise_id, member_id))?.seat
+}
+
+// Each player of the reader's exercise, with their member id.
+pub fn State.players_in(self, reader: Reader) -> List<(Text, Player)> {
+  @players.all()
+    .under(reader.owner)
+    .to_list()
+    .map((((_, member_id), player)) => (member_id, player))
+}
+
+pub fn State.exercise_ids_of(self, member_id: Str, cursor: Str, limit: Int) -> store.Page<Text> {
+  @players.all_with_key(it => it.member, member_id).page(cursor, limit, ((id, _), _) => id)
+}
+
+pub fn State.is_taken(self, exercise_id: Str, seat: Seat) -> Bool {
+  @players.count_by(it => it.seat, seat.key(exercise_id)) > 0
+}
+
+// This replaces any earlier invitation to the seat.
+pub fn State.invite(edit self, exercise_id: Str, seat: Seat, code: Str) {
+  @invitations.put(seat.key(exercise_id), Invitation { seat, code_hash: sha256.sha256(code) })
+}
+
+// Returns the exercise's id and the seat that the code is for.
+pub fn State.invitation(self, code: Str) -> (Text, Seat)? {
+  ((exercise_id, _, _), invitation) = try @invitations.find(it => it.code_hash, sha256.sha256(code))
+  (exercise_id, invitation.seat)
+}
+
+// Seats the member that the change is for, which uses up any invitation to that seat.
+pub fn State.add_player(edit self, tx: Tx, exercise_id: Str, seat: Seat) {
+  member = tx.members.get(tx.user_id) else panic("a signed-in member exists")
+  @invitations.remove(seat.key(exercise_id))
+  @players.insert((exercise_id, tx.user_id), Player { name: member.name, seat })
+}
+
+pub fn State.remove_player(edit self, exercise_id: Str, member_id: Str) {
+  @players.remove((exercise_id, member_id))
+}
+
+pub fn State.remove_exercise(edit self, id: Str) {
+  // A new table won't compile until it's listed here.
+  State { exercises: _, players: _, invitations: _ } = self
+  @exercises.remove(id)
+  _ = @players.remove_range(:under(id))
+  _ = @invitations.remove_range(:under(id))
+}
+
+// Deletes the exercises that a removed member ran, and frees their seats in the others. The library
+// calls it as that member.
 pub fn State.remove_member(edit self, edit tx: Tx, _member_id: Str) {
-  State { exercises: _ } = self  // A new table won't compile until it's listed here.
-  _ = @exercises.remove_range(:under(tx.user_id))
+  for (id, _) in @players.all_with_key(it => it.facilitator, tx.user_id).keys() {
+    @remove_exercise(id)
+  }
+
+  for key in @players.all_with_key(it => it.member, tx.user_id).keys() { @players.remove(key) }
 }
 
 pub State is saved_state.Stored {
   keeps_members = true
 
   fn rules(before: State, after: State, edit tx: Tx) {
-    State { exercises } = after  // A new table won't compile until it's listed here.
+    // A new table won't compile until it's listed here.
+    State { exercises, players, invitations } = after
 
-    only_own = exercises.all_changes(before.exercises, ((owner, _), _, _) => owner == tx.user_id)
-    tx.guard_rule("only its facilitator changes an exercise", only_own)
+    by_its_players = exercises.all_changes(before.exercises, (id, was, now) => match (was, now) {
+      (none, _) => after.seat_of(id, tx.user_id) == :facilitator
+      (_, none) => before.seat_of(id, tx.user_id) == :facilitator
+      else => before.seat_of(id, tx.user_id) is not none
+    })
+
+    tx.guard_rule(
+      "only its players change an exercise, and only its facilitator deletes it",
+      by_its_players,
+    )
+
+    by_invitation = players.all_changes(before.players, ((id, member_id), _, now) => {
+      player =
+        now else return member_id == tx.user_id or before.seat_of(id, tx.user_id) == :facilitator
+      member_id == tx.user_id
+        and (before.invitations.has(player.seat.key(id)) or not before.exercises.has(id))
+    })
+
+    tx.guard_rule(
+      "members take seats by invitation, and only the facilitator unseats another",
+      by_invitation,
+    )
+
+    by_facilitator = invitations.all_changes(before.invitations, ((id, _, _), _, now) => {
+      now is none or before.seat_of(id, tx.user_id) == :facilitator
+    })
+
+    tx.guard_rule("only the facilitator invites", by_facilitator)
 
     tx.guard_rule(
       "a member runs at most 50 exercises",
-      exercises.count_under(tx.user_id) <= max_exercises,
+      players.count_by(it => it.facilitator, tx.user_id) <= max_exercises,
       message: "You already run 50 exercises. Delete one first.",
     )
   }

@@ -26,3 +26,5 @@ pub data Setup {
   forecasters: ForecasterCount,
   districts: Districts,
 }
+
+pub fn Setup.household_count(self) -> Int { @districts.sum(district => district.households) }

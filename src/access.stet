@@ -1,0 +1,47 @@
+// Who may do what. Handlers reach an exercise only through a Viewer, and don't test the caller
+// themselves.
+import error
+import server/http { SignedIn }
+import server/private_rows { Reader }
+import server/saved_state { Tx }
+import ./game/exercise { Exercise }
+import ./state { Player, Seat, State }
+
+// A member who has a seat in one exercise.
+pub check Viewer { reader: Reader, member_id: Text, pub readonly seat: Seat }
+
+// Someone with no seat gets 404, as if the exercise didn't exist.
+fn admit(state: State, exercise_id: Str, member_id: Str) -> Viewer {
+  claim if succeeds { state.seat_of(result.reader.owner, member_id) == result.seat }
+
+  seat = error.found(state.seat_of(exercise_id, member_id))
+  Viewer { reader: private_rows.read_as(exercise_id), member_id, seat }
+}
+
+pub fn viewer_for(state: State, caller: SignedIn<Text>, exercise_id: Str) -> Viewer {
+  admit(state, exercise_id, caller.id)
+}
+
+pub fn writer_for(state: State, tx: Tx, exercise_id: Str) -> Viewer {
+  admit(state, exercise_id, tx.user_id)
+}
+
+pub fn Viewer.exercise(self, state: State) -> Exercise {
+  stored = state.exercises.get(@reader.owner) else panic("a seat's exercise exists")
+  stored.read(@reader) else panic("an exercise owns its row")
+}
+
+pub fn Viewer.players(self, state: State) -> List<(Text, Player)> { state.players_in(@reader) }
+
+fn refusal(reason: error.Sentence) -> error.Error { error.forbidden(reason, code: "wrong_seat") }
+
+pub fn Viewer.must_facilitate(self) {
+  claim succeeds == (@seat is :facilitator)
+
+  if @seat is not :facilitator { fail refusal("only the facilitator may do that") }
+}
+
+// Players may leave by themselves.
+pub fn Viewer.must_be_able_to_unseat(self, member_id: Str) {
+  if member_id != @member_id { @must_facilitate() }
+}
