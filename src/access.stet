@@ -2,9 +2,10 @@
 // themselves.
 import error
 import server/http { SignedIn }
-import server/private_rows { Reader }
+import server/private_rows { Private, Reader }
 import server/saved_state { Tx }
 import ./game/exercise { Exercise }
+import ./game/refusal { Refusal }
 import ./state { Player, Seat, State }
 
 // A member who has a seat in one exercise.
@@ -31,17 +32,37 @@ pub fn Viewer.exercise(self, state: State) -> Exercise {
   stored.read(@reader) else panic("an exercise owns its row")
 }
 
+// Makes a move in the viewer's exercise, and saves it unless the rules of play refuse it.
+pub fn Viewer.play<T: Owned>(
+  self,
+  edit state: State,
+  move: fn(edit Exercise) -> T fails Refusal,
+) -> T {
+  var exercise = @exercise(state)
+  outcome = move(edit exercise) catch refused { fail refused.to_error() }
+  state.exercises.put(@reader.owner, Private(@reader.owner, exercise))
+  outcome
+}
+
 pub fn Viewer.players(self, state: State) -> List<(Text, Player)> { state.players_in(@reader) }
 
-fn refusal(reason: error.Sentence) -> error.Error { error.forbidden(reason, code: "wrong_seat") }
+fn wrong_seat(reason: error.Sentence) -> error.Error { error.forbidden(reason, code: "wrong_seat") }
 
 pub fn Viewer.must_facilitate(self) {
   claim succeeds == (@seat is :facilitator)
 
-  if @seat is not :facilitator { fail refusal("only the facilitator may do that") }
+  if @seat is not :facilitator { fail wrong_seat("only the facilitator may do that") }
 }
 
 // Players may leave by themselves.
 pub fn Viewer.must_be_able_to_unseat(self, member_id: Str) {
   if member_id != @member_id { @must_facilitate() }
+}
+
+pub fn Viewer.may_see_seed(self) -> Bool { @seat is :facilitator }
+
+pub fn Viewer.must_see_signs(self) {
+  claim succeeds == (@seat is :facilitator | :forecaster(_))
+
+  if @seat is :herder(_) { fail wrong_seat("only forecasters see the signs") }
 }

@@ -3,15 +3,18 @@ import json { Json }
 import server/http { Created, Reply, Request, Response, SignedIn }
 import server/private_rows { Private }
 import server/verbs { Verbs }
-import ./access
+import ./access { Viewer }
+import ./game/calendar { Turn }
 import ./game/exercise { Exercise }
-import ./game/setup { Districts, ForecasterCount, Name, Setup, WinterCount }
-import ./state { database }
+import ./game/setup { Districts, ForecasterCount, max_seed, Name, Seed, Setup, WinterCount }
+import ./state { database, State }
 
 pub fn add_routes(edit router: http.Router<Text>) {
   router.write("POST /exercises", create)
   router.read("GET /exercises", list)
+  router.read("GET /exercises/:id", show)
   router.write("DELETE /exercises/:id", delete)
+  router.write("POST /exercises/:id/advance", advance)
 }
 
 data NewExercise is Json {
@@ -19,18 +22,59 @@ data NewExercise is Json {
   winters: WinterCount = 3,
   forecasters: ForecasterCount = 1,
   districts: Districts,
+  seed: Seed?,  // The same seed gives another team the same winters.
 }
 
-data ExerciseId is Json { id: Text }
+data DistrictView is Json { number: Int, name: Text }
+
+data ExerciseView {
+  id: Text,
+  name: Text,
+  role: Text,
+  number: Int?,
+  winters: Int,
+  winters_played: Int,
+  turn: Turn?,
+  forecasters: Int,
+  districts: List<DistrictView>,
+  seed: Int??,
+}
+
+ExerciseView is Json { writes_null = true }
+
+fn view(state: State, viewer: Viewer, id: Str) -> ExerciseView {
+  exercise = viewer.exercise(state)
+  Setup { name, winters, forecasters, districts } = exercise.setup
+  ExerciseView {
+    id,
+    name,
+    role: viewer.seat.role(),
+    number: viewer.seat.number(),
+    winters,
+    winters_played: exercise.winters_played,
+    turn: exercise.turn(),
+    forecasters,
+    districts: List.filled_by(districts.size, i => DistrictView {
+      number: i + 1,
+      name: districts[i].name,
+    }),
+    seed: if viewer.may_see_seed() { some(some(exercise.seed)) } else { none },
+  }
+}
+
+fn show(caller: SignedIn<Text>, request: Request, id: Str) -> ExerciseView {
+  database.read(request, state => view(state, access.viewer_for(state, caller, id), id))
+}
 
 fn create(caller: SignedIn<Text>, request: Request, new: NewExercise) -> Response {
-  NewExercise { name, winters, forecasters, districts } = new
-  exercise = Exercise(Setup { name, winters, forecasters, districts })
+  NewExercise { name, winters, forecasters, districts, .. } = new
+  seed = new.seed else Random.below(max_seed + 1)
+  exercise = Exercise(Setup { name, winters, forecasters, districts }, seed)
   database.write(request, caller, (state, tx) => {
     id = tx.new_id()
     state.exercises.insert(id, Private(id, exercise))
     state.add_player(tx, id, :facilitator)
-    Created(ExerciseId { id }).respond()
+    Created(view(state, access.writer_for(state, tx, id), id)).respond()
   })
 }
 
@@ -56,5 +100,16 @@ fn delete(caller: SignedIn<Text>, request: Request, id: Str) -> Response {
     access.writer_for(state, tx, id).must_facilitate()
     state.remove_exercise(id)
     http.empty(204)
+  })
+}
+
+data Advance is Json { turn: Int }
+
+fn advance(caller: SignedIn<Text>, request: Request, id: Str, ending: Advance) -> Response {
+  database.write(request, caller, (state, tx) => {
+    viewer = access.writer_for(state, tx, id)
+    viewer.must_facilitate()
+    viewer.play(edit state, exercise => exercise.advance(ending.turn))
+    http.json_of(200, view(state, viewer, id))
   })
 }

@@ -14,6 +14,7 @@ import server/saved_state
 import ./access
 import ./accounts
 import ./exercises
+import ./forecasting
 import ./players
 import ./state { database }
 
@@ -24,6 +25,7 @@ fn add_routes(edit router: http.Router<Text>) {
   accounts.add_routes(edit router)
   exercises.add_routes(edit router)
   players.add_routes(edit router)
+  forecasting.add_routes(edit router)
   router.health("/healthz", () => true)
 }
 

@@ -4,6 +4,7 @@ import tasks
 import server/access_test { Customer }
 import server/request_search
 import server/scenarios { Reply, TestClient, anonymous, as_user, becomes_true, day, wait }
+import server/two_worlds
 
 with scenarios
 
@@ -30,7 +31,7 @@ data Team {
 }
 
 const two_winters = """
-  \{"name": "Drill", "winters": 2, "forecasters": 2, "districts": [
+  \{"name": "Drill", "winters": 2, "forecasters": 2, "seed": 7, "districts": [
     \{"name": "Uvs", "households": 2},
     \{"name": "Khovd", "households": 1},
     \{"name": "Reserve", "households": 0}]}
@@ -69,6 +70,15 @@ fn new_team(prefix: Str = "") -> Team {
 // The players are listed in the order of Team's fields.
 fn Team.player_path(self, position: Int) -> Text {
   "{@path}/players/{@fay.get("{@path}/players").text_at("players.{position}.member")}"
+}
+
+fn at_turn(turn: Int) -> Text { json.object().put("turn", turn).finish() }
+
+// Ends each turn from `first` to `last`.
+fn Team.advance(self, first: Int, last: Int) {
+  for turn in first..=last {
+    expect @fay.post("{@path}/advance", at_turn(turn)).status() == 200
+  }
 }
 
 fn with_districts(districts: Str) -> Text { `{"name":"Drill","districts":[` + districts + "]}" }
@@ -165,6 +175,60 @@ test "deleting an account frees its seats, and deletes the exercises that it ran
   })
 }
 
+test "the facilitator ends each turn once, until the last winter has been played" {
+  with_server(() => {
+    team = new_team()
+    Team { path, fay, bat, .. } = team
+    expect bat.post("{path}/advance", at_turn(1)).status() == 403
+    team.advance(1, 4)
+    expect bat.get(path).json_at("turn") == `{"number":5,"winter":2,"month":"october"}`
+    expect fay.post("{path}/advance", at_turn(4)).text_at("error") == "wrong_turn"
+    team.advance(5, 6)
+    expect bat.get(path).json_at("turn") == "null"
+    expect fay.post("{path}/advance", at_turn(7)).text_at("error") == "finished"
+  })
+}
+
+test "forecasters see the signs so far, and herders see none" {
+  with_server(() => {
+    team = new_team()
+    Team { path, oyun, bat, .. } = team
+    september = oyun.get("{path}/signs")
+    expect september.int_at("districts.size") == 3
+      and september.int_at("districts.0.signs.size") == 1
+    expect bat.get("{path}/signs").status() == 403
+
+    team.advance(1, 1)
+    october = oyun.get("{path}/signs")
+    expect october.int_at("districts.0.signs.size") == 2
+    expect october.json_at("districts.0.signs.0") == september.json_at("districts.0.signs.0")
+  })
+}
+
+test "only the facilitator sees the seed" {
+  with_server(() => {
+    Team { path, fay, oyun, bat, .. } = new_team()
+    expect fay.get(path).int_at("seed") == 7
+    for player in [oyun, bat] { expect not player.get(path).contains("seed") }
+  })
+}
+
+// The two worlds have different seeds, and the test tries every route in both.
+test "before the winter, nothing that a herder is sent depends on the weather" {
+  two_worlds.run(with_server, worlds => {
+    (fay, bat) = (sign_up("fay"), sign_up("bat"))
+    created = worlds.secretly_either(
+      owner: fay,
+      outsiders: [bat, anonymous()],
+      () => fay.post("/exercises", two_winters),
+      () => fay.post("/exercises", two_winters.replace(`"seed": 7`, `"seed": 8`)),
+    )
+
+    expect accept(bat, invite(fay, "/exercises/{created.text_at("id")}", "herder", 1)).status()
+      == 201
+  })
+}
+
 test "an old session needs the password to delete the account" {
   with_server(() => {
     ann = sign_up("ann")
@@ -177,6 +241,7 @@ test "an old session needs the password to delete the account" {
 // A customer is one team with its own exercise. The next two tests find each route by themselves.
 fn set_up_customer(name: Str) -> Customer {
   team = new_team(name)
+  team.advance(1, 3)
   Team { fay, oyun, bat, saran, tuya, .. } = team
   Customer {
     people: [fay, oyun, bat, tuya],

@@ -4,7 +4,7 @@ import ./game/setup { District, Setup }
 
 fn stored_exercise(name: Str) -> Private<Exercise> {
   districts: List<District> = [District { name: "Uvs", households: 2 }]
-  Private("drill", Exercise(Setup { name, winters: 2, forecasters: 1, districts }))
+  Private("drill", Exercise(Setup { name, winters: 2, forecasters: 1, districts }, 1))
 }
 
 fn seat(edit state: State, member_id: Str, place: Seat) {

@@ -1,8 +1,52 @@
 // One exercise, from its first September to its last spring.
 import server/store
-import ./setup { Setup }
+import ./calendar { Month, Turn }
+import ./refusal { Refusal }
+import ./setup { Seed, Setup }
+import ./weather { Season, Signs }
 
-pub type Exercise { pub readonly setup: Setup }
+// The seed gives away every winter, so only the facilitator may be shown it.
+pub type Exercise {
+  pub readonly setup: Setup,
+  pub readonly seed: Seed,
+  pub readonly winters_played: Size = 0,
+  month: Month = :september,
+}
+
 pub Exercise is store.Row
 
-pub fn Exercise.new(take setup: Setup) -> Exercise { Exercise { setup } }
+pub fn Exercise.new(take setup: Setup, seed: Seed) -> Exercise { Exercise { setup, seed } }
+
+// Returns none once the last winter has been played.
+pub fn Exercise.turn(self) -> Turn? {
+  if @winters_played < @setup.winters { Turn.of(@winters_played + 1, @month) } else { none }
+}
+
+// Each move names the turn that it's meant for. So one that arrives late isn't made at another
+// month's prices, and a facilitator's double click doesn't skip a month.
+fn Exercise.must_be_at(self, turn_number: Int) {
+  turn = @turn() else fail Refusal.finished
+  if turn.number != turn_number { fail Refusal.wrong_turn }
+}
+
+fn Exercise.coming_seasons(self) -> List<Season> {
+  weather.draw(@seed, @winters_played + 1, @setup.districts.size)
+}
+
+// For each district, the signs of the coming winter that have appeared so far.
+pub fn Exercise.signs(self) -> List<List<Signs>> {
+  turn = @turn() else fail Refusal.finished
+  @coming_seasons().map(season => copy season.signs[..Int(turn.month) + 1])
+}
+
+// Ends the turn. After November comes the next September.
+pub fn Exercise.advance(edit self, turn: Int) {
+  @must_be_at(turn)
+  if @month.next() is some(next) {
+    @month = next
+    return
+  }
+
+  @winters_played += 1
+  @month = :september
+}

@@ -11,6 +11,10 @@ pub type WinterCount = Int where 1 <= it <= max_winters
 pub type HouseholdCount = Int where 0 <= it <= max_households
 pub type ForecasterCount = Int where 1 <= it <= max_forecasters
 
+// Every JSON reader can hold a number in this range exactly.
+pub const max_seed = (1 << 53) - 1
+pub type Seed = Int where 0 <= it <= max_seed
+
 // A district with no households is a reserve, which is only grazed by guests.
 pub data District is Json { name: Name, households: HouseholdCount }
 
