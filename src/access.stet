@@ -66,3 +66,11 @@ pub fn Viewer.must_see_signs(self) {
 
   if @seat is :herder(_) { fail wrong_seat("only forecasters see the signs") }
 }
+
+// Returns the number of the desk that the viewer issues forecasts from.
+pub fn Viewer.own_desk(self) -> Int {
+  claim if succeeds { @seat == :forecaster(result) } else { @seat is not :forecaster(_) }
+
+  :forecaster(number) = @seat else fail wrong_seat("only a forecaster may do that")
+  number
+}

@@ -81,6 +81,15 @@ fn Team.advance(self, first: Int, last: Int) {
   }
 }
 
+fn forecast(turn: Int, district: Int, percent: Int, warning: Bool = false) -> Text {
+  json.object()
+    .put("turn", turn)
+    .put("district", district)
+    .put("percent", percent)
+    .put("warning", warning)
+    .finish()
+}
+
 fn with_districts(districts: Str) -> Text { `{"name":"Drill","districts":[` + districts + "]}" }
 
 const one_district = `{"name":"Uvs","households":31}`
@@ -205,6 +214,32 @@ test "forecasters see the signs so far, and herders see none" {
   })
 }
 
+test "a forecaster issues one forecast a month for a district, and herders see it" {
+  with_server(() => {
+    team = new_team()
+    Team { fay, oyun, bat, .. } = team
+    path = "{team.path}/forecasts"
+    for other in [fay, bat] { expect other.post(path, forecast(1, 1, 50)).status() == 403 }
+    for body in [forecast(1, 0, 50), forecast(1, 4, 50), forecast(1, 1, -1), forecast(1, 1, 101)] {
+      expect oyun.post(path, body).status() == 400
+    }
+
+    expect oyun.post(path, forecast(1, 1, 80, warning: true)).status() == 201
+    expect oyun.post(path, forecast(1, 1, 20)).text_at("error") == "already_issued"
+    expect oyun.post(path, forecast(1, 2, 20)).status() == 201
+    team.advance(1, 1)
+    expect oyun.post(path, forecast(1, 3, 20)).text_at("error") == "wrong_turn"
+    expect oyun.post(path, forecast(2, 1, 20)).status() == 201
+
+    seen = bat.get(path)
+    expect seen.int_at("forecasts.size") == 3
+    expect seen.json_at("forecasts.0")
+      == `{"forecaster":1,"district":1,"month":"september","percent":80,"warning":true}`
+    team.advance(2, 3)
+    expect bat.get(path).int_at("forecasts.size") == 0
+  })
+}
+
 test "only the facilitator sees the seed" {
   with_server(() => {
     Team { path, fay, oyun, bat, .. } = new_team()
@@ -241,8 +276,9 @@ test "an old session needs the password to delete the account" {
 // A customer is one team with its own exercise. The next two tests find each route by themselves.
 fn set_up_customer(name: Str) -> Customer {
   team = new_team(name)
+  Team { path, fay, oyun, bat, saran, tuya } = team
   team.advance(1, 3)
-  Team { fay, oyun, bat, saran, tuya, .. } = team
+  expect oyun.post("{path}/forecasts", forecast(4, 1, 60)).status() == 201
   Customer {
     people: [fay, oyun, bat, tuya],
     leavers: [(saran, fay.new_request("DELETE", team.player_path(3), ""))],

@@ -1,9 +1,10 @@
 // One exercise, from its first September to its last spring.
 import server/store
 import ./calendar { Month, Turn }
+import ./forecasts { Bulletin, Forecast }
 import ./refusal { Refusal }
 import ./setup { Seed, Setup }
-import ./weather { Season, Signs }
+import ./weather { Percent, Season, Signs }
 
 // The seed gives away every winter, so only the facilitator may be shown it.
 pub type Exercise {
@@ -11,6 +12,7 @@ pub type Exercise {
   pub readonly seed: Seed,
   pub readonly winters_played: Size = 0,
   month: Month = :september,
+  pub readonly bulletin: Bulletin = Bulletin(),
 }
 
 pub Exercise is store.Row
@@ -29,6 +31,10 @@ fn Exercise.must_be_at(self, turn_number: Int) {
   if turn.number != turn_number { fail Refusal.wrong_turn }
 }
 
+fn Exercise.must_have_district(self, district: Int) {
+  if not (1 <= district <= @setup.districts.size) { fail Refusal.no_such_district }
+}
+
 fn Exercise.coming_seasons(self) -> List<Season> {
   weather.draw(@seed, @winters_played + 1, @setup.districts.size)
 }
@@ -37,6 +43,21 @@ fn Exercise.coming_seasons(self) -> List<Season> {
 pub fn Exercise.signs(self) -> List<List<Signs>> {
   turn = @turn() else fail Refusal.finished
   @coming_seasons().map(season => copy season.signs[..Int(turn.month) + 1])
+}
+
+pub fn Exercise.forecast(
+  edit self,
+  turn: Int,
+  forecaster: Int,
+  district: Int,
+  percent: Percent,
+  warning: Bool,
+) -> Forecast {
+  @must_be_at(turn)
+  @must_have_district(district)
+  forecast = Forecast { forecaster, district, month: @month, percent, warning }
+  @bulletin.issue(forecast)
+  forecast
 }
 
 // Ends the turn. After November comes the next September.
@@ -49,4 +70,5 @@ pub fn Exercise.advance(edit self, turn: Int) {
 
   @winters_played += 1
   @month = :september
+  @bulletin = Bulletin()
 }

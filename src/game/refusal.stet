@@ -1,9 +1,11 @@
 // Why the rules of play refuse a move, and what the client is told.
 import error { Sentence }
 
-pub table Refusal | status: u16 | code: Sentence | reason: Sentence {
-  finished        | 409         | "finished"     | "the last winter has been played"
-  wrong_turn      | 409         | "wrong_turn"   | "that isn't the current turn"
+pub table Refusal  | status: u16 | code: Sentence     | reason: Sentence {
+  finished         | 409         | "finished"         | "the last winter has been played"
+  wrong_turn       | 409         | "wrong_turn"       | "that isn't the current turn"
+  no_such_district | 400         | "no_such_district" | "the exercise has no such district"
+  already_issued   | 409         | "already_issued"   | "you've issued this month's forecast for that district"
 }
 
 pub fn Refusal.to_error(self) -> error.Error { error.new(@status, @reason, code: @code) }

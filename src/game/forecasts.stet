@@ -1,0 +1,35 @@
+// The forecasts that are issued for one winter.
+import json { Json }
+import server/store
+import ./calendar { Month }
+import ./refusal { Refusal }
+import ./weather { Percent }
+
+// `percent` is the probability of a dzud, and is what's scored. `warning` tells herders to act, so
+// that a forecaster needn't inflate the number to be heard.
+pub data Forecast is Json {
+  forecaster: Int,
+  district: Int,
+  month: Month,
+  percent: Percent,
+  warning: Bool,
+}
+
+fn Forecast.has_same_slot(self, other: Forecast) -> Bool {
+  @forecaster == other.forecaster and @district == other.district and @month == other.month
+}
+
+pub type Bulletin { pub readonly forecasts: List<Forecast> = [] }
+pub Bulletin is store.Row
+
+pub fn Bulletin.new() -> Bulletin { Bulletin {} }
+
+// A forecast is final. If it could be replaced, a forecaster could alarm the herders with one
+// number and be scored on another.
+pub fn Bulletin.issue(edit self, forecast: Forecast) {
+  claim fails == (old @forecasts).any(earlier => earlier.has_same_slot(forecast))
+  claim @forecasts == if succeeds { old @forecasts + [forecast] } else { old @forecasts }
+
+  if @forecasts.any(earlier => earlier.has_same_slot(forecast)) { fail Refusal.already_issued }
+  @forecasts.push(forecast)
+}
