@@ -74,3 +74,17 @@ pub fn Viewer.own_desk(self) -> Int {
   :forecaster(number) = @seat else fail wrong_seat("only a forecaster may do that")
   number
 }
+
+// Returns the number of the household that the viewer makes moves for.
+pub fn Viewer.own_household(self) -> Int {
+  claim if succeeds { @seat == :herder(result) } else { @seat is not :herder(_) }
+
+  :herder(number) = @seat else fail wrong_seat("only a herder may do that")
+  number
+}
+
+pub fn Viewer.must_see_household(self, number: Int) {
+  if @seat != :herder(number) and @seat is not :facilitator {
+    fail wrong_seat("only its herder and the facilitator see a household")
+  }
+}

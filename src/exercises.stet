@@ -6,6 +6,7 @@ import server/verbs { Verbs }
 import ./access { Viewer }
 import ./game/calendar { Turn }
 import ./game/exercise { Exercise }
+import ./game/household { Prices, prices_in }
 import ./game/setup { Districts, ForecasterCount, max_seed, Name, Seed, Setup, WinterCount }
 import ./state { database, State }
 
@@ -25,7 +26,7 @@ data NewExercise is Json {
   seed: Seed?,  // The same seed gives another team the same winters.
 }
 
-data DistrictView is Json { number: Int, name: Text }
+data DistrictView is Json { number: Int, name: Text, households: List<Int> }
 
 data ExerciseView {
   id: Text,
@@ -35,6 +36,7 @@ data ExerciseView {
   winters: Int,
   winters_played: Int,
   turn: Turn?,
+  prices: Prices?,
   forecasters: Int,
   districts: List<DistrictView>,
   seed: Int??,
@@ -53,10 +55,12 @@ fn view(state: State, viewer: Viewer, id: Str) -> ExerciseView {
     winters,
     winters_played: exercise.winters_played,
     turn: exercise.turn(),
+    prices: exercise.turn().map(turn => prices_in(turn.month)),
     forecasters,
     districts: List.filled_by(districts.size, i => DistrictView {
       number: i + 1,
       name: districts[i].name,
+      households: exercise.residents(i + 1),
     }),
     seed: if viewer.may_see_seed() { some(some(exercise.seed)) } else { none },
   }

@@ -15,6 +15,7 @@ import ./access
 import ./accounts
 import ./exercises
 import ./forecasting
+import ./herding
 import ./players
 import ./state { database }
 
@@ -26,6 +27,7 @@ fn add_routes(edit router: http.Router<Text>) {
   exercises.add_routes(edit router)
   players.add_routes(edit router)
   forecasting.add_routes(edit router)
+  herding.add_routes(edit router)
   router.health("/healthz", () => true)
 }
 

@@ -90,6 +90,10 @@ fn forecast(turn: Int, district: Int, percent: Int, warning: Bool = false) -> Te
     .finish()
 }
 
+fn move(turn: Int, field: Str, value: Int) -> Text {
+  json.object().put("turn", turn).put(field, value).finish()
+}
+
 fn with_districts(districts: Str) -> Text { `{"name":"Drill","districts":[` + districts + "]}" }
 
 const one_district = `{"name":"Uvs","households":31}`
@@ -240,6 +244,53 @@ test "a forecaster issues one forecast a month for a district, and herders see i
   })
 }
 
+test "a herder buys hay and sells animals at the month's prices" {
+  with_server(() => {
+    team = new_team()
+    Team { path, bat, saran, .. } = team
+    expect bat.get(path).json_at("districts.0.households") == "[1,2]"
+    expect bat.post("{path}/hay", move(1, "kg", 5_001)).text_at("error") == "too_little_cash"
+    expect bat.post("{path}/hay", move(1, "kg", Int.max_value())).text_at("error")
+      == "too_little_cash"
+    expect bat.post("{path}/hay", move(1, "kg", 5_000)).int_at("assets.cash") == 0
+
+    team.advance(1, 1)
+    expect bat.post("{path}/sales", move(1, "animals", 10)).text_at("error") == "wrong_turn"
+    expect bat.post("{path}/sales", move(2, "animals", 201)).text_at("error") == "too_few_animals"
+    expect bat.post("{path}/sales", move(2, "animals", -1)).status() == 400
+    expect bat.post("{path}/sales", move(2, "animals", 10)).status() == 200
+    expect bat.post("{path}/hay", move(2, "kg", 1_000)).json_at("assets")
+      == `{"animals":190,"hay_kg":7000,"cash":450000}`
+    expect saran.get("{path}/households/2").json_at("assets")
+      == `{"animals":200,"hay_kg":1000,"cash":2000000}`
+  })
+}
+
+test "only its herder moves a household, and only the facilitator sees it too" {
+  with_server(() => {
+    Team { path, fay, oyun, saran, .. } = new_team()
+    for other in [fay, oyun] {
+      expect other.post("{path}/sales", move(1, "animals", 1)).status() == 403
+    }
+
+    for other in [oyun, saran] { expect other.get("{path}/households/1").status() == 403 }
+    expect [0, 1, 3, 4].map(number => fay.get("{path}/households/{number}").status())
+      == [404, 200, 200, 404]
+  })
+}
+
+test "two orders at once can't spend the same money" {
+  with_server(() => {
+    Team { path, bat, .. } = new_team()
+    statuses = simulate(
+      only: [],
+      () => tasks.map_index(2, _ => bat.post("{path}/hay", move(1, "kg", 3_000)).status()),
+    )
+    expect statuses.sorted() == [200, 409]
+    expect bat.get("{path}/households/1").int_at("assets.hay_kg") == 4_000
+  })
+}
+
 test "only the facilitator sees the seed" {
   with_server(() => {
     Team { path, fay, oyun, bat, .. } = new_team()
@@ -279,6 +330,8 @@ fn set_up_customer(name: Str) -> Customer {
   Team { path, fay, oyun, bat, saran, tuya } = team
   team.advance(1, 3)
   expect oyun.post("{path}/forecasts", forecast(4, 1, 60)).status() == 201
+  expect bat.post("{path}/sales", move(4, "animals", 1)).status() == 200
+  expect bat.post("{path}/hay", move(4, "kg", 10)).status() == 200
   Customer {
     people: [fay, oyun, bat, tuya],
     leavers: [(saran, fay.new_request("DELETE", team.player_path(3), ""))],

@@ -2,6 +2,7 @@
 import server/store
 import ./calendar { Month, Turn }
 import ./forecasts { Bulletin, Forecast }
+import ./household { Amount, first_assets, Household, prices_in }
 import ./refusal { Refusal }
 import ./setup { Seed, Setup }
 import ./weather { Percent, Season, Signs }
@@ -13,11 +14,31 @@ pub type Exercise {
   pub readonly winters_played: Size = 0,
   month: Month = :september,
   pub readonly bulletin: Bulletin = Bulletin(),
+  pub readonly households: List<Household>,
 }
 
 pub Exercise is store.Row
 
-pub fn Exercise.new(take setup: Setup, seed: Seed) -> Exercise { Exercise { setup, seed } }
+pub fn Exercise.new(take setup: Setup, seed: Seed) -> Exercise {
+  // Households are numbered district by district.
+  var households = List<Household>()
+  for at, district in setup.districts {
+    households.grow_by(district.households, Household(at + 1, first_assets))
+  }
+
+  Exercise { setup, seed, households }
+}
+
+pub fn Exercise.household(self, number: Int) -> Household? {
+  if 1 <= number <= @households.size { @households[number - 1] } else { none }
+}
+
+// The numbers of the households whose home is this district.
+pub fn Exercise.residents(self, district: Int) -> List<Int> {
+  List
+    .filled_by(@households.size, at => at + 1)
+    .filter(number => @households[number - 1].home == district)
+}
 
 // Returns none once the last winter has been played.
 pub fn Exercise.turn(self) -> Turn? {
@@ -58,6 +79,16 @@ pub fn Exercise.forecast(
   forecast = Forecast { forecaster, district, month: @month, percent, warning }
   @bulletin.issue(forecast)
   forecast
+}
+
+pub fn Exercise.buy_hay(edit self, turn: Int, number: Int, kg: Amount) {
+  @must_be_at(turn)
+  @households[number - 1].buy_hay(kg, prices_in(@month))
+}
+
+pub fn Exercise.sell(edit self, turn: Int, number: Int, animals: Amount) {
+  @must_be_at(turn)
+  @households[number - 1].sell(animals, prices_in(@month))
 }
 
 // Ends the turn. After November comes the next September.

@@ -6,6 +6,8 @@ pub table Refusal  | status: u16 | code: Sentence     | reason: Sentence {
   wrong_turn       | 409         | "wrong_turn"       | "that isn't the current turn"
   no_such_district | 400         | "no_such_district" | "the exercise has no such district"
   already_issued   | 409         | "already_issued"   | "you've issued this month's forecast for that district"
+  too_little_cash  | 409         | "too_little_cash"  | "the household can't afford that"
+  too_few_animals  | 409         | "too_few_animals"  | "the household doesn't have that many animals"
 }
 
 pub fn Refusal.to_error(self) -> error.Error { error.new(@status, @reason, code: @code) }

@@ -1,0 +1,80 @@
+// A household's animals, hay and money, and how it prepares in autumn. Money is in tögrög.
+import json { Json }
+import server/store
+import ./calendar { Month }
+import ./refusal { Refusal }
+
+pub type Amount = Int where it >= 1
+
+pub data Prices is Json { hay_kg: Amount, animal: Amount }
+
+// Waiting for clearer signs has a cost: hay gets scarce, and buyers pay less for thinner animals.
+pub fn prices_in(month: Month) -> Prices {
+  match month {
+    :september => Prices { hay_kg: 400, animal: 120_000 }
+    :october => Prices { hay_kg: 550, animal: 100_000 }
+    :november => Prices { hay_kg: 750, animal: 75_000 }
+  }
+}
+
+pub data Assets is Json { animals: Size, hay_kg: Size, cash: Size }
+
+pub const first_assets = Assets { animals: 200, hay_kg: 1_000, cash: 2_000_000 }
+
+pub data Preparations is Json {
+  animals_sold: Size = 0,
+  sale_income: Size = 0,
+  hay_bought_kg: Size = 0,
+  hay_cost: Size = 0,
+}
+
+// `opening` is what the household had at the start of September. Its preparations are kept apart
+// from that, so that a replay can leave them out.
+pub type Household {
+  pub readonly home: Int,
+  pub readonly opening: Assets,
+  pub readonly preparations: Preparations = Preparations {},
+}
+  // Nobody sells animals or spends money that they don't have.
+  claim @preparations.animals_sold <= @opening.animals
+  claim @preparations.hay_cost <= @opening.cash + @preparations.sale_income
+
+pub Household is store.Row
+
+pub fn Household.new(home: Int, opening: Assets) -> Household { Household { home, opening } }
+
+// What the household has now.
+pub fn Household.assets(self) -> Assets {
+  Assets {
+    animals: @opening.animals - @preparations.animals_sold,
+    hay_kg: @opening.hay_kg + @preparations.hay_bought_kg,
+    cash: @opening.cash + @preparations.sale_income - @preparations.hay_cost,
+  }
+}
+
+pub fn Household.buy_hay(edit self, kg: Amount, prices: Prices) {
+  claim succeeds == (kg * prices.hay_kg <= (old self).assets().cash)
+  claim if fails { self == old self }
+  claim if succeeds {
+    @assets().hay_kg == (old self).assets().hay_kg + kg
+      and @assets().cash == (old self).assets().cash - kg * prices.hay_kg
+  }
+
+  // This divides, since the cost of an absurd order would overflow.
+  if kg > @assets().cash / prices.hay_kg { fail Refusal.too_little_cash }
+  @preparations.hay_bought_kg += kg
+  @preparations.hay_cost += kg * prices.hay_kg
+}
+
+pub fn Household.sell(edit self, animals: Amount, prices: Prices) {
+  claim succeeds == (animals <= (old self).assets().animals)
+  claim if fails { self == old self }
+  claim if succeeds {
+    @assets().animals == (old self).assets().animals - animals
+      and @assets().cash == (old self).assets().cash + animals * prices.animal
+  }
+
+  if animals > @assets().animals { fail Refusal.too_few_animals }
+  @preparations.animals_sold += animals
+  @preparations.sale_income += animals * prices.animal
+}
