@@ -88,3 +88,16 @@ pub fn Viewer.must_see_household(self, number: Int) {
     fail wrong_seat("only its herder and the facilitator see a household")
   }
 }
+
+// A district's herders speak for its pasture. So does the facilitator, who plays its governor.
+pub fn Viewer.must_speak_for(self, exercise: Exercise, district: Int) {
+  may_answer = match @seat {
+    :facilitator => true
+    :forecaster(_) => false
+    :herder(number) => exercise.household(number)?.home == district
+  }
+
+  if not may_answer {
+    fail wrong_seat("only that district's herders and the facilitator answer for it")
+  }
+}

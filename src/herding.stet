@@ -5,7 +5,7 @@ import server/http { Request, Response, SignedIn }
 import server/verbs { Verbs }
 import ./access
 import ./game/exercise { Exercise }
-import ./game/household { Amount, Assets, Household, Preparations }
+import ./game/household { Amount, Assets, Preparations, RequestStatus }
 import ./game/refusal { Refusal }
 import ./state { database }
 
@@ -13,11 +13,16 @@ pub fn add_routes(edit router: http.Router<Text>) {
   router.read("GET /exercises/:id/households/:number", show)
   router.write("POST /exercises/:id/hay", buy_hay)
   router.write("POST /exercises/:id/sales", sell)
+  router.read("GET /exercises/:id/pasture-requests", list_requests)
+  router.write("POST /exercises/:id/pasture-requests", ask)
+  router.write("POST /exercises/:id/pasture-withdrawals", withdraw)
+  router.write("POST /exercises/:id/pasture-answers", answer)
 }
 
 data HouseholdView is Json {
   household: Int,
   district: Int,
+  winters_in: Int,
   assets: Assets,
   preparations: Preparations,
 }
@@ -27,6 +32,7 @@ fn view(exercise: Exercise, number: Int) -> HouseholdView {
   HouseholdView {
     household: number,
     district: household.home,
+    winters_in: household.camp(),
     assets: household.assets(),
     preparations: household.preparations,
   }
@@ -65,4 +71,63 @@ data Sale is Json { turn: Int, animals: Amount }
 
 fn sell(caller: SignedIn<Text>, request: Request, id: Str, sale: Sale) -> Response {
   prepare(caller, request, id, (exercise, number) => exercise.sell(sale.turn, number, sale.animals))
+}
+
+data Asking is Json { turn: Int, district: Int }
+
+fn ask(caller: SignedIn<Text>, request: Request, id: Str, asking: Asking) -> Response {
+  prepare(
+    caller,
+    request,
+    id,
+    (exercise, number) => exercise.ask_for_pasture(asking.turn, number, asking.district),
+  )
+}
+
+data Withdrawal is Json { turn: Int }
+
+fn withdraw(caller: SignedIn<Text>, request: Request, id: Str, withdrawal: Withdrawal) -> Response {
+  prepare(
+    caller,
+    request,
+    id,
+    (exercise, number) => exercise.withdraw_request(withdrawal.turn, number),
+  )
+}
+
+// Every player sees these. They show the size of the herd, which is what its hosts have to weigh.
+data RequestView is Json { household: Int, animals: Int, district: Int, status: RequestStatus }
+data RequestList is Json { requests: List<RequestView> }
+
+fn requests_in(exercise: Exercise) -> RequestList {
+  var requests = List<RequestView>()
+  for at, household in exercise.households {
+    asked = household.preparations.pasture_request else continue
+    requests.push(RequestView {
+      household: at + 1,
+      animals: household.assets().animals,
+      district: asked.district,
+      status: asked.status,
+    })
+  }
+
+  RequestList { requests }
+}
+
+fn list_requests(caller: SignedIn<Text>, request: Request, id: Str) -> RequestList {
+  database.read(request, state => requests_in(access.viewer_for(state, caller, id).exercise(state)))
+}
+
+data Answer is Json { turn: Int, household: Int, district: Int, granted: Bool }
+
+fn answer(caller: SignedIn<Text>, request: Request, id: Str, given: Answer) -> Response {
+  database.write(request, caller, (state, tx) => {
+    viewer = access.writer_for(state, tx, id)
+    viewer.must_speak_for(viewer.exercise(state), given.district)
+    viewer.play(edit state, exercise => {
+      exercise.answer_request(given.turn, given.household, given.district, given.granted)
+    })
+
+    http.json_of(200, requests_in(viewer.exercise(state)))
+  })
 }

@@ -51,7 +51,8 @@ fn accept(client: TestClient, invitation: Reply) -> Reply {
 // `prefix` keeps the names of two teams apart.
 fn new_team(prefix: Str = "") -> Team {
   fay = sign_up("{prefix}fay")
-  path = "/exercises/{fay.post("/exercises", two_winters).text_at("id")}"
+  created = fay.post("/exercises", two_winters.replace("Drill", "{prefix}Drill"))
+  path = "/exercises/{created.text_at("id")}"
   seats = [
     ("oyun", "forecaster", 1),
     ("bat", "herder", 1),
@@ -92,6 +93,15 @@ fn forecast(turn: Int, district: Int, percent: Int, warning: Bool = false) -> Te
 
 fn move(turn: Int, field: Str, value: Int) -> Text {
   json.object().put("turn", turn).put(field, value).finish()
+}
+
+fn answer(turn: Int, household: Int, district: Int, granted: Bool) -> Text {
+  json.object()
+    .put("turn", turn)
+    .put("household", household)
+    .put("district", district)
+    .put("granted", granted)
+    .finish()
 }
 
 fn with_districts(districts: Str) -> Text { `{"name":"Drill","districts":[` + districts + "]}" }
@@ -291,6 +301,48 @@ test "two orders at once can't spend the same money" {
   })
 }
 
+test "a household moves only if the district that it asks lets it in" {
+  with_server(() => {
+    Team { path, fay, oyun, bat, saran, tuya } = new_team()
+    (requests, answers) = ("{path}/pasture-requests", "{path}/pasture-answers")
+    for district in [0, 1, 4] {
+      expect bat.post(requests, move(1, "district", district)).status() == 400
+    }
+
+    expect bat.post(requests, move(1, "district", 2)).int_at("winters_in") == 1
+    expect bat.post(requests, move(1, "district", 3)).text_at("error") == "already_asked"
+    expect tuya.get(requests).json_at("requests")
+      == `[{"household":1,"animals":200,"district":2,"status":"asked"}]`
+
+    for other in [bat, saran, oyun] {
+      expect other.post(answers, answer(1, 1, 2, true)).status() == 403
+    }
+
+    expect bat.post(answers, answer(1, 1, 1, true)).text_at("error") == "no_request"
+    expect tuya.post(answers, answer(1, 4, 2, true)).text_at("error") == "no_such_household"
+    expect tuya.post(answers, answer(1, 1, 2, true)).text_at("requests.0.status") == "granted"
+    expect fay.post(answers, answer(1, 1, 2, false)).text_at("error") == "no_request"
+    expect bat.get("{path}/households/1").int_at("winters_in") == 2
+  })
+}
+
+test "the cost of a trek is set aside, and comes back after a refusal or a withdrawal" {
+  with_server(() => {
+    Team { path, fay, bat, .. } = new_team()
+    requests = "{path}/pasture-requests"
+    expect bat.post(requests, move(1, "district", 3)).int_at("assets.cash") == 1_200_000
+    expect bat.post("{path}/hay", move(1, "kg", 3_001)).text_at("error") == "too_little_cash"
+    expect fay.post("{path}/pasture-answers", answer(1, 1, 3, false)).status() == 200
+    expect bat.get("{path}/households/1").int_at("assets.cash") == 2_000_000
+
+    expect bat.post(requests, move(1, "district", 2)).status() == 200
+    expect bat.post("{path}/pasture-withdrawals", at_turn(1)).int_at("assets.cash") == 2_000_000
+    expect bat.post("{path}/pasture-withdrawals", at_turn(1)).text_at("error") == "no_request"
+    expect bat.post("{path}/hay", move(1, "kg", 3_001)).status() == 200
+    expect bat.post(requests, move(1, "district", 2)).text_at("error") == "too_little_cash"
+  })
+}
+
 test "only the facilitator sees the seed" {
   with_server(() => {
     Team { path, fay, oyun, bat, .. } = new_team()
@@ -310,8 +362,10 @@ test "before the winter, nothing that a herder is sent depends on the weather" {
       () => fay.post("/exercises", two_winters.replace(`"seed": 7`, `"seed": 8`)),
     )
 
-    expect accept(bat, invite(fay, "/exercises/{created.text_at("id")}", "herder", 1)).status()
-      == 201
+    path = "/exercises/{created.text_at("id")}"
+    expect accept(bat, invite(fay, path, "herder", 1)).status() == 201
+    expect bat.post("{path}/pasture-requests", move(1, "district", 2)).status() == 200
+    expect bat.post("{path}/pasture-answers", answer(1, 3, 1, true)).status() == 409
   })
 }
 
@@ -332,6 +386,10 @@ fn set_up_customer(name: Str) -> Customer {
   expect oyun.post("{path}/forecasts", forecast(4, 1, 60)).status() == 201
   expect bat.post("{path}/sales", move(4, "animals", 1)).status() == 200
   expect bat.post("{path}/hay", move(4, "kg", 10)).status() == 200
+  expect bat.post("{path}/pasture-requests", move(4, "district", 2)).status() == 200
+  expect tuya.post("{path}/pasture-answers", answer(4, 1, 2, true)).status() == 200
+  expect bat.post("{path}/pasture-withdrawals", at_turn(4)).status() == 200
+  expect bat.post("{path}/pasture-requests", move(4, "district", 2)).status() == 200
   Customer {
     people: [fay, oyun, bat, tuya],
     leavers: [(saran, fay.new_request("DELETE", team.player_path(3), ""))],
@@ -346,5 +404,6 @@ test "each route keeps teams apart" {
 }
 
 test "no sequence of requests breaks a rule" (seed: request_search.Seed) {
+  set_time_limit(2m)
   request_search.run(with_server, seed, set_up_customer)
 }

@@ -91,6 +91,23 @@ pub fn Exercise.sell(edit self, turn: Int, number: Int, animals: Amount) {
   @households[number - 1].sell(animals, prices_in(@month))
 }
 
+pub fn Exercise.ask_for_pasture(edit self, turn: Int, number: Int, district: Int) {
+  @must_be_at(turn)
+  @must_have_district(district)
+  @households[number - 1].ask_for_pasture(district, prices_in(@month))
+}
+
+pub fn Exercise.withdraw_request(edit self, turn: Int, number: Int) {
+  @must_be_at(turn)
+  @households[number - 1].withdraw_request()
+}
+
+pub fn Exercise.answer_request(edit self, turn: Int, guest: Int, district: Int, is_granted: Bool) {
+  @must_be_at(turn)
+  if @household(guest) is none { fail Refusal.no_such_household }
+  @households[guest - 1].hear_answer(district, is_granted)
+}
+
 // Ends the turn. After November comes the next September.
 pub fn Exercise.advance(edit self, turn: Int) {
   @must_be_at(turn)

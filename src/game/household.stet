@@ -6,14 +6,15 @@ import ./refusal { Refusal }
 
 pub type Amount = Int where it >= 1
 
-pub data Prices is Json { hay_kg: Amount, animal: Amount }
+pub data Prices is Json { hay_kg: Amount, animal: Amount, trek: Amount }
 
-// Waiting for clearer signs has a cost: hay gets scarce, and buyers pay less for thinner animals.
+// Waiting for clearer signs has a cost: hay gets scarce, buyers pay less for thinner animals, and
+// the trek to another district gets harder.
 pub fn prices_in(month: Month) -> Prices {
   match month {
-    :september => Prices { hay_kg: 400, animal: 120_000 }
-    :october => Prices { hay_kg: 550, animal: 100_000 }
-    :november => Prices { hay_kg: 750, animal: 75_000 }
+    :september => Prices { hay_kg: 400, animal: 120_000, trek: 800_000 }
+    :october => Prices { hay_kg: 550, animal: 100_000, trek: 1_100_000 }
+    :november => Prices { hay_kg: 750, animal: 75_000, trek: 1_500_000 }
   }
 }
 
@@ -21,11 +22,26 @@ pub data Assets is Json { animals: Size, hay_kg: Size, cash: Size }
 
 pub const first_assets = Assets { animals: 200, hay_kg: 1_000, cash: 2_000_000 }
 
+pub type RequestStatus = asked | granted | refused
+
+// A request to winter on another district's pasture. The cost of the trek is set aside when it's
+// made, and comes back unless the household goes.
+pub data PastureRequest is Json { district: Int, trek_cost: Size, status: RequestStatus }
+
 pub data Preparations is Json {
   animals_sold: Size = 0,
   sale_income: Size = 0,
   hay_bought_kg: Size = 0,
   hay_cost: Size = 0,
+  pasture_request: PastureRequest? = none,
+}
+
+fn Preparations.trek_cost(self) -> Size {
+  if @pasture_request is some(request) and request.status is not :refused {
+    request.trek_cost
+  } else {
+    0
+  }
 }
 
 // `opening` is what the household had at the start of September. Its preparations are kept apart
@@ -37,7 +53,8 @@ pub type Household {
 }
   // Nobody sells animals or spends money that they don't have.
   claim @preparations.animals_sold <= @opening.animals
-  claim @preparations.hay_cost <= @opening.cash + @preparations.sale_income
+  claim @preparations.hay_cost + @preparations.trek_cost()
+    <= @opening.cash + @preparations.sale_income
 
 pub Household is store.Row
 
@@ -48,7 +65,10 @@ pub fn Household.assets(self) -> Assets {
   Assets {
     animals: @opening.animals - @preparations.animals_sold,
     hay_kg: @opening.hay_kg + @preparations.hay_bought_kg,
-    cash: @opening.cash + @preparations.sale_income - @preparations.hay_cost,
+    cash: @opening.cash
+      + @preparations.sale_income
+      - @preparations.hay_cost
+      - @preparations.trek_cost(),
   }
 }
 
@@ -77,4 +97,37 @@ pub fn Household.sell(edit self, animals: Amount, prices: Prices) {
   if animals > @assets().animals { fail Refusal.too_few_animals }
   @preparations.animals_sold += animals
   @preparations.sale_income += animals * prices.animal
+}
+
+pub fn Household.ask_for_pasture(edit self, district: Int, prices: Prices) {
+  if district == @home { fail Refusal.home_district }
+  if @preparations.pasture_request?.status is some(:asked | :granted) { fail Refusal.already_asked }
+  if prices.trek > @assets().cash { fail Refusal.too_little_cash }
+  @preparations.pasture_request = PastureRequest {
+    district,
+    trek_cost: prices.trek,
+    status: :asked,
+  }
+}
+
+pub fn Household.withdraw_request(edit self) {
+  if @preparations.pasture_request is none { fail Refusal.no_request }
+  @preparations.pasture_request = none
+}
+
+// The first answer is final, so a household that has been let in can count on it.
+pub fn Household.hear_answer(edit self, district: Int, is_granted: Bool) {
+  request = @preparations.pasture_request else fail Refusal.no_request
+  if request.district != district or request.status is not :asked { fail Refusal.no_request }
+  status: RequestStatus = if is_granted { :granted } else { :refused }
+  @preparations.pasture_request = PastureRequest { ..request, status }
+}
+
+// The district whose pasture the household will winter on.
+pub fn Household.camp(self) -> Int {
+  if @preparations.pasture_request is some(request) and request.status is :granted {
+    request.district
+  } else {
+    @home
+  }
 }
