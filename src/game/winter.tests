@@ -1,0 +1,79 @@
+import ./household { first_assets, prices_in }
+import ./weather { draw, winter_weeks }
+
+// These four households live in districts 1, 1, 2 and 2, and district 3 is a reserve.
+fn neighbors() -> List<Household> { [1, 1, 2, 2].map(home => Household(home, first_assets)) }
+
+fn lands_for(seed: Int) -> List<Land> {
+  seasons = draw(seed, 1, 3)
+  List.filled_by(
+    3,
+    at => Land.of(District { name: "a", households: [2, 2, 0][at] }, seasons[at].weather),
+  )
+}
+
+type Position = Int where 0 <= it < 4
+type DistrictNumber = Int where 1 <= it <= 3
+type Move = buy_hay(u16) | sell(u8) | trek(DistrictNumber)
+
+// A move that the rules refuse is left out.
+fn prepared(moves: [(Position, Move)]) -> List<Household> {
+  var households = neighbors()
+  for (at, move) in moves {
+    make(edit households[at], move) catch _ {}
+  }
+
+  households
+}
+
+fn make(edit household: Household, move: Move) {
+  prices = prices_in(:september)
+  match move {
+    :buy_hay(kg) => household.buy_hay(Int(kg) + 1, prices)
+    :sell(animals) => household.sell(Int(animals) + 1, prices)
+    :trek(district) => {
+      household.ask_for_pasture(district, prices)
+      household.hear_answer(district, true)
+    }
+  }
+}
+
+test "the households on a pasture eat no more than the snow leaves" (
+  seed: Int,
+  moves: List<(Position, Move)>,
+) {
+  winter = resolve(prepared(moves), lands_for(seed))
+  for at, district in winter.districts {
+    campers = winter.outcomes.filter(outcome => outcome.camp == at + 1)
+    for week in 0..winter_weeks {
+      PastureWeek { standing_kg, reachable_kg, eaten_kg } = district.pasture[week]
+      expect campers.sum(outcome => outcome.weeks[week].grazed_kg) == eaten_kg
+      expect eaten_kg
+        <= reachable_kg
+        <= standing_kg * max(100 - 3 * district.weather.weeks[week].snow_cm, 0) / 100
+    }
+  }
+}
+
+test "each week's count is the last one less its deaths" (
+  seed: Int,
+  moves: List<(Position, Move)>,
+) {
+  for outcome in resolve(prepared(moves), lands_for(seed)).outcomes {
+    var alive = 200 - outcome.animals.sold
+    for week in outcome.weeks {
+      alive -= week.died
+      expect week.animals == alive
+    }
+
+    expect outcome.closing.animals == alive + outcome.animals.born
+    expect outcome.weeks.sum(week => week.hay_fed_kg) <= 1_000 + outcome.preparations.hay_bought_kg
+  }
+}
+
+test "a household that sells every animal still gets through the year" {
+  outcome = resolve(prepared([(0, :sell(199))]), lands_for(1)).outcomes[0]
+  expect outcome.closing.animals == 0
+    and outcome.closing.cash == 26_000_000
+    and outcome.closing.hay_kg == 500
+}
