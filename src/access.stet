@@ -4,7 +4,7 @@ import error
 import server/http { SignedIn }
 import server/private_rows { Private, Reader }
 import server/saved_state { Tx }
-import ./game/exercise { Exercise }
+import ./game/exercise { Exercise, Report }
 import ./game/refusal { Refusal }
 import ./state { Player, Seat, State }
 
@@ -42,6 +42,12 @@ pub fn Viewer.play<T: Owned>(
   outcome = move(edit exercise) catch refused { fail refused.to_error() }
   state.exercises.put(@reader.owner, Private(@reader.owner, exercise))
   outcome
+}
+
+// Fails with 404 unless that winter has been played.
+pub fn Viewer.report(self, state: State, winter: Int) -> Report {
+  stored = error.found(state.reports.get((@reader.owner, winter)))
+  stored.read(@reader) else panic("an exercise owns its reports")
 }
 
 pub fn Viewer.players(self, state: State) -> List<(Text, Player)> { state.players_in(@reader) }

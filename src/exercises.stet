@@ -113,7 +113,10 @@ fn advance(caller: SignedIn<Text>, request: Request, id: Str, ending: Advance) -
   database.write(request, caller, (state, tx) => {
     viewer = access.writer_for(state, tx, id)
     viewer.must_facilitate()
-    viewer.play(edit state, exercise => exercise.advance(ending.turn))
+    if viewer.play(edit state, exercise => exercise.advance(ending.turn)) is some(report) {
+      state.reports.insert((id, report.number), Private(id, report))
+    }
+
     http.json_of(200, view(state, viewer, id))
   })
 }

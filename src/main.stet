@@ -17,6 +17,7 @@ import ./exercises
 import ./forecasting
 import ./herding
 import ./players
+import ./results
 import ./state { database }
 
 // An exercise's rows can only be read for someone who has a seat in it.
@@ -28,6 +29,7 @@ fn add_routes(edit router: http.Router<Text>) {
   players.add_routes(edit router)
   forecasting.add_routes(edit router)
   herding.add_routes(edit router)
+  results.add_routes(edit router)
   router.health("/healthz", () => true)
 }
 

@@ -343,6 +343,86 @@ test "the cost of a trek is set aside, and comes back after a refusal or a withd
   })
 }
 
+test "a winter's results are hidden until it's played, and then carry into the next September" {
+  with_server(() => {
+    team = new_team()
+    Team { path, fay, oyun, bat, saran, .. } = team
+    expect oyun.post("{path}/forecasts", forecast(1, 1, 80)).status() == 201
+    expect bat.post("{path}/sales", move(1, "animals", 30)).status() == 200
+    team.advance(1, 2)
+    expect fay.get("{path}/winters/1").status() == 404
+    team.advance(3, 3)
+
+    winter = saran.get("{path}/winters/1")
+    expect winter.int_at("districts.0.animals") == 370
+      and winter.int_at("districts.0.weeks.size") == 20
+    expect winter.int_at("forecasts.0.percent") == 80
+
+    outcome = bat.get("{path}/winters/1/households/1")
+    expect outcome.int_at("animals.sold") == 30
+    expect outcome.json_at("weeks.19.weather") == winter.json_at("districts.0.weeks.19.weather")
+    now = bat.get("{path}/households/1")
+    expect now.json_at("assets") == outcome.json_at("closing")
+      and now.int_at("preparations.animals_sold") == 0
+
+    for other in [saran, oyun] {
+      expect other.get("{path}/winters/1/households/1").status() == 403
+    }
+
+    for number in [0, 4] {
+      expect fay.get("{path}/winters/1/households/{number}").status() == 404
+    }
+  })
+}
+
+test "a guest winters with its hosts, and a household that got no answer stays home and pays nothing" {
+  with_server(() => {
+    team = new_team()
+    Team { path, bat, saran, tuya, .. } = team
+    for herder in [bat, saran] {
+      expect herder.post("{path}/pasture-requests", move(1, "district", 2)).status() == 200
+    }
+
+    expect tuya.post("{path}/pasture-answers", answer(1, 1, 2, true)).status() == 200
+    team.advance(1, 3)
+    expect tuya.get("{path}/winters/1").int_at("districts.1.animals") == 400
+
+    for (herder, number, camp, cash) in [(bat, 1, 2, 1_200_000), (saran, 2, 1, 2_000_000)] {
+      outcome = herder.get("{path}/winters/1/households/{number}")
+      expect outcome.int_at("wintered_in") == camp
+      expect outcome.int_at("closing.cash")
+        == cash + 5_000 * outcome.int_at("weeks.19.herd.animals")
+      expect herder.get("{path}/households/{number}").int_at("winters_in") == 1
+    }
+  })
+}
+
+// This runs many times, with a crash, a power loss or a disk fault at each write in turn.
+test "whatever fails, a sale that races the winter is counted once or refused" {
+  with_server(() => {
+    team = new_team()
+    Team { path, fay, bat, .. } = team
+    team.advance(1, 2)
+    seller = bat.with_header("idempotency-key", "sale")
+    _ = simulate(() => tasks.map_index(2, i => {
+      if i == 0 {
+        seller.post("{path}/sales", move(3, "animals", 10))
+      } else {
+        fay.post("{path}/advance", at_turn(3))
+      }
+    }))
+
+    // Neither may have had a reply, so both try again.
+    retry = seller.post("{path}/sales", move(3, "animals", 10))
+    if retry.status() != 200 { expect retry.text_at("error") == "wrong_turn" }
+    _ = fay.post("{path}/advance", at_turn(3))
+    expect fay.get(path).int_at("turn.number") == 4
+    outcome = bat.get("{path}/winters/1/households/1")
+    expect outcome.int_at("animals.sold") == if retry.status() == 200 { 10 } else { 0 }
+    expect bat.get("{path}/households/1").json_at("assets") == outcome.json_at("closing")
+  })
+}
+
 test "only the facilitator sees the seed" {
   with_server(() => {
     Team { path, fay, oyun, bat, .. } = new_team()
@@ -353,6 +433,7 @@ test "only the facilitator sees the seed" {
 
 // The two worlds have different seeds, and the test tries every route in both.
 test "before the winter, nothing that a herder is sent depends on the weather" {
+  set_time_limit(2m)
   two_worlds.run(with_server, worlds => {
     (fay, bat) = (sign_up("fay"), sign_up("bat"))
     created = worlds.secretly_either(
@@ -364,6 +445,7 @@ test "before the winter, nothing that a herder is sent depends on the weather" {
 
     path = "/exercises/{created.text_at("id")}"
     expect accept(bat, invite(fay, path, "herder", 1)).status() == 201
+    expect bat.post("{path}/sales", move(1, "animals", 5)).status() == 200
     expect bat.post("{path}/pasture-requests", move(1, "district", 2)).status() == 200
     expect bat.post("{path}/pasture-answers", answer(1, 3, 1, true)).status() == 409
   })
@@ -383,6 +465,10 @@ fn set_up_customer(name: Str) -> Customer {
   team = new_team(name)
   Team { path, fay, oyun, bat, saran, tuya } = team
   team.advance(1, 3)
+  for page in ["winters/1", "winters/1/households/1"] {
+    expect fay.get("{path}/{page}").status() == 200
+  }
+
   expect oyun.post("{path}/forecasts", forecast(4, 1, 60)).status() == 201
   expect bat.post("{path}/sales", move(4, "animals", 1)).status() == 200
   expect bat.post("{path}/hay", move(4, "kg", 10)).status() == 200

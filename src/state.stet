@@ -3,7 +3,7 @@ import sha256
 import server/private_rows { Private, Reader }
 import server/saved_state { Tx }
 import server/store
-import ./game/exercise { Exercise }
+import ./game/exercise { Exercise, Report }
 
 const max_exercises = 50
 
@@ -59,6 +59,8 @@ InvitationIndexes is store.Indexes<(Text, Text, Int), Invitation> {
 // A private row's owner is its exercise, and access.stet lets only that exercise's players read it.
 pub type State {
   pub exercises: store.Table<Text, Private<Exercise>> = store.Table(),
+  // by exercise and winter
+  pub reports: store.Table<(Text, Int), Private<Report>> = store.Table(),
   // by exercise and member
   players: store.Table<(Text, Text), Player, store.InMemory, PlayerIndexes> = store.Table(),
   // by `Seat.key`
@@ -114,8 +116,9 @@ pub fn State.remove_player(edit self, exercise_id: Str, member_id: Str) {
 
 pub fn State.remove_exercise(edit self, id: Str) {
   // A new table won't compile until it's listed here.
-  State { exercises: _, players: _, invitations: _ } = self
+  State { exercises: _, reports: _, players: _, invitations: _ } = self
   @exercises.remove(id)
+  _ = @reports.remove_range(:under(id))
   _ = @players.remove_range(:under(id))
   _ = @invitations.remove_range(:under(id))
 }
@@ -135,7 +138,7 @@ pub State is saved_state.Stored {
 
   fn rules(before: State, after: State, edit tx: Tx) {
     // A new table won't compile until it's listed here.
-    State { exercises, players, invitations } = after
+    State { exercises, reports, players, invitations } = after
 
     by_its_players = exercises.all_changes(before.exercises, (id, was, now) => match (was, now) {
       (none, _) => after.seat_of(id, tx.user_id) == :facilitator
@@ -146,6 +149,16 @@ pub State is saved_state.Stored {
     tx.guard_rule(
       "only its players change an exercise, and only its facilitator deletes it",
       by_its_players,
+    )
+
+    is_final = reports.all_changes(before.reports, ((id, _), was, now) => {
+      before.seat_of(id, tx.user_id) == :facilitator
+        and (was is none or (now is none and not exercises.has(id)))
+    })
+
+    tx.guard_rule(
+      "only the facilitator ends a winter, and its report lasts as long as the exercise",
+      is_final,
     )
 
     by_invitation = players.all_changes(before.players, ((id, member_id), _, now) => {

@@ -6,6 +6,7 @@ import ./household { Amount, first_assets, Household, prices_in }
 import ./refusal { Refusal }
 import ./setup { Seed, Setup }
 import ./weather { Percent, Season, Signs }
+import ./winter { Land, resolve, Winter }
 
 // The seed gives away every winter, so only the facilitator may be shown it.
 pub type Exercise {
@@ -18,6 +19,9 @@ pub type Exercise {
 }
 
 pub Exercise is store.Row
+
+// All that's kept of a finished winter.
+pub data Report { number: Int, forecasts: List<Forecast>, winter: Winter }
 
 pub fn Exercise.new(take setup: Setup, seed: Seed) -> Exercise {
   // Households are numbered district by district.
@@ -108,15 +112,41 @@ pub fn Exercise.answer_request(edit self, turn: Int, guest: Int, district: Int, 
   @households[guest - 1].hear_answer(district, is_granted)
 }
 
-// Ends the turn. After November comes the next September.
-pub fn Exercise.advance(edit self, turn: Int) {
+// Ends the turn. November's end brings the winter, whose report this returns, and then the next
+// September.
+pub fn Exercise.advance(edit self, turn: Int) -> Report? {
   @must_be_at(turn)
   if @month.next() is some(next) {
     @month = next
-    return
+    return none
+  }
+
+  @play_winter()
+}
+
+fn Exercise.play_winter(edit self) -> Report {
+  claim @households.size == (old @households).size
+  claim every at, household in @households {
+    count = result.winter.outcomes[at].animals
+    (old @households)[at].opening.animals + count.born
+      == (old @households)[at].preparations.animals_sold + count.died + household.opening.animals
+  }
+
+  seasons = @coming_seasons()
+  lands = List.filled_by(seasons.size, at => Land.of(@setup.districts[at], seasons[at].weather))
+  for edit household in @households { household.stop_waiting() }
+  report = Report {
+    number: @winters_played + 1,
+    forecasts: @bulletin.forecasts,
+    winter: resolve(@households, lands),
+  }
+
+  for at, edit household in @households {
+    household = Household(household.home, report.winter.outcomes[at].closing)
   }
 
   @winters_played += 1
   @month = :september
   @bulletin = Bulletin()
+  report
 }

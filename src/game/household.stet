@@ -22,7 +22,7 @@ pub data Assets is Json { animals: Size, hay_kg: Size, cash: Size }
 
 pub const first_assets = Assets { animals: 200, hay_kg: 1_000, cash: 2_000_000 }
 
-pub type RequestStatus = asked | granted | refused
+pub type RequestStatus = asked | granted | refused | unanswered
 
 // A request to winter on another district's pasture. The cost of the trek is set aside when it's
 // made, and comes back unless the household goes.
@@ -37,7 +37,7 @@ pub data Preparations is Json {
 }
 
 fn Preparations.trek_cost(self) -> Size {
-  if @pasture_request is some(request) and request.status is not :refused {
+  if @pasture_request is some(request) and request.status is :asked | :granted {
     request.trek_cost
   } else {
     0
@@ -121,6 +121,13 @@ pub fn Household.hear_answer(edit self, district: Int, is_granted: Bool) {
   if request.district != district or request.status is not :asked { fail Refusal.no_request }
   status: RequestStatus = if is_granted { :granted } else { :refused }
   @preparations.pasture_request = PastureRequest { ..request, status }
+}
+
+// Winter has come, so a household that's still waiting stays at home and keeps its money.
+pub fn Household.stop_waiting(edit self) {
+  if edit @preparations.pasture_request is some(request) and request.status is :asked {
+    request.status = :unanswered
+  }
 }
 
 // The district whose pasture the household will winter on.

@@ -1,9 +1,10 @@
 // How the herds on one pasture share its grass through a winter.
+import json { Json }
 import ./herd { Herd }
 import ./weather { Week }
 
 // `standing_kg` is the grass that's left as the week begins.
-pub data PastureWeek { standing_kg: Size, reachable_kg: Size, eaten_kg: Size }
+pub data PastureWeek is Json { standing_kg: Size, reachable_kg: Size, eaten_kg: Size }
 
 pub data Grazing { herds: List<Herd>, weeks: List<PastureWeek> }
 

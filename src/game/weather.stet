@@ -16,7 +16,7 @@ pub const winter_weeks = normal_celsius.size
 // About this share of a district's winters are dzuds.
 pub const usual_dzud_percent = 30
 
-pub data Week { celsius: Int, snow_cm: Size, has_ice_crust: Bool }
+pub data Week is Json { celsius: Int, snow_cm: Size, has_ice_crust: Bool }
 
 // The share of the grass that animals can dig down to.
 pub fn Week.reachable_percent(self) -> Percent {

@@ -1,0 +1,115 @@
+// The routes that show how finished winters went.
+import error
+import json { Json }
+import server/http { Request, SignedIn }
+import server/verbs { Verbs }
+import ./access
+import ./game/forecasts { Forecast }
+import ./game/herd { HerdWeek }
+import ./game/household { Assets, Preparations }
+import ./game/outcome { Headcount, Outcome }
+import ./game/pasture { PastureWeek }
+import ./game/weather { Week }
+import ./game/winter { DistrictWinter, Winter }
+import ./state { database }
+
+pub fn add_routes(edit router: http.Router<Text>) {
+  router.read("GET /exercises/:id/winters/:winter", show_winter)
+  router.read("GET /exercises/:id/winters/:winter/households/:number", show_outcome)
+}
+
+data DistrictWeek is Json { week: Int, weather: Week, pasture: PastureWeek }
+
+// `animals` and `died` count the herds that wintered there, including guests.
+data DistrictView is Json {
+  district: Int,
+  was_dzud: Bool,
+  hard_weeks: Int,
+  grass_percent: Int,
+  animals: Int,
+  died: Int,
+  weeks: List<DistrictWeek>,
+}
+
+data WinterView is Json { winter: Int, districts: List<DistrictView>, forecasts: List<Forecast> }
+
+fn district_view(winter: Winter, district: Int) -> DistrictView {
+  DistrictWinter { weather, pasture } = winter.districts[district - 1]
+  counts = winter.outcomes.filter_map(outcome => if outcome.camp == district {
+    some(outcome.animals)
+  } else {
+    none
+  })
+
+  DistrictView {
+    district,
+    was_dzud: weather.is_dzud(),
+    hard_weeks: weather.hard_weeks(),
+    grass_percent: weather.grass_percent,
+    animals: counts.sum(count => count.opening - count.sold),
+    died: counts.sum(count => count.died),
+    weeks: List.filled_by(pasture.size, at => DistrictWeek {
+      week: at + 1,
+      weather: weather.weeks[at],
+      pasture: pasture[at],
+    }),
+  }
+}
+
+// Every player sees what happened in each district, beside what was forecast.
+fn show_winter(caller: SignedIn<Text>, request: Request, id: Str, winter: Int) -> WinterView {
+  database.read(request, state => {
+    report = access.viewer_for(state, caller, id).report(state, winter)
+    districts =
+      List.filled_by(report.winter.districts.size, at => district_view(report.winter, at + 1))
+    WinterView { winter, districts, forecasts: report.forecasts }
+  })
+}
+
+data HouseholdWeek is Json { week: Int, weather: Week, herd: HerdWeek }
+
+data OutcomeView is Json {
+  wintered_in: Int,
+  preparations: Preparations,
+  animals: Headcount,
+  closing: Assets,
+  worth: Int,
+  weeks: List<HouseholdWeek>,
+}
+
+fn outcome_view(winter: Winter, outcome: Outcome) -> OutcomeView {
+  weather = winter.districts[outcome.camp - 1].weather
+  OutcomeView {
+    wintered_in: outcome.camp,
+    preparations: outcome.preparations,
+    animals: outcome.animals,
+    closing: outcome.closing,
+    worth: outcome.worth(),
+    weeks: List.filled_by(outcome.weeks.size, at => HouseholdWeek {
+      week: at + 1,
+      weather: weather.weeks[at],
+      herd: outcome.weeks[at],
+    }),
+  }
+}
+
+// Fails with 404 if there's no such household.
+fn position_of(winter: Winter, household: Int) -> Size {
+  if not (1 <= household <= winter.outcomes.size) { fail error.not_found() }
+  household - 1
+}
+
+fn show_outcome(
+  caller: SignedIn<Text>,
+  request: Request,
+  id: Str,
+  winter: Int,
+  number: Int,
+) -> OutcomeView {
+  database.read(request, state => {
+    viewer = access.viewer_for(state, caller, id)
+    viewer.must_see_household(number)
+    played = viewer.report(state, winter).winter
+    outcome_view(played, played.outcomes[position_of(played, number)])
+  })
+}
