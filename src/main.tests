@@ -397,6 +397,39 @@ test "a guest winters with its hosts, and a household that got no answer stays h
   })
 }
 
+// Two teams play the same seed, and Bat prepares in only one of them.
+test "the facilitator's replay is exactly the winter of a team in which that herder did nothing" {
+  with_server(() => {
+    (active, idle) = (new_team("a"), new_team("b"))
+    Team { path, fay, oyun, bat, .. } = active
+    expect bat.post("{path}/sales", move(1, "animals", 20)).status() == 200
+    expect bat.post("{path}/hay", move(1, "kg", 4_000)).status() == 200
+    expect bat.post("{path}/pasture-requests", move(1, "district", 3)).status() == 200
+    expect fay.post("{path}/pasture-answers", answer(1, 1, 3, true)).status() == 200
+    for team in [active, idle] {
+      expect team.saran.post("{team.path}/sales", move(1, "animals", 10)).status() == 200
+      team.advance(1, 3)
+    }
+
+    replay = fay.get("{path}/winters/1/replays/1")
+    (lived, idled) =
+      (bat.get("{path}/winters/1/households/1"), idle.bat.get("{idle.path}/winters/1/households/1"))
+    expect replay.json_at("with_preparations") == lived.body
+    expect replay.json_at("without_preparations") == idled.body
+    expect replay.int_at("effect.deaths_avoided")
+      == idled.int_at("animals.died") - lived.int_at("animals.died")
+      > 0
+    expect replay.int_at("effect.worth_gained") == lived.int_at("worth") - idled.int_at("worth")
+
+    summary = fay.get("{path}/winters/1/replays")
+    expect summary.json_at("households.0.effect") == replay.json_at("effect")
+    expect summary.json_at("households.2.effect") == `{"deaths_avoided":0,"worth_gained":0}`
+    for page in ["replays", "replays/1"] {
+      for player in [oyun, bat] { expect player.get("{path}/winters/1/{page}").status() == 403 }
+    }
+  })
+}
+
 // This runs many times, with a crash, a power loss or a disk fault at each write in turn.
 test "whatever fails, a sale that races the winter is counted once or refused" {
   with_server(() => {
@@ -465,7 +498,7 @@ fn set_up_customer(name: Str) -> Customer {
   team = new_team(name)
   Team { path, fay, oyun, bat, saran, tuya } = team
   team.advance(1, 3)
-  for page in ["winters/1", "winters/1/households/1"] {
+  for page in ["winters/1", "winters/1/households/1", "winters/1/replays", "winters/1/replays/1"] {
     expect fay.get("{path}/{page}").status() == 200
   }
 

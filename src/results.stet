@@ -16,6 +16,8 @@ import ./state { database }
 pub fn add_routes(edit router: http.Router<Text>) {
   router.read("GET /exercises/:id/winters/:winter", show_winter)
   router.read("GET /exercises/:id/winters/:winter/households/:number", show_outcome)
+  router.read("GET /exercises/:id/winters/:winter/replays", list_replays)
+  router.read("GET /exercises/:id/winters/:winter/replays/:number", show_replay)
 }
 
 data DistrictWeek is Json { week: Int, weather: Week, pasture: PastureWeek }
@@ -111,5 +113,61 @@ fn show_outcome(
     viewer.must_see_household(number)
     played = viewer.report(state, winter).winter
     outcome_view(played, played.outcomes[position_of(played, number)])
+  })
+}
+
+// What a household's preparations did for it. Either number can be negative.
+data Effect is Json { deaths_avoided: Int, worth_gained: Int }
+
+fn effect_at(winter: Winter, at: Size) -> Effect {
+  (prepared, unprepared) = (winter.outcomes[at], winter.unprepared[at])
+  Effect {
+    deaths_avoided: unprepared.animals.died - prepared.animals.died,
+    worth_gained: prepared.worth() - unprepared.worth(),
+  }
+}
+
+data ReplaySummary is Json { household: Int, preparations: Preparations, died: Int, effect: Effect }
+data ReplayList is Json { households: List<ReplaySummary> }
+
+fn list_replays(caller: SignedIn<Text>, request: Request, id: Str, winter: Int) -> ReplayList {
+  database.read(request, state => {
+    viewer = access.viewer_for(state, caller, id)
+    viewer.must_facilitate()
+    played = viewer.report(state, winter).winter
+    households = List.filled_by(played.outcomes.size, at => ReplaySummary {
+      household: at + 1,
+      preparations: played.outcomes[at].preparations,
+      died: played.outcomes[at].animals.died,
+      effect: effect_at(played, at),
+    })
+
+    ReplayList { households }
+  })
+}
+
+data Replay is Json {
+  effect: Effect,
+  with_preparations: OutcomeView,
+  without_preparations: OutcomeView,
+}
+
+fn show_replay(
+  caller: SignedIn<Text>,
+  request: Request,
+  id: Str,
+  winter: Int,
+  number: Int,
+) -> Replay {
+  database.read(request, state => {
+    viewer = access.viewer_for(state, caller, id)
+    viewer.must_facilitate()
+    played = viewer.report(state, winter).winter
+    at = position_of(played, number)
+    Replay {
+      effect: effect_at(played, at),
+      with_preparations: outcome_view(played, played.outcomes[at]),
+      without_preparations: outcome_view(played, played.unprepared[at]),
+    }
   })
 }

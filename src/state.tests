@@ -9,7 +9,11 @@ fn stored_exercise(name: Str) -> Private<Exercise> {
 }
 
 fn stored_report(number: Int) -> Private<Report> {
-  Private("drill", Report { number, forecasts: [], winter: Winter { districts: [], outcomes: [] } })
+  Private("drill", Report {
+    number,
+    forecasts: [],
+    winter: Winter { districts: [], outcomes: [], unprepared: [] },
+  })
 }
 
 fn seat(edit state: State, member_id: Str, place: Seat) {

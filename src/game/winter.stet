@@ -1,6 +1,6 @@
 // Resolves one winter for every district and household.
 import ./herd { Herd }
-import ./household { Household }
+import ./household { Household, Preparations }
 import ./outcome { accounts_for_every_animal, after_summer, herd_of, Outcome }
 import ./pasture { graze, Grazing, PastureWeek }
 import ./setup { District }
@@ -20,7 +20,12 @@ pub fn Land.of(district: District, take weather: Weather) -> Land {
 
 pub data DistrictWinter { weather: Weather, pasture: List<PastureWeek> }
 
-pub data Winter { districts: List<DistrictWinter>, outcomes: List<Outcome> }
+// `unprepared` has what each household's outcome would have been without its own preparations.
+pub data Winter {
+  districts: List<DistrictWinter>,
+  outcomes: List<Outcome>,
+  unprepared: List<Outcome>,
+}
 
 // The result has a herd for every household, in order. It's empty for those that camp elsewhere.
 fn graze_district(households: [Household], district: Int, land: Land) -> Grazing {
@@ -50,10 +55,39 @@ fn outcome_at(households: [Household], at: Size, lands: [Land]) -> Outcome {
   after_summer(households[at], graze_district(households, camp, lands[camp - 1]).herds[at])
 }
 
+// The same households, except that the one at this position has done nothing since September.
+fn without_preparations(households: [Household], at: Size) -> List<Household> {
+  require at < households.size
+  claim result.size == households.size
+  claim every other, household in result {
+    household.home == households[other].home
+      and household.opening == households[other].opening
+      and household.preparations
+        == if other == at { Preparations {} } else { households[other].preparations }
+  }
+
+  var changed = copy households
+  changed[at] = Household(households[at].home, households[at].opening)
+  changed
+}
+
 pub fn resolve(households: [Household], lands: [Land]) -> Winter {
   claim result.outcomes.size == households.size
   claim every at, household in households {
     accounts_for_every_animal(result.outcomes[at], household)
+  }
+
+  // What happened and each replay are the same calculation on the same lands, which are reported.
+  claim result.unprepared.size == households.size and result.districts.size == lands.size
+  claim every at, land in lands { result.districts[at].weather == land.weather }
+  claim every at in 0..households.size {
+    result.outcomes[at] == outcome_at(households, at, lands)
+      and result.unprepared[at] == outcome_at(without_preparations(households, at), at, lands)
+  }
+
+  // So luck is never put down to preparing: a household that did nothing gets its own winter back.
+  claim every at, household in households {
+    if household.preparations == Preparations {} { result.unprepared[at] == result.outcomes[at] }
   }
 
   Winter {
@@ -62,5 +96,9 @@ pub fn resolve(households: [Household], lands: [Land]) -> Winter {
       pasture: graze_district(households, at + 1, lands[at]).weeks,
     }),
     outcomes: List.filled_by(households.size, at => outcome_at(households, at, lands)),
+    unprepared: List.filled_by(
+      households.size,
+      at => outcome_at(without_preparations(households, at), at, lands),
+    ),
   }
 }

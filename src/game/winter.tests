@@ -77,3 +77,13 @@ test "a household that sells every animal still gets through the year" {
     and outcome.closing.cash == 26_000_000
     and outcome.closing.hay_kg == 500
 }
+
+test "a replay is the winter that would have been played without that household's moves" (
+  seed: Int,
+  moves: List<(Position, Move)>,
+  at: Position,
+) {
+  others_moves = moves.filter(((mover, _)) => mover != at)
+  expect resolve(prepared(moves), lands_for(seed)).unprepared[at]
+    == resolve(prepared(others_moves), lands_for(seed)).outcomes[at]
+}
