@@ -72,12 +72,27 @@ pub fn Household.assets(self) -> Assets {
   }
 }
 
+// Whether the household has this much more than it had `earlier` in the same autumn.
+spec fn Household.differs_by(
+  self,
+  earlier: Household,
+  animals: Int,
+  hay_kg: Int,
+  cash: Int,
+) -> Bool {
+  (now, was) = (@preparations, earlier.preparations)
+  @opening == earlier.opening
+    and now.pasture_request == was.pasture_request
+    and was.animals_sold - now.animals_sold == animals
+    and now.hay_bought_kg - was.hay_bought_kg == hay_kg
+    and (now.sale_income - now.hay_cost) - (was.sale_income - was.hay_cost) == cash
+}
+
 pub fn Household.buy_hay(edit self, kg: Amount, prices: Prices) {
   claim succeeds == (kg * prices.hay_kg <= (old self).assets().cash)
   claim if fails { self == old self }
   claim if succeeds {
-    @assets().hay_kg == (old self).assets().hay_kg + kg
-      and @assets().cash == (old self).assets().cash - kg * prices.hay_kg
+    @differs_by(old self, animals: 0, hay_kg: kg, cash: -kg * prices.hay_kg)
   }
 
   // This divides, since the cost of an absurd order would overflow.
@@ -90,8 +105,7 @@ pub fn Household.sell(edit self, animals: Amount, prices: Prices) {
   claim succeeds == (animals <= (old self).assets().animals)
   claim if fails { self == old self }
   claim if succeeds {
-    @assets().animals == (old self).assets().animals - animals
-      and @assets().cash == (old self).assets().cash + animals * prices.animal
+    @differs_by(old self, animals: -animals, hay_kg: 0, cash: animals * prices.animal)
   }
 
   if animals > @assets().animals { fail Refusal.too_few_animals }
