@@ -107,3 +107,11 @@ pub fn Viewer.must_speak_for(self, exercise: Exercise, district: Int) {
     fail wrong_seat("only that district's herders and the facilitator answer for it")
   }
 }
+
+pub fn Viewer.desks_with_visible_scores(self, exercise: Exercise) -> List<Int> {
+  match @seat {
+    :facilitator => List.filled_by(exercise.setup.forecasters, at => at + 1)
+    :forecaster(number) => [number]
+    :herder(_) => fail wrong_seat("only its forecaster and the facilitator see a score")
+  }
+}

@@ -3,7 +3,9 @@ import json { Json }
 import server/http { Created, Reply, Request, Response, SignedIn }
 import server/verbs { Verbs }
 import ./access
+import ./game/exercise { Report }
 import ./game/forecasts { Forecast }
+import ./game/scoring { Mark, Score }
 import ./game/weather { Percent, Signs, usual_dzud_percent }
 import ./state { database }
 
@@ -11,6 +13,7 @@ pub fn add_routes(edit router: http.Router<Text>) {
   router.read("GET /exercises/:id/signs", show_signs)
   router.read("GET /exercises/:id/forecasts", list)
   router.write("POST /exercises/:id/forecasts", issue)
+  router.read("GET /exercises/:id/scores", list_scores)
 }
 
 data DistrictSigns is Json { district: Int, signs: List<Signs> }
@@ -48,5 +51,27 @@ fn issue(caller: SignedIn<Text>, request: Request, id: Str, new: NewForecast) ->
     })
 
     Created(forecast).respond()
+  })
+}
+
+data ScoreList is Json { scores: List<Score> }
+
+fn marks_in(report: Report, desk: Int) -> List<Mark> {
+  districts = report.winter.districts
+  List.filled_by(districts.size, at => {
+    scoring.mark(report.forecasts, desk, report.number, at + 1, districts[at].weather.is_dzud())
+  })
+}
+
+// The scores cover the winters that have been played so far.
+fn list_scores(caller: SignedIn<Text>, request: Request, id: Str) -> ScoreList {
+  database.read(request, state => {
+    viewer = access.viewer_for(state, caller, id)
+    exercise = viewer.exercise(state)
+    desks = viewer.desks_with_visible_scores(exercise)
+    reports = List.filled_by(exercise.winters_played, at => viewer.report(state, at + 1))
+    ScoreList {
+      scores: desks.map(desk => Score.of(desk, reports.flat_map(report => marks_in(report, desk)))),
+    }
   })
 }

@@ -397,6 +397,31 @@ test "a guest winters with its hosts, and a household that got no answer stays h
   })
 }
 
+// Seed 7 has dzuds in Uvs and Khovd in its first winter, and none in its second.
+test "the facilitator sees every score, and a forecaster sees their own" {
+  with_server(() => {
+    team = new_team()
+    Team { path, fay, oyun, bat, .. } = team
+    expect oyun.post("{path}/forecasts", forecast(1, 1, 90, warning: true)).status() == 201
+    expect fay.get("{path}/scores").json_at("scores.0.brier") == "null"
+    team.advance(1, 5)
+    expect oyun.post("{path}/forecasts", forecast(6, 3, 60, warning: true)).status() == 201
+    team.advance(6, 6)
+
+    // Of 18 errors, Oyun's has three of 0.1², three of 0.7², one of 0.6² and eleven of 0.3².
+    scores = fay.get("{path}/scores")
+    expect scores.json_at("scores.0.brier") == "0.1583"
+      and scores.json_at("scores.0.silent_brier") == "0.2233"
+    expect scores.json_at("scores.1.brier") == "0.2233"
+    for count in ["dzuds_warned", "dzuds_missed", "false_alarms"] {
+      expect scores.int_at("scores.0.{count}") == 1
+    }
+
+    expect oyun.get("{path}/scores").json_at("scores") == "[{scores.json_at("scores.0")}]"
+    expect bat.get("{path}/scores").status() == 403
+  })
+}
+
 // Two teams play the same seed, and Bat prepares in only one of them.
 test "the facilitator's replay is exactly the winter of a team in which that herder did nothing" {
   with_server(() => {

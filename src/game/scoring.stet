@@ -1,0 +1,125 @@
+// How forecasts are scored. Errors are in squared percentage points, and lower is better.
+import json { Json }
+import ./calendar { Month }
+import ./forecasts { Forecast }
+import ./weather { Percent, usual_dzud_percent }
+
+pub fn squared_error(percent: Percent, was_dzud: Bool) -> Int {
+  miss = if was_dzud { 100 - percent } else { Int(percent) }
+  miss * miss
+}
+
+// The error that saying `percent` adds up to over a run of winters, of which `dzuds` are dzuds.
+spec fn error_over(percent: Percent, dzuds: Int, winters: Int) -> Int {
+  dzuds * squared_error(percent, true) + (winters - dzuds) * squared_error(percent, false)
+}
+
+// A forecaster who believes in `belief` percent expects to do worse by saying anything else.
+pub proof fn honesty_scores_best(belief: Percent, said: Percent) {
+  claim if said != belief {
+    error_over(said, belief, 100) > error_over(belief, belief, 100)
+  }
+}
+
+// The same for a belief that isn't a whole percentage: the forecast that's nearer to it is better.
+pub proof fn nearer_scores_better(dzuds: Int, winters: Int, near: Percent, far: Percent) {
+  require 0 <= dzuds <= winters and winters > 0
+
+  spec near_gap = near * winters - 100 * dzuds
+  spec far_gap = far * winters - 100 * dzuds
+  claim if near_gap.abs() < far_gap.abs() {
+    error_over(near, dzuds, winters) < error_over(far, dzuds, winters)
+  }
+
+  // The error is the square of the gap, plus a part that no forecast can change.
+  spec unavoidable = 10_000 * dzuds * (winters - dzuds)
+  prove winters * error_over(near, dzuds, winters) == near_gap * near_gap + unavoidable
+  prove winters * error_over(far, dzuds, winters) == far_gap * far_gap + unavoidable
+  squares_keep_order(near_gap, far_gap)
+}
+
+proof fn squares_keep_order(a: Int, b: Int) {
+  claim if a.abs() < b.abs() { a * a < b * b }
+}
+
+// How one forecaster did for one district in one winter. `percents` has the forecast that stood in
+// each month, and `squared_error` adds up their errors.
+pub data Mark is Json {
+  winter: Int,
+  district: Int,
+  was_dzud: Bool,
+  percents: [Percent; 3],
+  squared_error: Int,
+  first_warning: Month?,
+}
+
+fn percent_in(own: [Forecast], month: Month) -> Percent? {
+  own.first_where(forecast => forecast.month == month)?.percent
+}
+
+// A forecast stands until the next one, and the usual rate stands before the first. So every
+// forecaster is scored on every district in every month, and can't gain by skipping the hard ones.
+pub fn mark(
+  forecasts: [Forecast],
+  forecaster: Int,
+  winter: Int,
+  district: Int,
+  was_dzud: Bool,
+) -> Mark {
+  claim result.squared_error == result.percents.sum(percent => squared_error(percent, was_dzud))
+
+  own = forecasts.filter(
+    forecast => forecast.forecaster == forecaster and forecast.district == district
+  )
+  september: Percent = percent_in(own, :september) else usual_dzud_percent
+  october = percent_in(own, :october) else september
+  november = percent_in(own, :november) else october
+  percents = [september, october, november]
+  Mark {
+    winter,
+    district,
+    was_dzud,
+    percents,
+    squared_error: percents.sum(percent => squared_error(percent, was_dzud)),
+    first_warning: own
+      .filter(forecast => forecast.warning)
+      .min_by(forecast => Int(forecast.month))?.month,
+  }
+}
+
+// A mean squared error of probabilities, from 0 for perfect to 1.
+pub type Brier = Decimal(4)
+
+// Returns none if there's nothing to score yet.
+fn brier_of(total_error: Int, mark_count: Int) -> Brier? {
+  if mark_count == 0 { return none }
+  Brier.units(total_error).div(mark_count * Month.all.size, :half_even)
+}
+
+// `silent_brier` is the score of a forecaster who issued nothing, which is the one to beat. The
+// counts of warnings are for the debrief, and are no part of the score.
+pub data Score {
+  forecaster: Int,
+  brier: Brier?,
+  silent_brier: Brier?,
+  dzuds_warned: Int,
+  dzuds_missed: Int,
+  false_alarms: Int,
+  marks: List<Mark>,
+}
+
+pub Score is Json { writes_null = true }
+
+pub fn Score.of(forecaster: Int, take marks: List<Mark>) -> Score {
+  silent_error =
+    marks.sum(each => Month.all.size * squared_error(usual_dzud_percent, each.was_dzud))
+  Score {
+    forecaster,
+    brier: brier_of(marks.sum(each => each.squared_error), marks.size),
+    silent_brier: brier_of(silent_error, marks.size),
+    dzuds_warned: marks.count(each => each.was_dzud and each.first_warning is not none),
+    dzuds_missed: marks.count(each => each.was_dzud and each.first_warning is none),
+    false_alarms: marks.count(each => not each.was_dzud and each.first_warning is not none),
+    marks,
+  }
+}
