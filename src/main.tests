@@ -259,10 +259,10 @@ test "a herder buys hay and sells animals at the month's prices" {
     team = new_team()
     Team { path, bat, saran, .. } = team
     expect bat.get(path).json_at("districts.0.households") == "[1,2]"
-    expect bat.post("{path}/hay", move(1, "kg", 5_001)).text_at("error") == "too_little_cash"
+    expect bat.post("{path}/hay", move(1, "kg", 4_001)).text_at("error") == "too_little_cash"
     expect bat.post("{path}/hay", move(1, "kg", Int.max_value())).text_at("error")
       == "too_little_cash"
-    expect bat.post("{path}/hay", move(1, "kg", 5_000)).int_at("assets.cash") == 0
+    expect bat.post("{path}/hay", move(1, "kg", 4_000)).int_at("assets.cash") == 0
 
     team.advance(1, 1)
     expect bat.post("{path}/sales", move(1, "animals", 10)).text_at("error") == "wrong_turn"
@@ -270,7 +270,7 @@ test "a herder buys hay and sells animals at the month's prices" {
     expect bat.post("{path}/sales", move(2, "animals", -1)).status() == 400
     expect bat.post("{path}/sales", move(2, "animals", 10)).status() == 200
     expect bat.post("{path}/hay", move(2, "kg", 1_000)).json_at("assets")
-      == `{"animals":190,"hay_kg":7000,"cash":450000}`
+      == `{"animals":190,"hay_kg":6000,"cash":375000}`
     expect saran.get("{path}/households/2").json_at("assets")
       == `{"animals":200,"hay_kg":1000,"cash":2000000}`
   })
@@ -331,14 +331,14 @@ test "the cost of a trek is set aside, and comes back after a refusal or a withd
     Team { path, fay, bat, .. } = new_team()
     requests = "{path}/pasture-requests"
     expect bat.post(requests, move(1, "district", 3)).int_at("assets.cash") == 1_200_000
-    expect bat.post("{path}/hay", move(1, "kg", 3_001)).text_at("error") == "too_little_cash"
+    expect bat.post("{path}/hay", move(1, "kg", 2_401)).text_at("error") == "too_little_cash"
     expect fay.post("{path}/pasture-answers", answer(1, 1, 3, false)).status() == 200
     expect bat.get("{path}/households/1").int_at("assets.cash") == 2_000_000
 
     expect bat.post(requests, move(1, "district", 2)).status() == 200
     expect bat.post("{path}/pasture-withdrawals", at_turn(1)).int_at("assets.cash") == 2_000_000
     expect bat.post("{path}/pasture-withdrawals", at_turn(1)).text_at("error") == "no_request"
-    expect bat.post("{path}/hay", move(1, "kg", 3_001)).status() == 200
+    expect bat.post("{path}/hay", move(1, "kg", 2_401)).status() == 200
     expect bat.post(requests, move(1, "district", 2)).text_at("error") == "too_little_cash"
   })
 }

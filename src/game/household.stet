@@ -12,9 +12,9 @@ pub data Prices is Json { hay_kg: Amount, animal: Amount, trek: Amount }
 // the trek to another district gets harder.
 pub fn prices_in(month: Month) -> Prices {
   match month {
-    :september => Prices { hay_kg: 400, animal: 120_000, trek: 800_000 }
-    :october => Prices { hay_kg: 550, animal: 100_000, trek: 1_100_000 }
-    :november => Prices { hay_kg: 750, animal: 75_000, trek: 1_500_000 }
+    :september => Prices { hay_kg: 500, animal: 120_000, trek: 800_000 }
+    :october => Prices { hay_kg: 625, animal: 100_000, trek: 1_100_000 }
+    :november => Prices { hay_kg: 800, animal: 75_000, trek: 1_500_000 }
   }
 }
 

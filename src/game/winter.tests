@@ -1,5 +1,5 @@
 import ./household { first_assets, prices_in }
-import ./weather { draw, winter_weeks }
+import ./weather { draw, Season, winter_weeks }
 
 // These four households live in districts 1, 1, 2 and 2, and district 3 is a reserve.
 fn neighbors() -> List<Household> { [1, 1, 2, 2].map(home => Household(home, first_assets)) }
@@ -86,4 +86,33 @@ test "a replay is the winter that would have been played without that household'
   others_moves = moves.filter(((mover, _)) => mover != at)
   expect resolve(prepared(moves), lands_for(seed)).unprepared[at]
     == resolve(prepared(others_moves), lands_for(seed)).outcomes[at]
+}
+
+// The rest of these tests check that the exercise is worth playing, over many winters.
+const seed_count = 400
+
+// What these moves gain the first household on average, in the winters that `counts` picks.
+fn mean_gain(moves: [(Position, Move)], counts: fn(Season) -> Bool) -> Int {
+  seeds = List.filled_by(seed_count, seed => seed).filter(seed => counts(draw(seed, 1, 3)[0]))
+  seeds.sum(seed => {
+    lands = lands_for(seed)
+    outcome_at(prepared(moves), 0, lands).worth() - outcome_at(neighbors(), 0, lands).worth()
+  }) / seeds.size
+}
+
+test "each preparation pays in a dzud, and costs in any other winter" {
+  move: Move = each(:buy_hay(3_999), :sell(39), :trek(3))
+  expect mean_gain([(0, move)], season => season.weather.is_dzud()) > 1_000_000
+  expect mean_gain([(0, move)], season => not season.weather.is_dzud()) < -1_000_000
+}
+
+test "hay is a toss-up without a forecast, and September's signs tip it" {
+  hay: List<(Position, Move)> = [(0, :buy_hay(3_999))]
+  expect mean_gain(hay, _ => true).abs() < 200_000
+  expect mean_gain(hay, season => season.signs[0].snow_percent >= 135) > 500_000
+  expect mean_gain(hay, season => season.signs[0].snow_percent < 80) < -500_000
+}
+
+test "hosts pay for a guest in a dzud" {
+  expect mean_gain([(2, :trek(1))], season => season.weather.is_dzud()) < -1_000_000
 }
