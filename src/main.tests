@@ -518,6 +518,23 @@ test "an old session needs the password to delete the account" {
   })
 }
 
+// The access test below knows a leak by the names in it, and these replies have only numbers.
+test "another team's players can't read signs, households or results" {
+  with_server(() => {
+    (ours, theirs) = (new_team("a"), new_team("b"))
+    ours.advance(1, 3)
+    for page in [
+      "signs", "forecasts", "scores", "households/1", "pasture-requests", "winters/1",
+      "winters/1/households/1", "winters/1/replays", "winters/1/replays/1",
+    ] {
+      expect ours.fay.get("{ours.path}/{page}").status() == 200
+      for stranger in [theirs.fay, theirs.oyun, theirs.bat] {
+        expect stranger.get("{ours.path}/{page}").status() == 404
+      }
+    }
+  })
+}
+
 // A customer is one team with its own exercise. The next two tests find each route by themselves.
 fn set_up_customer(name: Str) -> Customer {
   team = new_team(name)
