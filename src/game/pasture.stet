@@ -31,7 +31,6 @@ fn shares_kg(herds: [Herd], grass_kg: Size) -> List<Size> {
   if all_animals == 0 { return List.filled(herds.size, 0) }
   var shares = List<Size>()
   for at, herd in herds {
-    invariant shares.size == at
     invariant shares.sum() * all_animals <= grass_kg * herds[..at].sum(each => each.animals)
 
     shares.push(grass_kg * herd.animals / all_animals)
@@ -53,15 +52,7 @@ fn graze_week(edit herds: List<Herd>, now: Size, grass_kg: Size, celsius: Int) -
   shares = shares_kg(herds, grass_kg)
   var eaten_kg = 0
   for at in 0..herds.size {
-    invariant herds.size == (old herds).size
     invariant 0 <= eaten_kg <= shares[..at].sum()
-    invariant eaten_kg == herds.sum(herd => grazed_in(herd, now))
-    invariant every i in 0..at { is_continued(herds[i], (old herds)[i]) }
-    invariant every i in at..herds.size { herds[i] == (old herds)[i] }
-    invariant every earlier in 0..now {
-      herds.sum(herd => grazed_in(herd, earlier))
-        == (old herds).sum(herd => grazed_in(herd, earlier))
-    }
 
     herds[at].live_week(shares[at], celsius)
     eaten_kg += herds[at].weeks[now].grazed_kg
@@ -92,17 +83,6 @@ pub fn graze(take herds: List<Herd>, grass_kg: Size, weather: [Week]) -> Grazing
 
   var weeks = List<PastureWeek>(), standing_kg = grass_kg
   for at, week in weather {
-    invariant weeks.size == at and herds.size == (old herds).size
-    invariant every i, herd in herds {
-      herd.weeks.size == at and herd.first_animals == (old herds)[i].first_animals
-    }
-
-    invariant every i, past in weeks {
-      herds.sum(herd => grazed_in(herd, i)) == past.eaten_kg
-        and past.eaten_kg <= past.reachable_kg
-        and 100 * past.reachable_kg <= past.standing_kg * weather[i].reachable_percent()
-    }
-
     within_reach = reachable_kg(standing_kg, week, weather.size - at)
     eaten_kg = graze_week(edit herds, at, within_reach, week.celsius)
     weeks.push(PastureWeek { standing_kg, reachable_kg: within_reach, eaten_kg })

@@ -11,8 +11,6 @@ const normal_celsius = [
   -17, -19, -21, -22, -23, -24, -25, -25, -24, -23, -21, -19, -17, -14, -11, -8, -5, -2, 0, 2,
 ]
 
-pub const winter_weeks = normal_celsius.size
-
 // About this share of a district's winters are dzuds.
 pub const usual_dzud_percent = 30
 

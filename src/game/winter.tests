@@ -1,5 +1,5 @@
 import ./household { first_assets, prices_in }
-import ./weather { draw, Season, winter_weeks }
+import ./weather { draw, Season }
 
 // These four households live in districts 1, 1, 2 and 2, and district 3 is a reserve.
 fn neighbors() -> List<Household> { [1, 1, 2, 2].map(home => Household(home, first_assets)) }
@@ -45,7 +45,7 @@ test "the households on a pasture eat no more than the snow leaves" (
   winter = resolve(prepared(moves), lands_for(seed))
   for at, district in winter.districts {
     campers = winter.outcomes.filter(outcome => outcome.camp == at + 1)
-    for week in 0..winter_weeks {
+    for week in 0..20 {
       PastureWeek { standing_kg, reachable_kg, eaten_kg } = district.pasture[week]
       expect campers.sum(outcome => outcome.weeks[week].grazed_kg) == eaten_kg
       expect eaten_kg
