@@ -25,3 +25,23 @@ SPEC.md is a short brief. These are the readings that were chosen.
 5. I never spend money or sell animals that I don't have, and nobody else makes my moves.
 6. No player sees the winter before it comes, and only forecasters see its signs.
 7. What has been played stays played: a past forecast or a finished winter is never rewritten.
+
+## Other rules
+- A forecaster issues at most one forecast a month for a district, and can't take it back.
+- A district counts as warned if the forecaster warned in any month of that autumn.
+- Purchases and sales are final. Animals can't be bought, so a herd that's gone stays gone.
+- A household has one pasture request at a time. It may withdraw it, or ask again after a refusal.
+- A trek costs what it did in the month of asking. The money is set aside then, and comes back if the
+  request is refused, withdrawn or still unanswered when winter comes.
+- A herd starts winter in condition 80, or 70 after a trek, and is home again by September.
+- A full pasture has 80 tonnes for each household that lives there, and a reserve has 160. It grows
+  back each summer. Each week the herds graze an even part of what's left, as far as the snow allows.
+- Each surviving animal earns 5,000 a year. A herd grows by up to 14%, by its condition in spring.
+  Half of the hay that's left spoils.
+- `worth` is cash, plus 150,000 for an animal and 400 for a kilogram of hay, in the next September.
+- Scores and results belong to the seat. An empty seat makes no moves, and whoever takes it next
+  carries on from there. A member has one seat in an exercise, and the facilitator can't play.
+- An invitation works once, for whoever has its code. A new one for that seat cancels the old.
+- Only the facilitator sees the seed, which is random unless they choose it. A player could find a
+  small one by trying it in an exercise of their own, so a real session should use a random one.
+- Deleting an account frees its seats, and deletes the exercises that it ran.
