@@ -276,6 +276,44 @@ test "a herder buys hay and sells animals at the month's prices" {
   })
 }
 
+test "each month charges the prices that it shows, in every winter" {
+  with_server(() => {
+    team = new_team()
+    Team { path, bat, .. } = team
+    months = [(500, 120_000, 800_000), (625, 100_000, 1_100_000), (800, 75_000, 1_500_000)]
+    for turn in 1..=6 {
+      (hay_kg, animal, trek) = months[(turn - 1) % 3]
+      expect bat.get(path).json_at("prices")
+        == json.object().put("hay_kg", hay_kg).put("animal", animal).put("trek", trek).finish()
+
+      var cash = bat.get("{path}/households/1").int_at("assets.cash")
+      for (route, body, gain) in [
+        ("sales", move(turn, "animals", 2), 2 * animal),
+        ("hay", move(turn, "kg", 3), -3 * hay_kg),
+        ("pasture-requests", move(turn, "district", 2), -trek),
+        ("pasture-withdrawals", at_turn(turn), trek),
+      ] {
+        cash += gain
+        expect bat.post("{path}/{route}", body).int_at("assets.cash") == cash
+      }
+
+      team.advance(turn, turn)
+    }
+  })
+}
+
+test "a trek costs what it did in the month of asking" {
+  with_server(() => {
+    team = new_team()
+    Team { path, bat, tuya, .. } = team
+    team.advance(1, 1)
+    expect bat.post("{path}/pasture-requests", move(2, "district", 2)).status() == 200
+    team.advance(2, 2)
+    expect tuya.post("{path}/pasture-answers", answer(3, 1, 2, true)).status() == 200
+    expect bat.get("{path}/households/1").int_at("assets.cash") == 900_000
+  })
+}
+
 test "only its herder moves a household, and only the facilitator sees it too" {
   with_server(() => {
     Team { path, fay, oyun, saran, .. } = new_team()

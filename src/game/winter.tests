@@ -38,6 +38,18 @@ fn make(edit household: Household, move: Move) {
   }
 }
 
+test "a full pasture has 80 tonnes for each household, and a reserve has 160" {
+  (households, grass_percent, grass_kg) = each(
+    (1, 100, 80_000),
+    (3, 100, 240_000),
+    (0, 100, 160_000),
+    (60, 135, 6_480_000),
+    (0, 65, 104_000),
+  )
+  land = Land.of(District { name: "a", households }, Weather { grass_percent, weeks: [] })
+  expect land.grass_kg == grass_kg
+}
+
 test "the households on a pasture eat no more than the snow leaves" (
   seed: Int,
   moves: List<(Position, Move)>,
