@@ -63,8 +63,8 @@ month, and the prices get worse. Money is in tögrög.
   full pasture's or less. About 30% of winters are dzuds. Little grass, much snow and cold are its
   signs, and the snow outlook is the best of them.
 - **A score** is the mean squared error (Brier score) of the forecast that stood in each district in
-  each month, from 0 to 1. Lower is better, and `silent_brier` is the one to beat. `warning` is a
-  separate flag, which is counted but not scored.
+  each month, from 0 to 1, to eight decimal places. Lower is better, and `silent_brier` is the one to
+  beat. `warning` is a separate flag, which is counted but not scored.
 
 NOTES.md has the finer rules, and the open questions.
 

@@ -448,9 +448,9 @@ test "the facilitator sees every score, and a forecaster sees their own" {
 
     // Of 18 errors, Oyun's has three of 0.1², three of 0.7², one of 0.6² and eleven of 0.3².
     scores = fay.get("{path}/scores")
-    expect scores.json_at("scores.0.brier") == "0.1583"
-      and scores.json_at("scores.0.silent_brier") == "0.2233"
-    expect scores.json_at("scores.1.brier") == "0.2233"
+    expect scores.json_at("scores.0.brier") == "0.15833333"
+      and scores.json_at("scores.0.silent_brier") == "0.22333333"
+    expect scores.json_at("scores.1.brier") == "0.22333333"
     for count in ["dzuds_warned", "dzuds_missed", "false_alarms"] {
       expect scores.int_at("scores.0.{count}") == 1
     }

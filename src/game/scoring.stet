@@ -87,13 +87,16 @@ pub fn mark(
   }
 }
 
-// A mean squared error of probabilities, from 0 for perfect to 1.
-pub type Brier = Decimal(4)
+// A mean squared error of probabilities, from 0 for perfect to 1. In the largest exercise, a lie of
+// one point is expected to cost only 0.00000016, and the rounding has to be finer than that.
+pub type Brier = Decimal(8)
 
 // Returns none if there's nothing to score yet.
 fn brier_of(total_error: Int, mark_count: Int) -> Brier? {
   if mark_count == 0 { return none }
-  Brier.units(total_error).div(mark_count * Month.all.size, :half_even)
+
+  // A squared percentage point is 0.0001.
+  Brier.units(total_error * 10_000).div(mark_count * Month.all.size, :half_even)
 }
 
 // `silent_brier` is the score of a forecaster who issued nothing, which is the one to beat. The

@@ -37,3 +37,24 @@ test "over ten winters with seven dzuds, 70 percent gets the best score of all" 
 
   expect scores[70] == 0.21 and scores.count(score => score <= scores[70]) == 1
 }
+
+// What a forecaster who believes in `belief` can expect, times 100, from saying `percent` in
+// November, beside these other marks.
+fn expected_score(belief: Percent, percent: Percent, others: List<Mark>) -> Brier {
+  forecasts = [said(:september, belief), said(:november, percent)]
+  scores = [true, false].map(was_dzud => {
+    Score.of(1, others + [mark(forecasts, 1, 1, 1, was_dzud)]).brier else panic("there are marks")
+  })
+
+  scores[0] * belief + scores[1] * (100 - belief)
+}
+
+// With four decimal places, some of these lies were rounded to a better score than the truth.
+test "a lie of one point isn't lost in the rounding, even in the largest exercise" {
+  others = List.filled(each(0, 5, 209), mark([], 1, 1, 2, false))
+  for belief in 1..100 {
+    for lie in [belief - 1, belief + 1] {
+      expect expected_score(belief, lie, others) > expected_score(belief, belief, others)
+    }
+  }
+}
