@@ -3,9 +3,8 @@ import json { Json }
 import server/http { Created, Reply, Request, Response, SignedIn }
 import server/verbs { Verbs }
 import ./access
-import ./game/exercise { Report }
 import ./game/forecasts { Forecast }
-import ./game/scoring { Mark, Score }
+import ./game/scoring { Score }
 import ./game/weather { Percent, Signs, usual_dzud_percent }
 import ./state { database }
 
@@ -56,13 +55,6 @@ fn issue(caller: SignedIn<Text>, request: Request, id: Str, new: NewForecast) ->
 
 data ScoreList is Json { scores: List<Score> }
 
-fn marks_in(report: Report, desk: Int) -> List<Mark> {
-  districts = report.winter.districts
-  List.filled_by(districts.size, at => {
-    scoring.mark(report.forecasts, desk, report.number, at + 1, districts[at].weather.is_dzud())
-  })
-}
-
 // The scores cover the winters that have been played so far.
 fn list_scores(caller: SignedIn<Text>, request: Request, id: Str) -> ScoreList {
   database.read(request, state => {
@@ -70,8 +62,6 @@ fn list_scores(caller: SignedIn<Text>, request: Request, id: Str) -> ScoreList {
     exercise = viewer.exercise(state)
     desks = viewer.desks_with_visible_scores(exercise)
     reports = List.filled_by(exercise.winters_played, at => viewer.report(state, at + 1))
-    ScoreList {
-      scores: desks.map(desk => Score.of(desk, reports.flat_map(report => marks_in(report, desk)))),
-    }
+    ScoreList { scores: desks.map(desk => Score.over(reports, desk)) }
   })
 }

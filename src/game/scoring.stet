@@ -1,10 +1,16 @@
 // How forecasts are scored. Errors are in squared percentage points, and lower is better.
 import json { Json }
 import ./calendar { Month }
+import ./exercise { Report }
 import ./forecasts { Forecast }
 import ./weather { Percent, usual_dzud_percent }
 
+part honesty
+
 pub fn squared_error(percent: Percent, was_dzud: Bool) -> Int {
+  spec gap = percent - if was_dzud { 100 } else { 0 }
+  claim result == gap * gap
+
   miss = if was_dzud { 100 - percent } else { Int(percent) }
   miss * miss
 }
@@ -57,6 +63,34 @@ fn percent_in(own: [Forecast], month: Month) -> Percent? {
   own.first_where(forecast => forecast.month == month)?.percent
 }
 
+spec fn counts_in(forecast: Forecast, forecaster: Int, district: Int, month: Month) -> Bool {
+  forecast.forecaster == forecaster
+    and forecast.district == district
+    and Int(forecast.month) <= Int(month)
+}
+
+// Whether `percent` is the latest that this forecaster had said of this district by that month, or
+// 30 if they had said nothing.
+spec fn stood(
+  percent: Int,
+  forecasts: [Forecast],
+  forecaster: Int,
+  district: Int,
+  month: Month,
+) -> Bool {
+  if every forecast in forecasts { not counts_in(forecast, forecaster, district, month) } {
+    return percent == 30
+  }
+
+  any latest in forecasts {
+    counts_in(latest, forecaster, district, month)
+      and latest.percent == percent
+      and every other in forecasts {
+        if counts_in(other, forecaster, district, month) { Int(other.month) <= Int(latest.month) }
+      }
+  }
+}
+
 // A forecast stands until the next one, and the usual rate stands before the first. So every
 // forecaster is scored on every district in every month, and can't gain by skipping the hard ones.
 pub fn mark(
@@ -67,6 +101,10 @@ pub fn mark(
   was_dzud: Bool,
 ) -> Mark {
   claim result.squared_error == result.percents.sum(percent => squared_error(percent, was_dzud))
+  claim result.winter == winter and result.district == district and result.was_dzud == was_dzud
+  claim every month: Month {
+    stood(result.percents[Int(month)], forecasts, forecaster, district, month)
+  }
 
   own = forecasts.filter(
     forecast => forecast.forecaster == forecaster and forecast.district == district
@@ -91,8 +129,16 @@ pub fn mark(
 // one point is expected to cost only 0.00000016, and the rounding has to be finer than that.
 pub type Brier = Decimal(8)
 
+// Whether a Brier with these `units` is the mean of three errors for each mark, to its last digit.
+spec fn is_mean(units: Int, total_error: Int, mark_count: Int) -> Bool {
+  2 * (units * 3 * mark_count - total_error * 10_000).abs() <= 3 * mark_count
+}
+
 // Returns none if there's nothing to score yet.
-fn brier_of(total_error: Int, mark_count: Int) -> Brier? {
+fn brier_of(total_error: Int, mark_count: Size) -> Brier? {
+  claim if result is some(brier) { is_mean(brier.units, total_error, mark_count) }
+  claim (result is none) == (mark_count == 0)
+
   if mark_count == 0 { return none }
 
   // A squared percentage point is 0.0001.
@@ -114,6 +160,12 @@ pub data Score {
 pub Score is Json { writes_null = true }
 
 pub fn Score.of(forecaster: Int, take marks: List<Mark>) -> Score {
+  claim result.forecaster == forecaster and result.marks == old marks
+  claim (result.brier is none) == result.marks.is_empty()
+  claim if result.brier is some(brier) {
+    is_mean(brier.units, result.marks.sum(each => each.squared_error), result.marks.size)
+  }
+
   silent_error =
     marks.sum(each => Month.all.size * squared_error(usual_dzud_percent, each.was_dzud))
   Score {
@@ -125,4 +177,26 @@ pub fn Score.of(forecaster: Int, take marks: List<Mark>) -> Score {
     false_alarms: marks.count(each => not each.was_dzud and each.first_warning is not none),
     marks,
   }
+}
+
+// A forecaster's score over these winters.
+pub fn Score.over(reports: [Report], forecaster: Int) -> Score {
+  // There's one mark for each district in each winter, from that winter's forecasts and weather.
+  claim result == Score.of(forecaster, result.marks)
+  claim result.marks == reports.flat_map(report => marks_in(report, forecaster))
+
+  Score.of(forecaster, reports.flat_map(report => marks_in(report, forecaster)))
+}
+
+fn marks_in(report: Report, forecaster: Int) -> List<Mark> {
+  claim result.size == report.winter.districts.size
+  claim every at, district in report.winter.districts {
+    result[at]
+      == mark(report.forecasts, forecaster, report.number, at + 1, district.weather.is_dzud())
+  }
+
+  districts = report.winter.districts
+  List.filled_by(districts.size, at => {
+    mark(report.forecasts, forecaster, report.number, at + 1, districts[at].weather.is_dzud())
+  })
 }
