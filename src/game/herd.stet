@@ -23,6 +23,19 @@ pub type Herd {
 }
   // Every animal that began the winter is alive, or died in one of its weeks.
   claim @animals + @weeks.sum(week => week.died) == @first_animals
+  // Each week's count is the one before it, less that week's deaths.
+  claim @animals == alive_in(@first_animals, @weeks, @weeks.size)
+  claim every at, week in @weeks {
+    week.animals == alive_in(@first_animals, @weeks, at) - week.died
+      and week.animals <= @first_animals
+  }
+
+// The animals that are alive as week number `at` begins, counting from 0.
+pub spec fn alive_in(first_animals: Int, weeks: [HerdWeek], at: Int) -> Int {
+  weeks.get(at - 1)?.animals else first_animals
+}
+
+pub spec fn grazed_in(weeks: [HerdWeek], at: Int) -> Int { weeks.get(at)?.grazed_kg else 0 }
 
 pub fn Herd.new(animals: Size, hay_kg: Size, condition: Percent) -> Herd {
   Herd { first_animals: animals, animals, hay_kg, condition }
@@ -30,6 +43,10 @@ pub fn Herd.new(animals: Size, hay_kg: Size, condition: Percent) -> Herd {
 
 // An animal needs 10 kg a week, and another for every 4 degrees below -20.
 pub fn need_kg(celsius: Int) -> Size { 10 + max(-20 - celsius, 0) / 4 }
+
+pub spec fn appetite_kg(animals: Int, celsius: Int) -> Int {
+  animals * if celsius < -20 { 10 + (-20 - celsius) / 4 } else { 10 }
+}
 
 // A full ration gains a point a week, and none at all loses 13.
 fn next_condition(condition: Percent, fed_kg: Size, needed_kg: Size) -> Percent {
@@ -52,7 +69,7 @@ fn deaths(animals: Size, condition: Percent) -> Size {
 pub fn Herd.live_week(edit self, offered_kg: Size, celsius: Int) {
   claim @first_animals == old @first_animals
   claim @weeks.size == (old @weeks).size + 1 and @weeks[..@weeks.size - 1] == old @weeks
-  claim @weeks[@weeks.size - 1].grazed_kg <= offered_kg
+  claim @weeks[@weeks.size - 1].grazed_kg == min(offered_kg, appetite_kg(old @animals, celsius))
   claim @hay_kg + @weeks[@weeks.size - 1].hay_fed_kg == old @hay_kg
 
   needed_kg = @animals * need_kg(celsius)

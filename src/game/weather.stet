@@ -18,6 +18,13 @@ pub data Week is Json { celsius: Int, snow_cm: Size, has_ice_crust: Bool }
 
 // The share of the grass that animals can dig down to.
 pub fn Week.reachable_percent(self) -> Percent {
+  // Each centimeter of snow hides 3 percent, and a crust hides half of what's left.
+  claim if @snow_cm >= 34 {
+    result == 0
+  } else {
+    result == (100 - 3 * @snow_cm) / if @has_ice_crust { 2 } else { 1 }
+  }
+
   under_snow = max(100 - 3 * @snow_cm, 0)
   if @has_ice_crust { under_snow / 2 } else { under_snow }
 }
