@@ -146,6 +146,10 @@ pub fn Household.stop_waiting(edit self) {
 
 // The district whose pasture the household will winter on.
 pub fn Household.camp(self) -> Int {
+  // It's away from home only at the district that it asked, and only if the answer was yes.
+  spec asked = @preparations.pasture_request
+  claim if asked?.status == :granted { result == asked?.district } else { result == @home }
+
   if @preparations.pasture_request is some(request) and request.status is :granted {
     request.district
   } else {

@@ -1,6 +1,6 @@
 // How a year ends for one household, from September to the next September.
 import json { Json }
-import ./herd { Herd, HerdWeek }
+import ./herd { alive_in, Herd, HerdWeek }
 import ./household { Assets, Household, Preparations }
 
 // What an animal earns in a year from wool, cashmere and milk, after the household's living costs.
@@ -39,6 +39,10 @@ pub fn herd_of(household: Household) -> Herd {
 // The young that are raised, less those eaten at home: up to 14 for each 100 survivors.
 fn births(herd: Herd) -> Size { herd.animals * max(herd.condition - 30, 0) / 500 }
 
+pub spec fn Outcome.alive(self, week: Int) -> Int {
+  alive_in(@animals.opening - @animals.sold, @weeks, week)
+}
+
 pub spec fn accounts_for_every_animal(outcome: Outcome, household: Household) -> Bool {
   count = outcome.animals
   count.opening == household.opening.animals
@@ -46,6 +50,7 @@ pub spec fn accounts_for_every_animal(outcome: Outcome, household: Household) ->
     and count.died == outcome.weeks.sum(week => week.died)
     and count.closing == outcome.closing.animals
     and count.opening + count.born == count.sold + count.died + count.closing
+    and every at, week in outcome.weeks { week.animals == outcome.alive(at) - week.died }
 }
 
 // `herd` is the household's herd at the end of winter. Half of any hay that's left spoils.
@@ -54,6 +59,7 @@ pub fn after_summer(household: Household, herd: Herd) -> Outcome {
     == household.opening.animals - household.preparations.animals_sold
   claim accounts_for_every_animal(result, household)
   claim result.camp == household.camp() and result.weeks == herd.weeks
+  claim result.preparations == household.preparations
 
   born = births(herd)
   closing = Assets {

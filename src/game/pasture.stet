@@ -133,22 +133,23 @@ proof fn week_is_kept(before: [Herd], herds: [Herd], week: Int, reachable: Int, 
   prove herds.sum(each => alive(each, week)) == before.sum(each => alive(each, week))
 }
 
+// Whether each herd had its ration in every week of this weather, and what the pasture lost is what
+// the herds' own records say they ate.
+pub spec fn is_grazing_in(grazing: Grazing, weather: [Week]) -> Bool {
+  grazing.weeks.size == weather.size
+    and every herd in grazing.herds { herd.weeks.size == weather.size }
+    and every at, week in grazing.weeks {
+      are_fed(grazing.herds, at, week.reachable_kg, weather[at].celsius)
+        and grazing.herds.sum(herd => grazed_in(herd.weeks, at)) == week.eaten_kg
+    }
+}
+
 // Takes the herds through the winter, on a pasture that begins with `grass_kg`.
 pub fn graze(take herds: List<Herd>, grass_kg: Size, weather: [Week]) -> Grazing {
   require every herd in herds { herd.weeks.is_empty() }
   claim result.herds.size == (old herds).size
   claim is_pasture_of(result.weeks, grass_kg, weather)
-
-  // What the pasture lost in each week is what the herds' own records say they ate.
-  claim every at, week in result.weeks {
-    result.herds.sum(herd => grazed_in(herd.weeks, at)) == week.eaten_kg
-  }
-
-  claim every at, week in result.weeks {
-    are_fed(result.herds, at, week.reachable_kg, weather[at].celsius)
-  }
-
-  claim every herd in result.herds { herd.weeks.size == weather.size }
+  claim is_grazing_in(result, weather)
 
   // No animal changes herds.
   claim every at, herd in result.herds { herd.first_animals == (old herds)[at].first_animals }

@@ -1,10 +1,14 @@
 // Resolves one winter for every district and household.
-import ./herd { Herd }
+import ./herd { grazed_in, Herd }
 import ./household { Household, Preparations }
 import ./outcome { accounts_for_every_animal, after_summer, herd_of, Outcome }
-import ./pasture { graze, Grazing, PastureWeek }
+import ./pasture {
+  alive, are_fed, graze, Grazing, is_grazing_in, is_pasture_of, PastureWeek, ration_kg,
+}
 import ./setup { District }
-import ./weather { Weather }
+import ./weather { Weather, Week }
+
+part wintering
 
 // A full pasture has this much for each household that lives there, which feeds a herd of 200
 // through an ordinary winter. A reserve has as much as a district of two households.
@@ -34,8 +38,13 @@ fn graze_district(households: [Household], district: Int, land: Land) -> Grazing
     if household.camp() == district {
       result.herds[at].first_animals
         == household.opening.animals - household.preparations.animals_sold
+    } else {
+      result.herds[at].first_animals == 0
     }
   }
+
+  claim is_pasture_of(result.weeks, land.grass_kg, land.weather.weeks)
+  claim is_grazing_in(result, land.weather.weeks)
 
   herds = households.map(household => if household.camp() == district {
     herd_of(household)
@@ -50,6 +59,10 @@ fn graze_district(households: [Household], district: Int, land: Land) -> Grazing
 fn outcome_at(households: [Household], at: Size, lands: [Land]) -> Outcome {
   require at < households.size
   claim accounts_for_every_animal(result, households[at])
+  claim result.camp == households[at].camp() and 1 <= result.camp <= lands.size
+  claim result.preparations == households[at].preparations
+  claim result.weeks
+    == graze_district(households, result.camp, lands[result.camp - 1]).herds[at].weeks
 
   camp = households[at].camp()
   after_summer(households[at], graze_district(households, camp, lands[camp - 1]).herds[at])
@@ -77,6 +90,8 @@ pub fn resolve(households: [Household], lands: [Land]) -> Winter {
     accounts_for_every_animal(result.outcomes[at], household)
   }
 
+  claim is_winter_on(result, households, lands)
+
   // What happened and each replay are the same calculation on the same lands, which are reported.
   claim result.unprepared.size == households.size and result.districts.size == lands.size
   claim every at, land in lands { result.districts[at].weather == land.weather }
@@ -90,7 +105,7 @@ pub fn resolve(households: [Household], lands: [Land]) -> Winter {
     if household.preparations == Preparations {} { result.unprepared[at] == result.outcomes[at] }
   }
 
-  Winter {
+  winter = Winter {
     districts: List.filled_by(lands.size, at => DistrictWinter {
       weather: lands[at].weather,
       pasture: graze_district(households, at + 1, lands[at]).weeks,
@@ -101,4 +116,14 @@ pub fn resolve(households: [Household], lands: [Land]) -> Winter {
       at => outcome_at(without_preparations(households, at), at, lands),
     ),
   }
+
+  prove every at, district in winter.districts {
+    wintered_on(winter.outcomes, at + 1, district.pasture, district.weather.weeks)
+  } by {
+    spec grazing = graze_district(households, at + 1, lands[at])
+    prove has_herds_of(grazing, winter.outcomes, at + 1)
+    campers_are_the_herds(grazing, winter.outcomes, at + 1, lands[at].weather.weeks)
+  }
+
+  winter
 }
