@@ -5,6 +5,7 @@ import server/access_test { Customer }
 import server/request_search
 import server/scenarios { Reply, TestClient, anonymous, as_user, becomes_true, day, wait }
 import server/two_worlds
+import ./game/weather
 
 with scenarios
 
@@ -225,6 +226,49 @@ test "forecasters see the signs so far, and herders see none" {
     october = oyun.get("{path}/signs")
     expect october.int_at("districts.0.signs.size") == 2
     expect october.json_at("districts.0.signs.0") == september.json_at("districts.0.signs.0")
+  })
+}
+
+test "the signs that are served for a district are those of the winter that's then played there" {
+  with_server(() => {
+    team = new_team()
+    Team { path, oyun, tuya, .. } = team
+    for winter in 1..=2 {
+      seasons = weather.draw(7, winter, 3)
+      for month in 1..=3 {
+        served = oyun.get("{path}/signs")
+        for at, season in seasons {
+          expect served.int_at("districts.{at}.district") == at + 1
+          expect served.json_at("districts.{at}.signs") == json.encode(season.signs[..month])
+        }
+
+        // Tuya leaves Khovd for the reserve, and her weeks have to show its weather.
+        turn = 3 * (winter - 1) + month
+        if month == 1 {
+          expect tuya.post("{path}/pasture-requests", move(turn, "district", 3)).status() == 200
+          expect team.fay.post("{path}/pasture-answers", answer(turn, 3, 3, true)).status() == 200
+        }
+
+        team.advance(turn, turn)
+      }
+
+      played = oyun.get("{path}/winters/{winter}")
+      replay = team.fay.get("{path}/winters/{winter}/replays/3")
+      for at, season in seasons {
+        expect played.int_at("districts.{at}.grass_percent") == season.weather.grass_percent
+        expect played.json_at("districts.{at}.was_dzud") == "{season.weather.is_dzud()}"
+      }
+
+      for week in 0..20 {
+        weathers = seasons.map(season => json.encode(season.weather.weeks[week]))
+        for at in 0..3 {
+          expect played.json_at("districts.{at}.weeks.{week}.weather") == weathers[at]
+        }
+
+        expect replay.json_at("with_preparations.weeks.{week}.weather") == weathers[2]
+        expect replay.json_at("without_preparations.weeks.{week}.weather") == weathers[1]
+      }
+    }
   })
 }
 

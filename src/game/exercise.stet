@@ -5,8 +5,8 @@ import ./forecasts { Bulletin, Forecast }
 import ./household { Amount, first_assets, Household, prices_in }
 import ./refusal { Refusal }
 import ./setup { Seed, Setup }
-import ./weather { Percent, Season, Signs }
-import ./winter { Land, resolve, Winter }
+import ./weather { foretell, Percent, Season, Signs }
+import ./winter { is_winter_on, Land, resolve, Winter }
 
 // The seed gives away every winter, so only the facilitator may be shown it.
 pub type Exercise {
@@ -64,8 +64,24 @@ fn Exercise.coming_seasons(self) -> List<Season> {
   weather.draw(@seed, @winters_played + 1, @setup.districts.size)
 }
 
+fn Exercise.coming_lands(self) -> List<Land> {
+  claim result.size == @setup.districts.size
+  claim every at, district in @setup.districts {
+    result[at] == Land.of(district, @coming_seasons()[at].weather)
+  }
+
+  seasons = @coming_seasons()
+  List.filled_by(seasons.size, at => Land.of(@setup.districts[at], seasons[at].weather))
+}
+
 // For each district, the signs of the coming winter that have appeared so far.
 pub fn Exercise.signs(self) -> List<List<Signs>> {
+  claim succeeds == (@winters_played < @setup.winters)
+  claim if succeeds {
+    result.size == @setup.districts.size
+      and every at, signs in result { signs == @coming_seasons()[at].signs[..Int(@month) + 1] }
+  }
+
   turn = @turn() else fail Refusal.finished
   @coming_seasons().map(season => copy season.signs[..Int(turn.month) + 1])
 }
@@ -115,6 +131,11 @@ pub fn Exercise.answer_request(edit self, turn: Int, guest: Int, district: Int, 
 // Ends the turn. November's end brings the winter, whose report this returns, and then the next
 // September.
 pub fn Exercise.advance(edit self, turn: Int) -> Report? {
+  claim if succeeds { (result is not none) == (old @month is :november) }
+  claim if succeeds and result is some(report) {
+    is_winter_on(report.winter, old @households, (old self).coming_lands())
+  }
+
   @must_be_at(turn)
   if @month.next() is some(next) {
     @month = next
@@ -125,6 +146,7 @@ pub fn Exercise.advance(edit self, turn: Int) -> Report? {
 }
 
 fn Exercise.play_winter(edit self) -> Report {
+  claim is_winter_on(result.winter, old @households, (old self).coming_lands())
   claim @households.size == (old @households).size
   claim every at, household in @households {
     count = result.winter.outcomes[at].animals
@@ -132,15 +154,16 @@ fn Exercise.play_winter(edit self) -> Report {
       == (old @households)[at].preparations.animals_sold + count.died + household.opening.animals
   }
 
-  seasons = @coming_seasons()
-  lands = List.filled_by(seasons.size, at => Land.of(@setup.districts[at], seasons[at].weather))
+  lands = @coming_lands()
   for edit household in @households { household.stop_waiting() }
+  prove every at, household in @households { household.camp() == (old @households)[at].camp() }
   report = Report {
     number: @winters_played + 1,
     forecasts: @bulletin.forecasts,
     winter: resolve(@households, lands),
   }
 
+  prove is_winter_on(report.winter, old @households, lands)
   for at, edit household in @households {
     household = Household(household.home, report.winter.outcomes[at].closing)
   }
@@ -149,4 +172,29 @@ fn Exercise.play_winter(edit self) -> Report {
   @month = :september
   @bulletin = Bulletin()
   report
+}
+
+// The signs that a district shows in one month are those of the winter that's then played there,
+// whatever the players do meanwhile. The server doesn't call this.
+pub fn signs_foretell_the_winter(
+  earlier: Exercise,
+  edit later: Exercise,
+  turn: Int,
+) -> ProofOnly<Bool> fails nothing {
+  claim result
+
+  is_same_autumn = later.seed == earlier.seed
+    and later.setup == earlier.setup
+    and later.winters_played == earlier.winters_played
+  if not is_same_autumn { return proof_only(true) }
+  signs = earlier.signs() catch _ { return proof_only(true) }
+  ended = later.advance(turn) catch _ { return proof_only(true) }
+  report = ended else return proof_only(true)
+  proof_only(
+    signs.size == report.winter.districts.size and every at,
+    district in report.winter.districts {
+      district.weather == earlier.coming_seasons()[at].weather
+        and foretell(signs[at], district.weather)
+    },
+  )
 }

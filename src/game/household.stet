@@ -139,6 +139,8 @@ pub fn Household.hear_answer(edit self, district: Int, is_granted: Bool) {
 
 // Winter has come, so a household that's still waiting stays at home and keeps its money.
 pub fn Household.stop_waiting(edit self) {
+  claim @camp() == (old self).camp()
+
   if edit @preparations.pasture_request is some(request) and request.status is :asked {
     request.status = :unanswered
   }

@@ -47,8 +47,25 @@ pub data Signs is Json { month: Month, grass_percent: Int, snow_percent: Int, ce
 // `signs` has an item for each month.
 pub data Season { weather: Weather, signs: List<Signs> }
 
+// Whether these are the signs of this weather, month by month. The survey of the grass and the
+// outlook for cold are off by no more than that month's error. A week strays up to 5 degrees more.
+pub spec fn foretell(signs: [Signs], weather: Weather) -> Bool {
+  weather.weeks.size == 20 and every at, sign in signs {
+    Int(sign.month) == at
+      and (sign.grass_percent - weather.grass_percent).abs() <= 15 - 5 * at
+      and every i, week in weather.weeks {
+        (week.celsius - normal_celsius[i] - sign.celsius_anomaly).abs() <= 5 + 8 - 2 * at
+      }
+  }
+}
+
 // Returns each district's season. Half of a district's harshness is shared by the whole country.
 pub fn draw(seed: Int, winter: Int, district_count: Size) -> List<Season> {
+  claim result.size == district_count
+  claim every season in result {
+    season.signs.size == 3 and foretell(season.signs, season.weather)
+  }
+
   var rng = random.stream(seed, winter), seasons = List<Season>()
   nationwide = rng.between(0, 100)
   for _ in 0..district_count {
@@ -70,6 +87,8 @@ table sign_errors(month: Month) -> (Int, Int, Int) {
 }
 
 fn draw_season(edit rng: Rng, harshness: Percent) -> Season {
+  claim result.signs.size == 3 and foretell(result.signs, result.weather)
+
   // A dry summer tends to come before a hard winter.
   grass_percent = 120 - harshness * 2 / 5 + noise(edit rng, 15)
   celsius_anomaly = (50 - harshness) / 8
@@ -88,6 +107,11 @@ fn draw_season(edit rng: Rng, harshness: Percent) -> Season {
 }
 
 fn draw_weeks(edit rng: Rng, harshness: Percent, celsius_anomaly: Int) -> List<Week> {
+  claim result.size == 20
+  claim every i, week in result {
+    (week.celsius - normal_celsius[i] - celsius_anomaly).abs() <= 5
+  }
+
   var weeks = List<Week>(), snow_cm = 0, crust_weeks_left = 0
   for normal in normal_celsius {
     celsius = normal + celsius_anomaly + noise(edit rng, 5)
