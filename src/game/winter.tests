@@ -1,4 +1,4 @@
-import ./household { first_assets, prices_in }
+import ./household { Assets, first_assets, prices_in }
 import ./weather { draw, Season }
 
 // These four households live in districts 1, 1, 2 and 2, and district 3 is a reserve.
@@ -98,6 +98,67 @@ test "a replay is the winter that would have been played without that household'
   others_moves = moves.filter(((mover, _)) => mover != at)
   expect resolve(prepared(moves), lands_for(seed)).unprepared[at]
     == resolve(prepared(others_moves), lands_for(seed)).outcomes[at]
+}
+
+// A plain model of a year. It calls none of the game's code, so that a slip there shows up here.
+data ModelHerd { camp: Int, animals: Int, hay_kg: Int, cash: Int, condition: Int }
+
+fn ModelHerd.of(household: Household) -> ModelHerd {
+  (opening, done) = (household.opening, household.preparations)
+  trek = if done.pasture_request?.status == :granted { done.pasture_request } else { none }
+  ModelHerd {
+    camp: trek?.district else household.home,
+    animals: opening.animals - done.animals_sold,
+    hay_kg: opening.hay_kg + done.hay_bought_kg,
+    cash: opening.cash + done.sale_income - done.hay_cost - (trek?.trek_cost else 0),
+    condition: if trek is none { 80 } else { 70 },
+  }
+}
+
+fn ModelHerd.feed(edit self, grazed_kg: Int, needed_kg: Int) {
+  short_kg = max(needed_kg - grazed_kg - @hay_kg, 0)
+  @hay_kg = max(@hay_kg - (needed_kg - grazed_kg), 0)
+
+  // It loses a point for each 8 percent, or part of that, that it goes short.
+  var lost = 0
+  while 8 * lost * needed_kg < 100 * short_kg { lost += 1 }
+  @condition = (@condition + if lost == 0 { 1 } else { -lost }).clamp(0, 100)
+  if @condition < 40 { @animals = @animals * (360 + @condition) / 400 }
+}
+
+// What each household has in the next September.
+fn model_year(households: [Household], seasons: [Season]) -> List<Assets> {
+  var herds = households.map(household => ModelHerd.of(household))
+  for at, season in seasons {
+    var grass_kg = 1_600 * season.weather.grass_percent
+    for number, week in season.weather.weeks {
+      open_percent = max(100 - 3 * week.snow_cm, 0) / if week.has_ice_crust { 2 } else { 1 }
+      reachable_kg = grass_kg * open_percent / (100 * (20 - number))
+      crowd = herds.filter(herd => herd.camp == at + 1).sum(herd => herd.animals)
+      for edit herd in herds {
+        if herd.camp != at + 1 or herd.animals == 0 { continue }
+        needed_kg = herd.animals * max(10, (20 - week.celsius) / 4)
+        grazed_kg = min(reachable_kg * herd.animals / crowd, needed_kg)
+        grass_kg -= grazed_kg
+        herd.feed(grazed_kg, needed_kg)
+      }
+    }
+  }
+
+  herds.map(herd => Assets {
+    animals: herd.animals * (470 + max(herd.condition, 30)) / 500,
+    hay_kg: herd.hay_kg / 2,
+    cash: herd.cash + 5_000 * herd.animals,
+  })
+}
+
+test "a year and its replays end as the model says" (seed: Int, moves: List<(Position, Move)>) {
+  (winter, seasons) = (resolve(prepared(moves), lands_for(seed)), draw(seed, 1, 3))
+  expect winter.outcomes.map(outcome => outcome.closing) == model_year(prepared(moves), seasons)
+  for at, replay in winter.unprepared {
+    others_moves = moves.filter(((mover, _)) => mover != at)
+    expect replay.closing == model_year(prepared(others_moves), seasons)[at]
+  }
 }
 
 // The rest of these tests check that the exercise is worth playing, over many winters.
