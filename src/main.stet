@@ -20,8 +20,13 @@ import ./players
 import ./results
 import ./state { database }
 
-// An exercise's rows can only be read for someone who has a seat in it.
-claim never uses private_rows.read_as except [access.viewer_for, access.writer_for]
+// An exercise's rows can only be read for someone who has a seat in it, and by the rules, which
+// show them to nobody.
+claim never uses private_rows.read_as except [
+  access.viewer_for,
+  access.writer_for,
+  state.State.rules,
+]
 
 fn add_routes(edit router: http.Router<Text>) {
   accounts.add_routes(edit router)

@@ -3,6 +3,7 @@ import sha256
 import server/private_rows { Private, Reader }
 import server/saved_state { Tx }
 import server/store
+import ./fair_play
 import ./game/exercise { Exercise, Report }
 
 const max_exercises = 50
@@ -133,6 +134,21 @@ pub fn State.remove_member(edit self, edit tx: Tx, _member_id: Str) {
   for key in @players.all_with_key(it => it.member, tx.user_id).keys() { @players.remove(key) }
 }
 
+// Whether `rule` holds of a stored exercise that was edited. One that was created or deleted
+// passes.
+fn if_edited(
+  was: Private<Exercise>?,
+  now: Private<Exercise>?,
+  reader: Reader,
+  rule: fn(Exercise, Exercise) -> Bool,
+) -> Bool {
+  stored_before = was else return true
+  stored_after = now else return true
+  stored_before.read(reader) is some(earlier)
+    and stored_after.read(reader) is some(later)
+    and rule(earlier, later)
+}
+
 pub State is saved_state.Stored {
   keeps_members = true
 
@@ -150,6 +166,32 @@ pub State is saved_state.Stored {
       "only its players change an exercise, and only its facilitator deletes it",
       by_its_players,
     )
+
+    is_set = exercises.all_changes(before.exercises, (id, was, now) => {
+      if_edited(was, now, private_rows.read_as(id), fair_play.keeps_its_setup)
+    })
+
+    kept_set = tx.keeps_rule("an exercise's setup and seed never change", is_set)
+    proved require kept_set
+
+    in_order = exercises.all_changes(before.exercises, (id, was, now) => {
+      if_edited(was, now, private_rows.read_as(id), (earlier, later) => {
+        fair_play.ends_turns_in_order(earlier, later, before.seat_of(id, tx.user_id))
+      })
+    })
+
+    kept_in_order = tx.keeps_rule("only the facilitator ends a turn, one at a time", in_order)
+    proved require kept_in_order
+
+    own_forecasts = exercises.all_changes(before.exercises, (id, was, now) => {
+      if_edited(was, now, private_rows.read_as(id), (earlier, later) => {
+        fair_play.only_adds_own_forecasts(earlier, later, before.seat_of(id, tx.user_id))
+      })
+    })
+
+    kept_own_forecasts =
+      tx.keeps_rule("a forecast comes from its own desk, and is final", own_forecasts)
+    proved require kept_own_forecasts
 
     is_final = reports.all_changes(before.reports, ((id, _), was, now) => {
       before.seat_of(id, tx.user_id) == :facilitator

@@ -1,12 +1,25 @@
 // These tests break each rule in `State.rules` on purpose. The routes never do, so nothing else
 // would notice if a rule were weakened or removed.
+import ./game/refusal { Refusal }
 import ./game/setup { District, Setup }
 import ./game/winter { Winter }
 
-fn stored_exercise(name: Str) -> Private<Exercise> {
-  districts: List<District> = [District { name: "Uvs", households: 2 }]
-  Private("drill", Exercise(Setup { name, winters: 2, forecasters: 1, districts }, 1))
+// Households 1 and 2 live in Uvs, and household 3 in Khovd.
+fn drill(winters: Int = 2, seed: Int = 1) -> Exercise {
+  districts: List<District> = [
+    District { name: "Uvs", households: 2 },
+    District { name: "Khovd", households: 1 },
+  ]
+  Exercise(Setup { name: "Drill", winters, forecasters: 2, districts }, seed)
 }
+
+fn after_moves(moves: fn(edit Exercise) fails Refusal) -> Exercise {
+  var exercise = drill()
+  moves(edit exercise) catch refused { panic("a move was refused: {refused}") }
+  exercise
+}
+
+fn stored(take exercise: Exercise) -> Private<Exercise> { Private("drill", exercise) }
 
 fn stored_report(number: Int) -> Private<Report> {
   Private("drill", Report {
@@ -24,7 +37,7 @@ fn seat(edit state: State, member_id: Str, place: Seat) {
 // and there's an invitation to household 2.
 fn is_allowed(user_id: Str, make_edit: fn(edit State)) -> Bool {
   var before = State {}
-  before.exercises.put("drill", stored_exercise("Drill"))
+  before.exercises.put("drill", stored(drill()))
   seat(edit before, "fay", :facilitator)
   seat(edit before, "bat", :herder(1))
   before.reports.put(("drill", 1), stored_report(1))
@@ -37,10 +50,11 @@ fn is_allowed(user_id: Str, make_edit: fn(edit State)) -> Bool {
 
 test "only its players change an exercise, and only its facilitator deletes it" {
   user = each("fay", "bat", "stranger")
-  expect is_allowed(user, state => state.exercises.put("drill", stored_exercise("Changed")))
+  sold = after_moves(exercise => exercise.sell(1, 1, 5))
+  expect is_allowed(user, state => state.exercises.put("drill", stored(sold)))
     == (user != "stranger")
   expect is_allowed(user, state => state.exercises.remove("drill")) == (user == "fay")
-  expect not is_allowed(user, state => state.exercises.put("unrun", stored_exercise("Drill")))
+  expect not is_allowed(user, state => state.exercises.put("unrun", stored(drill())))
 }
 
 test "members take seats by invitation, and only the facilitator unseats another" {
@@ -66,7 +80,7 @@ test "only the facilitator ends a winter, and its report lasts as long as the ex
 
 test "a removed facilitator's exercise leaves no rows behind" {
   var state = State {}, tx = saved_state.fake_tx("fay", Moment.epoch())
-  state.exercises.put("drill", stored_exercise("Drill"))
+  state.exercises.put("drill", stored(drill()))
   state.reports.put(("drill", 1), stored_report(1))
   state.invite("drill", :herder(2), "code")
   seat(edit state, "fay", :facilitator)
@@ -77,4 +91,65 @@ test "a removed facilitator's exercise leaves no rows behind" {
       + state.players.size()
       + state.invitations.size()
     == 0
+}
+
+const team: List<(Text, Seat)> = [
+  ("fay", :facilitator),
+  ("oyun", :forecaster(1)),
+  ("dorj", :forecaster(2)),
+  ("bat", :herder(1)),
+  ("saran", :herder(2)),
+  ("tuya", :herder(3)),
+]
+
+// The players whom the rules let replace `was` with `now`, in one write.
+fn who_may(was: Exercise, now: Exercise) -> List<Text> {
+  var before = State {}
+  before.exercises.put("drill", stored(was))
+  for (member_id, place) in team { seat(edit before, member_id, place) }
+  team.map(((member_id, _)) => member_id).filter(member_id => {
+    var after = copy before, tx = saved_state.fake_tx(member_id, Moment.epoch())
+    after.exercises.put("drill", stored(now))
+    saved_state.run_rules(before, after, edit tx)
+    tx.broken_rule is none
+  })
+}
+
+fn end_turns(edit exercise: Exercise, first: Int, last: Int) {
+  for turn in first..=last { _ = exercise.advance(turn) }
+}
+
+fn at_turn(turn: Int) -> Exercise {
+  after_moves(exercise => end_turns(edit exercise, 1, turn - 1))
+}
+
+test "an exercise's setup and seed never change" {
+  expect who_may(drill(), each(drill(winters: 3), drill(seed: 2))) == []
+}
+
+test "only the facilitator ends a turn, one at a time" {
+  expect who_may(at_turn(1), at_turn(2)) == ["fay"]
+  expect who_may(at_turn(5), at_turn(6)) == ["fay"]
+  (from, to) = each((1, 3), (2, 1), (2, 4), (4, 3), (7, 6))
+  expect who_may(at_turn(from), at_turn(to)) == []
+}
+
+fn with_forecast(forecaster: Int, percent: Int) -> Exercise {
+  after_moves(exercise => { _ = exercise.forecast(1, forecaster, 1, percent, false) })
+}
+
+test "a forecast comes from its own desk, and is final" {
+  expect who_may(drill(), with_forecast(1, 80)) == ["oyun"]
+  expect who_may(drill(), with_forecast(2, 80)) == ["dorj"]
+  expect who_may(with_forecast(1, 80), each(drill(), with_forecast(1, 20), with_forecast(2, 80)))
+    == []
+}
+
+test "a forecast can't be backdated" {
+  backdated = after_moves(exercise => {
+    _ = exercise.forecast(1, 1, 1, 80, false)
+    end_turns(edit exercise, 1, 1)
+  })
+
+  expect who_may(at_turn(2), backdated) == []
 }

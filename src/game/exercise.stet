@@ -13,7 +13,7 @@ pub type Exercise {
   pub readonly setup: Setup,
   pub readonly seed: Seed,
   pub readonly winters_played: Size = 0,
-  month: Month = :september,
+  pub readonly month: Month = :september,
   pub readonly bulletin: Bulletin = Bulletin(),
   pub readonly households: List<Household>,
 }
@@ -146,6 +146,8 @@ pub fn Exercise.advance(edit self, turn: Int) -> Report? {
 }
 
 fn Exercise.play_winter(edit self) -> Report {
+  claim @setup == old @setup and @seed == old @seed
+  claim @winters_played == old @winters_played + 1 and @month is :september
   claim is_winter_on(result.winter, old @households, (old self).coming_lands())
   claim @households.size == (old @households).size
   claim every at, household in @households {
