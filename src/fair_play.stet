@@ -2,6 +2,7 @@
 // exercise as it `was` and as it is `now`. They don't call the moves in game/, so that a slip in a
 // move isn't repeated here.
 import ./game/exercise { Exercise }
+import ./game/household { Household, PastureRequest, Preparations, Prices, prices_in }
 import ./state { Seat }
 
 fn turns_ended(exercise: Exercise) -> Int { 3 * exercise.winters_played + Int(exercise.month) }
@@ -30,4 +31,49 @@ pub fn only_adds_own_forecasts(was: Exercise, now: Exercise, seat: Seat?) -> Boo
         or other.month != new.month
     })
   }
+}
+
+// Within an autumn, a household is changed only by its own herder's moves, or by an answer to its
+// request. What it began the autumn with never changes.
+pub fn only_moves_own_household(was: Exercise, now: Exercise, seat: Seat?) -> Bool {
+  if now.winters_played != was.winters_played { return true }
+  now.households.size == was.households.size and every at, earlier in was.households {
+    later = now.households[at]
+    later.home == earlier.home
+      and later.opening == earlier.opening
+      and (later.preparations == earlier.preparations
+        or (seat == :herder(at + 1)
+          and are_own_moves(earlier, later.preparations, prices_in(was.month)))
+        or is_answer(was, earlier.preparations, later.preparations, seat))
+  }
+}
+
+// Trades are final, and at this month's prices. A herder may ask or withdraw, but not answer.
+fn are_own_moves(household: Household, now: Preparations, prices: Prices) -> Bool {
+  was = household.preparations
+  sold = i128(now.animals_sold - was.animals_sold)
+  bought_kg = i128(now.hay_bought_kg - was.hay_bought_kg)
+  is_fair_trade = sold >= 0
+    and now.sale_income - was.sale_income == sold * prices.animal
+    and bought_kg >= 0
+    and now.hay_cost - was.hay_cost == bought_kg * prices.hay_kg
+  request = now.pasture_request else return is_fair_trade
+  is_fair_trade
+    and (was.pasture_request == request
+      or (request.status is :asked
+        and request.trek_cost == prices.trek
+        and request.district != household.home))
+}
+
+// Whether all that changed is that a waiting request was answered, by a host or the facilitator.
+fn is_answer(exercise: Exercise, was: Preparations, now: Preparations, seat: Seat?) -> Bool {
+  asked = was.pasture_request else return false
+  status = now.pasture_request?.status else return false
+  is_host = seat is some(:herder(number))
+    and 1 <= number <= exercise.households.size
+    and exercise.households[number - 1].home == asked.district
+  (is_host or seat == :facilitator)
+    and asked.status is :asked
+    and status is :granted | :refused
+    and now == Preparations { ..was, pasture_request: PastureRequest { ..asked, status } }
 }

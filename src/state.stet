@@ -193,6 +193,16 @@ pub State is saved_state.Stored {
       tx.keeps_rule("a forecast comes from its own desk, and is final", own_forecasts)
     proved require kept_own_forecasts
 
+    own_moves = exercises.all_changes(before.exercises, (id, was, now) => {
+      if_edited(was, now, private_rows.read_as(id), (earlier, later) => {
+        fair_play.only_moves_own_household(earlier, later, before.seat_of(id, tx.user_id))
+      })
+    })
+
+    kept_own_moves =
+      tx.keeps_rule("only its herder moves a household, and only its hosts answer it", own_moves)
+    proved require kept_own_moves
+
     is_final = reports.all_changes(before.reports, ((id, _), was, now) => {
       before.seat_of(id, tx.user_id) == :facilitator
         and (was is none or (now is none and not exercises.has(id)))

@@ -50,8 +50,13 @@ fn is_allowed(user_id: Str, make_edit: fn(edit State)) -> Bool {
 
 test "only its players change an exercise, and only its facilitator deletes it" {
   user = each("fay", "bat", "stranger")
-  sold = after_moves(exercise => exercise.sell(1, 1, 5))
-  expect is_allowed(user, state => state.exercises.put("drill", stored(sold)))
+  changed = after_moves(exercise => if user == "fay" {
+    end_turns(edit exercise, 1, 1)
+  } else {
+    exercise.sell(1, 1, 5)
+  })
+
+  expect is_allowed(user, state => state.exercises.put("drill", stored(changed)))
     == (user != "stranger")
   expect is_allowed(user, state => state.exercises.remove("drill")) == (user == "fay")
   expect not is_allowed(user, state => state.exercises.put("unrun", stored(drill())))
@@ -152,4 +157,67 @@ test "a forecast can't be backdated" {
   })
 
   expect who_may(at_turn(2), backdated) == []
+}
+
+type Move = buy_hay | sell | ask
+
+fn make(edit exercise: Exercise, turn: Int, household: Int, move: Move) {
+  match move {
+    :buy_hay => exercise.buy_hay(turn, household, 100)
+    :sell => exercise.sell(turn, household, 5)
+    :ask => exercise.ask_for_pasture(turn, household, 2)
+  }
+}
+
+test "only its herder moves a household, and only a request can be taken back" {
+  (move, (household, herder)) = (each(Move.all), each((1, "bat"), (2, "saran")))
+  moved = after_moves(exercise => make(edit exercise, 1, household, move))
+  expect who_may(drill(), moved) == [herder]
+  expect who_may(moved, drill()) == if move is :ask { [herder] } else { [] }
+}
+
+test "a herder's own move doesn't cover another in the same write" {
+  both = after_moves(exercise => {
+    exercise.sell(1, 1, 5)
+    make(edit exercise, 1, 2, each(Move.all))
+  })
+
+  expect who_may(drill(), both) == []
+}
+
+test "a move in October can't have September's price" {
+  backdated = after_moves(exercise => {
+    make(edit exercise, 1, 1, each(Move.all))
+    end_turns(edit exercise, 1, 1)
+  })
+
+  expect who_may(at_turn(2), backdated) == []
+}
+
+fn answered(is_granted: Bool) -> Exercise {
+  after_moves(exercise => {
+    exercise.ask_for_pasture(1, 1, 2)
+    exercise.answer_request(1, 1, 2, is_granted)
+  })
+}
+
+test "only its hosts or the facilitator answer a request, and only once" {
+  asked = after_moves(exercise => exercise.ask_for_pasture(1, 1, 2))
+  is_granted = each(true, false)
+  expect who_may(asked, answered(is_granted)) == ["fay", "tuya"]
+  expect who_may(drill(), answered(is_granted)) == []
+  expect who_may(answered(not is_granted), answered(is_granted)) == []
+
+  var robbed = answered(is_granted)
+  robbed.sell(1, 1, 5)
+  expect who_may(asked, robbed) == []
+}
+
+test "what a household began the autumn with doesn't change" {
+  richer = after_moves(exercise => {
+    exercise.sell(1, 1, 100)
+    end_turns(edit exercise, 1, 3)
+  })
+
+  expect who_may(at_turn(4), richer) == []
 }
