@@ -1,7 +1,7 @@
 // How one write may change an exercise. `State.rules` applies these to every write, given the
 // exercise as it `was` and as it is `now`. They don't call the moves in game/, so that a slip in a
 // move isn't repeated here.
-import ./game/exercise { Exercise }
+import ./game/exercise { Exercise, Report }
 import ./game/household { Household, PastureRequest, Preparations, Prices, prices_in }
 import ./state { Seat }
 
@@ -76,4 +76,29 @@ fn is_answer(exercise: Exercise, was: Preparations, now: Preparations, seat: Sea
     and asked.status is :asked
     and status is :granted | :refused
     and now == Preparations { ..was, pasture_request: PastureRequest { ..asked, status } }
+}
+
+// When a winter is played, its report has the forecasts and preparations as they stood, and each
+// household starts the next autumn with just what the report leaves it.
+pub fn is_reported(was: Exercise, now: Exercise, report: Report) -> Bool {
+  outcomes = report.winter.outcomes
+  report.number == now.winters_played
+    and report.forecasts == was.bulletin.forecasts
+    and now.bulletin.forecasts.is_empty()
+    and outcomes.size == was.households.size
+    and outcomes.size == now.households.size
+    and every at, outcome in outcomes {
+      (earlier, later) = (was.households[at], now.households[at])
+      outcome.animals.opening == earlier.opening.animals
+        and outcome.preparations == when_winter_comes(earlier.preparations)
+        and later.home == earlier.home
+        and later.opening == outcome.closing
+        and later.preparations == Preparations {}
+    }
+}
+
+fn when_winter_comes(done: Preparations) -> Preparations {
+  request = done.pasture_request else return done
+  if request.status is not :asked { return done }
+  Preparations { ..done, pasture_request: PastureRequest { ..request, status: :unanswered } }
 }

@@ -203,6 +203,22 @@ pub State is saved_state.Stored {
       tx.keeps_rule("only its herder moves a household, and only its hosts answer it", own_moves)
     proved require kept_own_moves
 
+    is_carried_over = exercises.all_changes(before.exercises, (id, was, now) => {
+      reader = private_rows.read_as(id)
+      if_edited(was, now, reader, (earlier, later) => {
+        later.winters_played == earlier.winters_played
+          or (reports.get((id, later.winters_played)) is some(stored)
+            and stored.read(reader) is some(report)
+            and fair_play.is_reported(earlier, later, report))
+      })
+    })
+
+    kept_carried_over = tx.keeps_rule(
+      "a winter is reported, and the next autumn starts from its report",
+      is_carried_over,
+    )
+    proved require kept_carried_over
+
     is_final = reports.all_changes(before.reports, ((id, _), was, now) => {
       before.seat_of(id, tx.user_id) == :facilitator
         and (was is none or (now is none and not exercises.has(id)))
@@ -212,6 +228,15 @@ pub State is saved_state.Stored {
       "only the facilitator ends a winter, and its report lasts as long as the exercise",
       is_final,
     )
+
+    is_played = reports.all_changes(before.reports, ((id, winter), _, now) => {
+      now is none
+        or (exercises.get(id)?.read(private_rows.read_as(id)) is some(exercise)
+          and exercise.winters_played == winter)
+    })
+
+    kept_played = tx.keeps_rule("no report is saved before its winter", is_played)
+    proved require kept_played
 
     by_invitation = players.all_changes(before.players, ((id, member_id), _, now) => {
       player =

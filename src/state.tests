@@ -34,10 +34,10 @@ fn seat(edit state: State, member_id: Str, place: Seat) {
 }
 
 // Returns whether the rules let `user_id` make this edit, where Fay runs an exercise, Bat plays,
-// and there's an invitation to household 2.
+// one winter has been played, and there's an invitation to household 2.
 fn is_allowed(user_id: Str, make_edit: fn(edit State)) -> Bool {
   var before = State {}
-  before.exercises.put("drill", stored(drill()))
+  before.exercises.put("drill", stored(at_turn(4)))
   seat(edit before, "fay", :facilitator)
   seat(edit before, "bat", :herder(1))
   before.reports.put(("drill", 1), stored_report(1))
@@ -50,12 +50,8 @@ fn is_allowed(user_id: Str, make_edit: fn(edit State)) -> Bool {
 
 test "only its players change an exercise, and only its facilitator deletes it" {
   user = each("fay", "bat", "stranger")
-  changed = after_moves(exercise => if user == "fay" {
-    end_turns(edit exercise, 1, 1)
-  } else {
-    exercise.sell(1, 1, 5)
-  })
-
+  var changed = at_turn(4)
+  if user == "fay" { end_turns(edit changed, 4, 4) } else { changed.sell(4, 1, 5) }
   expect is_allowed(user, state => state.exercises.put("drill", stored(changed)))
     == (user != "stranger")
   expect is_allowed(user, state => state.exercises.remove("drill")) == (user == "fay")
@@ -77,8 +73,8 @@ test "only the facilitator invites" {
 
 test "only the facilitator ends a winter, and its report lasts as long as the exercise" {
   user = each("fay", "bat", "stranger")
-  expect is_allowed(user, state => state.reports.put(("drill", 2), stored_report(2)))
-    == (user == "fay")
+  (ended, report) = play_winter(at_turn(3))
+  expect who_may(at_turn(3), ended, report) == ["fay"]
   expect not is_allowed(user, state => state.reports.put(("drill", 1), stored_report(2)))
   expect not is_allowed(user, state => state.reports.remove(("drill", 1)))
 }
@@ -107,14 +103,19 @@ const team: List<(Text, Seat)> = [
   ("tuya", :herder(3)),
 ]
 
-// The players whom the rules let replace `was` with `now`, in one write.
-fn who_may(was: Exercise, now: Exercise) -> List<Text> {
+// The players whom the rules let replace `was` with `now`, in one write that may also save a
+// report.
+fn who_may(was: Exercise, now: Exercise, report: Report? = none) -> List<Text> {
   var before = State {}
   before.exercises.put("drill", stored(was))
   for (member_id, place) in team { seat(edit before, member_id, place) }
   team.map(((member_id, _)) => member_id).filter(member_id => {
     var after = copy before, tx = saved_state.fake_tx(member_id, Moment.epoch())
     after.exercises.put("drill", stored(now))
+    if report is some(saved) {
+      after.reports.put(("drill", saved.number), Private("drill", saved))
+    }
+
     saved_state.run_rules(before, after, edit tx)
     tx.broken_rule is none
   })
@@ -126,6 +127,12 @@ fn end_turns(edit exercise: Exercise, first: Int, last: Int) {
 
 fn at_turn(turn: Int) -> Exercise {
   after_moves(exercise => end_turns(edit exercise, 1, turn - 1))
+}
+
+// Ends the first November.
+fn play_winter(take exercise: Exercise) -> (Exercise, Report) {
+  report = exercise.advance(3) else panic("it's November")
+  (exercise, report)
 }
 
 test "an exercise's setup and seed never change" {
@@ -220,4 +227,37 @@ test "what a household began the autumn with doesn't change" {
   })
 
   expect who_may(at_turn(4), richer) == []
+}
+
+test "a winter is reported as it stood, and the next autumn starts from its report" {
+  november = after_moves(exercise => {
+    _ = exercise.forecast(1, 1, 1, 80, false)
+    exercise.ask_for_pasture(1, 1, 2)
+    end_turns(edit exercise, 1, 2)
+  })
+
+  (ended, report) = play_winter(november)
+  expect who_may(november, ended, report) == ["fay"]
+  expect who_may(november, ended) == []
+
+  var forged = report
+  match each(1..=4) {
+    1 => forged.forecasts[0].percent = 100
+    2 => forged.winter.outcomes[2].closing.animals += 1
+    3 => forged.winter.outcomes[2].animals.opening += 1
+    else => forged.winter.outcomes[2].preparations.animals_sold = 1
+  }
+
+  expect who_may(november, ended, forged) == []
+}
+
+test "the write that ends a winter makes no move in the next autumn" {
+  (ended, report) = play_winter(at_turn(3))
+  var moved = ended
+  if each(true, false) { moved.sell(4, 1, 5) } else { _ = moved.forecast(4, 1, 1, 80, false) }
+  expect who_may(at_turn(3), moved, report) == []
+}
+
+test "no report is saved before its winter" {
+  expect who_may(at_turn(3), at_turn(3), play_winter(at_turn(3)).1) == []
 }

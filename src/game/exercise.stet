@@ -2,7 +2,7 @@
 import server/store
 import ./calendar { Month, Turn }
 import ./forecasts { Bulletin, Forecast }
-import ./household { Amount, first_assets, Household, prices_in }
+import ./household { Amount, first_assets, Household, Preparations, prices_in }
 import ./refusal { Refusal }
 import ./setup { Seed, Setup }
 import ./weather { foretell, Percent, Season, Signs }
@@ -148,6 +148,8 @@ pub fn Exercise.advance(edit self, turn: Int) -> Report? {
 fn Exercise.play_winter(edit self) -> Report {
   claim @setup == old @setup and @seed == old @seed
   claim @winters_played == old @winters_played + 1 and @month is :september
+  claim result.number == @winters_played
+  claim result.forecasts == (old @bulletin).forecasts and @bulletin.forecasts.is_empty()
   claim is_winter_on(result.winter, old @households, (old self).coming_lands())
   claim @households.size == (old @households).size
   claim every at, household in @households {
@@ -156,9 +158,25 @@ fn Exercise.play_winter(edit self) -> Report {
       == (old @households)[at].preparations.animals_sold + count.died + household.opening.animals
   }
 
+  claim every at, outcome in result.winter.outcomes {
+    (was, now) = ((old @households)[at], @households[at])
+    outcome.animals.opening == was.opening.animals
+      and outcome.preparations == was.preparations.settled()
+      and now.home == was.home
+      and now.opening == outcome.closing
+      and now.preparations == Preparations {}
+  }
+
   lands = @coming_lands()
   for edit household in @households { household.stop_waiting() }
-  prove every at, household in @households { household.camp() == (old @households)[at].camp() }
+  prove every at, household in @households {
+    was = (old @households)[at]
+    household.camp() == was.camp()
+      and household.preparations == was.preparations.settled()
+      and household.home == was.home
+      and household.opening == was.opening
+  }
+
   report = Report {
     number: @winters_played + 1,
     forecasts: @bulletin.forecasts,

@@ -137,9 +137,17 @@ pub fn Household.hear_answer(edit self, district: Int, is_granted: Bool) {
   @preparations.pasture_request = PastureRequest { ..request, status }
 }
 
+// These preparations, with a request that's still waiting marked as unanswered.
+pub spec fn Preparations.settled(self) -> Preparations {
+  request = @pasture_request else return self
+  if request.status is not :asked { return self }
+  Preparations { ..self, pasture_request: PastureRequest { ..request, status: :unanswered } }
+}
+
 // Winter has come, so a household that's still waiting stays at home and keeps its money.
 pub fn Household.stop_waiting(edit self) {
   claim @camp() == (old self).camp()
+  claim @preparations == (old @preparations).settled()
 
   if edit @preparations.pasture_request is some(request) and request.status is :asked {
     request.status = :unanswered

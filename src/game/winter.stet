@@ -88,6 +88,7 @@ pub fn resolve(households: [Household], lands: [Land]) -> Winter {
   claim result.outcomes.size == households.size
   claim every at, household in households {
     accounts_for_every_animal(result.outcomes[at], household)
+      and result.outcomes[at].preparations == household.preparations
   }
 
   claim is_winter_on(result, households, lands)
