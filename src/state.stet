@@ -162,10 +162,11 @@ pub State is saved_state.Stored {
       else => before.seat_of(id, tx.user_id) is not none
     })
 
-    tx.guard_rule(
+    kept_by_its_players = tx.keeps_rule(
       "only its players change an exercise, and only its facilitator deletes it",
       by_its_players,
     )
+    proved require kept_by_its_players
 
     is_set = exercises.all_changes(before.exercises, (id, was, now) => {
       if_edited(was, now, private_rows.read_as(id), fair_play.keeps_its_setup)
@@ -224,10 +225,11 @@ pub State is saved_state.Stored {
         and (was is none or (now is none and not exercises.has(id)))
     })
 
-    tx.guard_rule(
+    kept_final = tx.keeps_rule(
       "only the facilitator ends a winter, and its report lasts as long as the exercise",
       is_final,
     )
+    proved require kept_final
 
     is_played = reports.all_changes(before.reports, ((id, winter), _, now) => {
       now is none
@@ -254,7 +256,8 @@ pub State is saved_state.Stored {
       now is none or before.seat_of(id, tx.user_id) == :facilitator
     })
 
-    tx.guard_rule("only the facilitator invites", by_facilitator)
+    kept_by_facilitator = tx.keeps_rule("only the facilitator invites", by_facilitator)
+    proved require kept_by_facilitator
 
     tx.guard_rule(
       "a member runs at most 50 exercises",
