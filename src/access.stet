@@ -6,6 +6,7 @@ import server/private_rows { Private, Reader }
 import server/saved_state { Tx }
 import ./game/exercise { Exercise, Report }
 import ./game/refusal { Refusal }
+import ./game/weather { Signs }
 import ./state { Player, Seat, State }
 
 // A member who has a seat in one exercise.
@@ -65,12 +66,23 @@ pub fn Viewer.must_be_able_to_unseat(self, member_id: Str) {
   if member_id != @member_id { @must_facilitate() }
 }
 
-pub fn Viewer.may_see_seed(self) -> Bool { @seat is :facilitator }
+pub fn Viewer.visible_seed(self, exercise: Exercise) -> Int? {
+  claim (result is not none) == (@seat is :facilitator)
 
-pub fn Viewer.must_see_signs(self) {
+  if @seat is :facilitator { exercise.secret_seed() } else { none }
+}
+
+fn Viewer.must_see_signs(self) {
   claim succeeds == (@seat is :facilitator | :forecaster(_))
 
   if @seat is :herder(_) { fail wrong_seat("only forecasters see the signs") }
+}
+
+pub fn Viewer.signs(self, state: State) -> List<List<Signs>> {
+  claim if @seat is :herder(_) { fails and Exercise.signs never called }
+
+  @must_see_signs()
+  @exercise(state).signs() catch refused { fail refused.to_error() }
 }
 
 // Returns the number of the desk that the viewer issues forecasts from.

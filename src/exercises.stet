@@ -62,7 +62,7 @@ fn view(state: State, viewer: Viewer, id: Str) -> ExerciseView {
       name: districts[i].name,
       households: exercise.residents(i + 1),
     }),
-    seed: if viewer.may_see_seed() { some(some(exercise.seed)) } else { none },
+    seed: viewer.visible_seed(exercise).map(seed => some(seed)),
   }
 }
 

@@ -8,7 +8,7 @@ import ./state { Seat }
 fn turns_ended(exercise: Exercise) -> Int { 3 * exercise.winters_played + Int(exercise.month) }
 
 pub fn keeps_its_setup(was: Exercise, now: Exercise) -> Bool {
-  now.setup == was.setup and now.seed == was.seed
+  now.setup == was.setup and now.secret_seed() == was.secret_seed()
 }
 
 pub fn ends_turns_in_order(was: Exercise, now: Exercise, seat: Seat?) -> Bool {

@@ -20,9 +20,7 @@ data SignsView is Json { usual_dzud_percent: Int, districts: List<DistrictSigns>
 
 fn show_signs(caller: SignedIn<Text>, request: Request, id: Str) -> SignsView {
   database.read(request, state => {
-    viewer = access.viewer_for(state, caller, id)
-    viewer.must_see_signs()
-    signs = viewer.exercise(state).signs() catch refused { fail refused.to_error() }
+    signs = access.viewer_for(state, caller, id).signs(state)
     districts = List.filled_by(signs.size, i => DistrictSigns { district: i + 1, signs: signs[i] })
     SignsView { usual_dzud_percent, districts }
   })

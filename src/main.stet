@@ -15,6 +15,8 @@ import ./access
 import ./accounts
 import ./exercises
 import ./forecasting
+import ./game/exercise { Exercise }
+import ./game/weather
 import ./herding
 import ./players
 import ./results
@@ -27,6 +29,12 @@ claim never uses private_rows.read_as except [
   access.writer_for,
   state.State.rules,
 ]
+
+// These are the only ways to a coming winter. game/secrecy.stet proves that an exercise's other
+// methods give nothing away.
+claim never uses Exercise.secret_seed except [access.Viewer.visible_seed, state.State.rules]
+claim never uses Exercise.signs except [access.Viewer.signs]
+claim never uses weather.draw except [Exercise.signs, Exercise.advance]
 
 fn add_routes(edit router: http.Router<Text>) {
   accounts.add_routes(edit router)

@@ -8,10 +8,13 @@ import ./setup { Seed, Setup }
 import ./weather { foretell, Percent, Season, Signs }
 import ./winter { is_winter_on, Land, resolve, Winter }
 
-// The seed gives away every winter, so only the facilitator may be shown it.
+part secrecy
+
+// The seed gives away every winter, so only the facilitator may be shown it. If you add a method,
+// add a `Question` for it in secrecy.stet.
 pub type Exercise {
   pub readonly setup: Setup,
-  pub readonly seed: Seed,
+  seed: Seed,
   pub readonly winters_played: Size = 0,
   pub readonly month: Month = :september,
   pub readonly bulletin: Bulletin = Bulletin(),
@@ -32,6 +35,9 @@ pub fn Exercise.new(take setup: Setup, seed: Seed) -> Exercise {
 
   Exercise { setup, seed, households }
 }
+
+// main.stet lists who may call this, and `signs`.
+pub fn Exercise.secret_seed(self) -> Seed { @seed }
 
 pub fn Exercise.household(self, number: Int) -> Household? {
   if 1 <= number <= @households.size { @households[number - 1] } else { none }
