@@ -592,7 +592,9 @@ test "before the winter, nothing that a herder is sent depends on the weather" {
 
 // Checks that the player in seat 1 of this role can't tell the two seeds apart at this turn.
 // There's one district, since two_worlds tries every number that it has seen in every part of every
-// path, and the signs of more would take it past its limits.
+// path, and the signs of more would take it past its limits. So a herder has no pasture to ask for
+// here, which two_worlds notes. The test of the second autumn compares those requests in each
+// month.
 fn expect_alike(role: Str, turn: Int, seeds: (Int, Int)) {
   setup = `{"name":"Drill","districts":[{"name":"Uvs","households":1}],"seed":`
   two_worlds.run(with_server, worlds => {
