@@ -62,6 +62,17 @@ pub fn Household.new(home: Int, opening: Assets) -> Household { Household { home
 
 // What the household has now.
 pub fn Household.assets(self) -> Assets {
+  // The claims on trades rely on this. A trek is paid for unless it was refused or unanswered.
+  spec done = @preparations
+  spec set_aside = match done.pasture_request?.status {
+    none | some(:refused | :unanswered) => 0
+    else => done.pasture_request?.trek_cost else 0
+  }
+
+  claim result.animals + done.animals_sold == @opening.animals
+  claim result.hay_kg == @opening.hay_kg + done.hay_bought_kg
+  claim result.cash + done.hay_cost + set_aside == @opening.cash + done.sale_income
+
   Assets {
     animals: @opening.animals - @preparations.animals_sold,
     hay_kg: @opening.hay_kg + @preparations.hay_bought_kg,
