@@ -189,7 +189,6 @@ fn Exercise.play_winter(edit self) -> Report {
     winter: resolve(@households, lands),
   }
 
-  prove is_winter_on(report.winter, old @households, lands)
   for at, edit household in @households {
     household = Household(household.home, report.winter.outcomes[at].closing)
   }

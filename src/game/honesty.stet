@@ -63,7 +63,7 @@ pub proof fn a_lie_worsens_the_shown_score(
     lie_adds_error(belief, truth.percents, lie.percents)
     expected_rounding(outlook, honest)
     expected_rounding(outlook, lying)
-    finer_than_a_lie(
+    cancel_count(
       expected(belief, outlook.shown(honest, true), outlook.shown(honest, false)),
       expected(belief, outlook.shown(lying, true), outlook.shown(lying, false)),
       outlook.others_if_dzud.size + 1,
@@ -85,6 +85,7 @@ proof fn lie_adds_error(belief: Percent, truths: [Percent; 3], lies: [Percent; 3
   require is_lie(belief, truths, lies)
   claim expected_error(belief, lies) >= expected_error(belief, truths) + 100
 
+  // A lie costs the square of its size.
   prove every said in lies {
     error_over(said, belief, 100)
       == error_over(belief, belief, 100) + 100 * (said - belief) * (said - belief)
@@ -106,9 +107,6 @@ proof fn expected_rounding(outlook: Outlook, forecasts: [Forecast]) {
 
   spec if_dzud = outlook.mark(forecasts, true)
   spec if_not = outlook.mark(forecasts, false)
-  prove if_not.percents == if_dzud.percents
-  prove expected(belief, if_dzud.squared_error, if_not.squared_error)
-    == expected_error(belief, if_dzud.percents)
   mean_of_means(
     belief,
     outlook.shown(forecasts, true),
@@ -119,19 +117,13 @@ proof fn expected_rounding(outlook: Outlook, forecasts: [Forecast]) {
   )
 }
 
+// Weighting two scores by a belief adds nothing to their rounding.
 proof fn mean_of_means(belief: Percent, a: Int, b: Int, a_total: Int, b_total: Int, count: Int) {
   require is_mean(a, a_total, count), is_mean(b, b_total, count)
   claim 2 * (expected(belief, a, b) * 3 * count - expected(belief, a_total, b_total) * 10_000).abs()
     <= 300 * count
-
-  spec a_gap = a * 3 * count - a_total * 10_000
-  spec b_gap = b * 3 * count - b_total * 10_000
-  prove expected(belief, a, b) * 3 * count - expected(belief, a_total, b_total) * 10_000
-    == expected(belief, a_gap, b_gap)
-  prove -3 * count * belief <= 2 * belief * a_gap <= 3 * count * belief
-  prove -3 * count * (100 - belief) <= 2 * (100 - belief) * b_gap <= 3 * count * (100 - belief)
 }
 
-proof fn finer_than_a_lie(a: Int, b: Int, count: Int) {
+proof fn cancel_count(a: Int, b: Int, count: Int) {
   claim if count >= 1 and a * 3 * count < b * 3 * count { a < b }
 }

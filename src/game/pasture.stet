@@ -125,11 +125,6 @@ proof fn week_is_kept(before: [Herd], herds: [Herd], week: Int, reachable: Int, 
     == before.sum(herd => grazed_in(herd.weeks, week))
   claim if are_fed(before, week, reachable, celsius) { are_fed(herds, week, reachable, celsius) }
 
-  prove every at, herd in herds {
-    alive(herd, week) == alive(before[at], week)
-      and grazed_in(herd.weeks, week) == grazed_in(before[at].weeks, week)
-  }
-
   prove herds.sum(each => alive(each, week)) == before.sum(each => alive(each, week))
 }
 
@@ -160,12 +155,6 @@ pub fn graze(take herds: List<Herd>, grass_kg: Size, weather: [Week]) -> Grazing
     invariant every i, past in weeks {
       past.reachable_kg == even_part(past.standing_kg, weather[i], weather.size - i)
     }
-
-    invariant every i, past in weeks {
-      herds.sum(herd => grazed_in(herd.weeks, i)) == past.eaten_kg
-    }
-
-    invariant every i, past in weeks { are_fed(herds, i, past.reachable_kg, weather[i].celsius) }
 
     spec before = herds
     within_reach = reachable_kg(standing_kg, week, weather.size - at)

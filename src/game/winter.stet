@@ -122,7 +122,6 @@ pub fn resolve(households: [Household], lands: [Land]) -> Winter {
     wintered_on(winter.outcomes, at + 1, district.pasture, district.weather.weeks)
   } by {
     spec grazing = graze_district(households, at + 1, lands[at])
-    prove has_herds_of(grazing, winter.outcomes, at + 1)
     campers_are_the_herds(grazing, winter.outcomes, at + 1, lands[at].weather.weeks)
   }
 

@@ -122,10 +122,5 @@ proof fn week_of_campers(
     alive(herd, at) == if outcomes[i].camp == district { outcomes[i].alive(at) } else { 0 }
   }
 
-  prove every i, herd in grazing.herds {
-    grazed_in(herd.weeks, at)
-      == if outcomes[i].camp == district { grazed_in(outcomes[i].weeks, at) } else { 0 }
-  }
-
   prove animals_at(outcomes, district, at) == grazing.herds.sum(herd => alive(herd, at))
 }
