@@ -14,6 +14,9 @@ SPEC.md is a short brief. These are the readings that were chosen.
   decides. The facilitator may answer too, as the district's governor.
 - **What does "without its preparations" leave out?** That one household's hay purchases, sales and
   move in that one autumn. Its earlier winters, and all that its neighbors did, stay as they were.
+- **Whose weather does the replay of a trek have?** Every district keeps the weather that it had. A
+  household that trekked stays at home in its replay, so it gets that winter's weather at home, and not
+  its hosts'. Otherwise the replay couldn't show what the trek was worth.
 - **Where do the numbers come from?** They're invented to make the choices hard, and aren't fitted to
   Mongolian records. There's one kind of animal, roughly a sheep.
 

@@ -108,25 +108,60 @@ An exercise has up to 10 winters, 21 districts, 60 households and 20 forecasters
 
 ## What's proved, and what's tested
 
-Proved:
-- **Honesty scores best.** Of two percentages, the one that's nearer to what you believe has the
-  lower expected squared error. Finding the forecast that stood in each month, and averaging the
-  errors, are only tested.
-- **The replay has the same weather.** What happened and the replay are one calculation on the same
-  weather and grass, with only that household's preparations taken out. A household that did nothing
-  gets exactly its own winter back. That a herd gets the weather of the district it camps in is only
-  tested.
-- **Herds never eat more than the snow leaves reachable,** in any week on a pasture, and no grass is
-  eaten twice. How much a depth of snow hides, and which herds are on which pasture, are only tested.
-- **Every animal is accounted for.** From one September to the next, a household's animals plus those
-  born equal those sold, those that died and those that are left.
-- **No household sells animals or spends money that it doesn't have.** Charging the right month's
-  prices is only tested.
+The numbers are those of the rules in NOTES.md.
 
-The proofs are about the rules of play in src/game/. That the routes pass them the right values and
-show their answers is only tested. So are who may see and do what, that a herder learns nothing of the
-weather before winter, that simultaneous moves and crashes lose or repeat nothing, and the game's
-balance.
+Proved of the rules of play, in src/game/:
+- **A lie worsens the score that a forecaster is shown (1).** There's a mark for each district in each
+  winter, each month is marked on the latest forecast by then, and the score is the mean of the errors.
+  If you believe in a whole percentage for one district's winter and say another, in any of its months,
+  you can expect a worse score, even after rounding. For a belief between two percentages, the nearer
+  one is proved better only before rounding. Which winters are dzuds, `silent_brier` and the counts of
+  warnings are only tested.
+- **A herd gets the weather and grass of the district where it camps (2).** Each week it grazes its
+  share of what can be reached there, or what it needs in that cold, whichever is less. What that does
+  to its hay, condition and deaths is only tested, against a plain model. So are the size of a pasture,
+  the condition after a trek, the births and `worth`.
+- **The replay has the same weather (2).** It's the household's part in a winter with the same weather
+  and grass in every district, in which it did nothing and its neighbors did as before. A household
+  that did nothing gets exactly its own winter back.
+- **Herds never eat more than the snow leaves reachable (3).** In each week, the grazing reported for
+  the households that camped in a district adds up to what its pasture is reported to have lost. That's
+  no more than the week's snow left reachable, and no grass is eaten twice.
+- **Every animal is accounted for (4).** Each week's count is the last one less its deaths. From one
+  September to the next, a household's animals plus those born equal those sold, those that died and
+  those that are left.
+- **No household sells animals or spends money that it doesn't have (5).**
+- **A district's signs are those of the winter that's then played there.** Its survey of the grass and
+  its outlook for cold are within that month's error. How well the snow outlook does is only tested.
 
-Checked on every change to the stored data: only an exercise's players change it, seats are taken by
-invitation, and a finished winter's report is never rewritten.
+Proved of every write that any route can make, and checked again on each one (src/fair_play.stet and
+src/state.stet):
+- **Nobody else makes my moves (5).** In autumn, only its herder trades for a household, or makes or
+  withdraws its request, and only at that month's prices. Only a host or the facilitator answers a
+  request, once. A forecast comes from its own desk, for the current month. The prices themselves are
+  only tested.
+- **What has been played stays played (7).** A trade or a forecast is never changed or taken back, and
+  the setup and the seed never change. Only the facilitator ends a turn, one at a time. A winter's
+  report has the forecasts and preparations as they stood, the next autumn starts from it, and it stays
+  as it is until the facilitator deletes the exercise.
+- Only an exercise's players change it, and only its facilitator invites.
+
+Proved of the coming winter (6), in any month of any year:
+- **Another seed would change no move's result or refusal,** and nothing else that an exercise tells a
+  route, except the seed itself, the signs and the end of November. The proof covers the methods that
+  src/game/secrecy.stet lists, which today are all the others.
+- **Only the facilitator gets the seed, and a herder never gets the signs.** The signs stop at the
+  current month. The compiler checks that no other code asks for either, or draws the weather.
+- This says nothing of timing, or of working the seed out from the signs or from past winters.
+
+Checked on every write, but not proved: seats are taken by invitation, only the facilitator unseats
+another player, and a member runs at most 50 exercises.
+
+Only tested:
+- That the routes pass the rules the right values, accept fair moves and show the answers, and what a
+  new exercise starts with.
+- Who may see households, scores and replays, and that teams are kept apart.
+- That whole replies give nothing of the weather away. Two seeds are compared on every route in each
+  month of the first autumn, for a herder, and for a forecaster who has seen the same signs. A herder's
+  second autumn, and their pasture requests after September, are compared on a list of routes.
+- That simultaneous moves and crashes lose or repeat nothing, and the game's balance.
