@@ -12,7 +12,9 @@ preparations.
     tmp/main
 
 It listens on http://127.0.0.1:8080 and saves to data/. `HOST`, `PORT` and `DATA` change those, and
-`HOSTS` lists the names that it answers to.
+`HOSTS` lists the names that it answers to. Finished winters stay on disk, and take about 4 MB for a
+member who has played 50 of the largest exercises. Give the server at least 128 MB of memory, which it
+needs to delete such an account.
 
 ## One winter
 

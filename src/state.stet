@@ -60,8 +60,8 @@ InvitationIndexes is store.Indexes<(Text, Text, Int), Invitation> {
 // A private row's owner is its exercise, and access.stet lets only that exercise's players read it.
 pub type State {
   pub exercises: store.Table<Text, Private<Exercise>> = store.Table(),
-  // by exercise and winter
-  pub reports: store.Table<(Text, Int), Private<Report>> = store.Table(),
+  // By exercise and winter. These are on disk, since one member's can take 77 MB of memory.
+  pub reports: store.Table<(Text, Int), Private<Report>, store.OnDisk> = store.Table(),
   // by exercise and member
   players: store.Table<(Text, Text), Player, store.InMemory, PlayerIndexes> = store.Table(),
   // by `Seat.key`
@@ -204,14 +204,24 @@ pub State is saved_state.Stored {
       tx.keeps_rule("only its herder moves a household, and only its hosts answer it", own_moves)
     proved require kept_own_moves
 
-    is_carried_over = exercises.all_changes(before.exercises, (id, was, now) => {
-      reader = private_rows.read_as(id)
-      if_edited(was, now, reader, (earlier, later) => {
+    is_reported = exercises.all_changes(before.exercises, (id, was, now) => {
+      if_edited(was, now, private_rows.read_as(id), (earlier, later) => {
         later.winters_played == earlier.winters_played
-          or (reports.get((id, later.winters_played)) is some(stored)
-            and stored.read(reader) is some(report)
-            and fair_play.is_reported(earlier, later, report))
+          or (reports.has((id, later.winters_played))
+            and not before.reports.has((id, later.winters_played)))
       })
+    })
+
+    kept_reported = tx.keeps_rule("the write that ends a winter adds its report", is_reported)
+    proved require kept_reported
+
+    is_carried_over = reports.all_changes(before.reports, ((id, _), _, now) => {
+      reader = private_rows.read_as(id)
+      stored = now else return true
+      stored.read(reader) is some(report)
+        and before.exercises.get(id)?.read(reader) is some(earlier)
+        and exercises.get(id)?.read(reader) is some(later)
+        and fair_play.is_reported(earlier, later, report)
     })
 
     kept_carried_over = tx.keeps_rule(
