@@ -152,8 +152,9 @@ Proved of the coming winter (6), in any month of any year:
 - **Another seed would change no move's result or refusal,** and nothing else that an exercise tells a
   route, except the seed itself, the signs and the end of November. The proof covers the methods that
   src/game/secrecy.stet lists, which today are all the others.
-- **Only the facilitator gets the seed, and a herder never gets the signs.** The signs stop at the
-  current month. The compiler checks that no other code asks for either, or draws the weather.
+- **Only the facilitator gets the seed or ends a turn, and a herder never gets the signs.** The signs
+  stop at the current month. The compiler checks that no other code asks for the seed or the signs, ends
+  a turn even on a copy, or draws the weather.
 - This says nothing of timing, or of working the seed out from the signs or from past winters.
 
 Checked on every write, but not proved: seats are taken by invitation, only the facilitator unseats

@@ -61,6 +61,16 @@ pub fn Viewer.must_facilitate(self) {
   if @seat is not :facilitator { fail wrong_seat("only the facilitator may do that") }
 }
 
+// Ending November gives away the winter, even on a copy of the exercise that's never saved.
+pub fn Viewer.end_turn(self, edit state: State, turn: Int) {
+  claim if @seat is not :facilitator { fails and Exercise.advance never called }
+
+  @must_facilitate()
+  if @play(edit state, exercise => exercise.advance(turn)) is some(report) {
+    state.reports.insert((@reader.owner, report.number), Private(@reader.owner, report))
+  }
+}
+
 // Players may leave by themselves.
 pub fn Viewer.must_be_able_to_unseat(self, member_id: Str) {
   if member_id != @member_id { @must_facilitate() }

@@ -112,11 +112,7 @@ data Advance is Json { turn: Int }
 fn advance(caller: SignedIn<Text>, request: Request, id: Str, ending: Advance) -> Response {
   database.write(request, caller, (state, tx) => {
     viewer = access.writer_for(state, tx, id)
-    viewer.must_facilitate()
-    if viewer.play(edit state, exercise => exercise.advance(ending.turn)) is some(report) {
-      state.reports.insert((id, report.number), Private(id, report))
-    }
-
+    viewer.end_turn(edit state, ending.turn)
     http.json_of(200, view(state, viewer, id))
   })
 }

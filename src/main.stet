@@ -35,6 +35,7 @@ claim never uses private_rows.read_as except [
 // methods give nothing away.
 claim never uses Exercise.secret_seed except [access.Viewer.visible_seed, state.State.rules]
 claim never uses Exercise.signs except [access.Viewer.signs]
+claim never uses Exercise.advance except [access.Viewer.end_turn]
 claim never uses weather.draw except [Exercise.signs, Exercise.advance]
 
 fn add_routes(edit router: http.Router<Text>) {
