@@ -212,6 +212,35 @@ test "the facilitator ends each turn once, until the last winter has been played
   })
 }
 
+test "every move is refused unless it names the current turn, and after the last winter" {
+  with_server(() => {
+    team = new_team()
+    Team { path, oyun, bat, tuya, .. } = team
+    for now in 1..=7 {
+      for turn in [now - 1, now + 1, now] {
+        for reply in [
+          oyun.post("{path}/forecasts", forecast(turn, 1, 50)),
+          bat.post("{path}/hay", move(turn, "kg", 1)),
+          bat.post("{path}/sales", move(turn, "animals", 1)),
+          bat.post("{path}/pasture-requests", move(turn, "district", 2)),
+          tuya.post("{path}/pasture-answers", answer(turn, 1, 2, true)),
+          bat.post("{path}/pasture-withdrawals", at_turn(turn)),
+        ] {
+          if now == 7 {
+            expect reply.text_at("error") == "finished"
+          } else if turn != now {
+            expect reply.text_at("error") == "wrong_turn"
+          } else {
+            expect reply.status() is 200 | 201
+          }
+        }
+      }
+
+      if now < 7 { team.advance(now, now) }
+    }
+  })
+}
+
 test "forecasters see the signs so far, and herders see none" {
   with_server(() => {
     team = new_team()
