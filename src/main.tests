@@ -599,6 +599,17 @@ test "only the facilitator sees the seed" {
   })
 }
 
+// A player can try about a thousand seeds a second, in exercises of their own.
+test "a seed that the facilitator doesn't choose is new each time, and too large to search for" {
+  with_server(() => {
+    fay = sign_up("fay")
+    seeds =
+      List.filled_by(8, _ => fay.post("/exercises", with_districts(one_district)).int_at("seed"))
+    expect Set.of(seeds).size == 8
+    expect seeds.any(seed => seed >= 1 << 48)
+  })
+}
+
 // The two worlds have different seeds, and the test tries every route in both.
 test "before the winter, nothing that a herder is sent depends on the weather" {
   set_time_limit(2m)
