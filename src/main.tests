@@ -507,6 +507,36 @@ test "a guest winters with its hosts, and a household that got no answer stays h
   })
 }
 
+test "the grazing and deaths that are shown for a district add up from its households' own" {
+  with_server(() => {
+    team = new_team()
+    Team { path, fay, bat, saran, tuya, .. } = team
+    expect saran.post("{path}/sales", move(1, "animals", 7)).status() == 200
+    expect bat.post("{path}/pasture-requests", move(1, "district", 2)).status() == 200
+    expect tuya.post("{path}/pasture-answers", answer(1, 1, 2, true)).status() == 200
+    team.advance(1, 3)
+
+    (winter, replays) = (bat.get("{path}/winters/1"), fay.get("{path}/winters/1/replays"))
+    outcomes = [1, 2, 3].map(number => fay.get("{path}/winters/1/households/{number}"))
+    expect winter.int_at("districts.1.died") > 0
+    for at, outcome in outcomes {
+      expect replays.int_at("households.{at}.died") == outcome.int_at("animals.died")
+    }
+
+    for at in 0..3 {
+      campers = outcomes.filter(outcome => outcome.int_at("wintered_in") == at + 1)
+      expect winter.int_at("districts.{at}.died")
+        == campers.sum(camper => camper.int_at("animals.died"))
+      for week in 0..20 {
+        pasture = "districts.{at}.weeks.{week}.pasture"
+        expect campers.sum(camper => camper.int_at("weeks.{week}.herd.grazed_kg"))
+          == winter.int_at("{pasture}.eaten_kg")
+          <= winter.int_at("{pasture}.reachable_kg")
+      }
+    }
+  })
+}
+
 // Seed 7 has dzuds in Uvs and Khovd in its first winter, and none in its second.
 test "the facilitator sees every score, and a forecaster sees their own" {
   with_server(() => {
