@@ -16,13 +16,21 @@ SPEC.md is a short brief. These are the readings that were chosen.
   move in that one autumn. Its earlier winters, and all that its neighbors did, stay as they were.
 - **Whose weather does the replay of a trek have?** Every district keeps the weather that it had. A
   household that trekked stays at home in its replay, so it gets that winter's weather at home, and not
-  its hosts'. Otherwise the replay couldn't show what the trek was worth.
+  its hosts'. Otherwise the replay couldn't show what the trek was worth. But the two sides of its
+  comparison then have different snow and cold: in about half of the dzuds at home, the hosts have none.
+  If "exactly the same weather" rules that out, the replay could keep the trek and drop only the trades.
+- **May a facilitator choose a seed that's easy to guess?** Yes, and any facilitator gets the same
+  winters from it. A player can try about a thousand seeds a second in exercises of their own, until
+  one matches the signs or a past winter, and then sees every winter to come. The alternative is to
+  allow only random seeds, and let a facilitator reuse the winters of an exercise that they ran.
+- **May anyone sign up?** Yes, up to 600 an hour from one address. Each member has a quota, but enough
+  accounts could still fill the server. The alternative is a cap on members, or sign-up by invitation.
 - **Where do the numbers come from?** They're invented to make the choices hard, and aren't fitted to
   Mongolian records. There's one kind of animal, roughly a sheep.
 
 ## Rules that must always hold
 1. Exaggerating or playing down a forecast never improves the score that I can expect.
-2. The replay without my preparations has exactly the weather that I lived through.
+2. In the replay without my preparations, every district has exactly the weather that it had.
 3. Herds that share a pasture never eat more than the snow leaves reachable.
 4. Every animal is accounted for: it's alive, or it was sold, or it died.
 5. I never spend money or sell animals that I don't have, and nobody else makes my moves.
@@ -45,6 +53,10 @@ SPEC.md is a short brief. These are the readings that were chosen.
 - Scores and results belong to the seat. An empty seat makes no moves, and whoever takes it next
   carries on from there. A member has one seat in an exercise, and the facilitator can't play.
 - An invitation works once, for whoever has its code. A new one for that seat cancels the old.
-- Only the facilitator sees the seed, which is random unless they choose it. A player could find a
-  small one by trying it in an exercise of their own, so a real session should use a random one.
+- Only the facilitator sees the seed, which is random unless they choose it.
+- Every player sees the forecasts and each district's losses. So they can work out any forecaster's
+  score, and the losses of a household that wintered alone.
+- A write that's repeated under its idempotency key within a day gets its first reply, even if the
+  player has since lost their seat.
+- An exercise's or a district's name has at most 200 bytes, which is 100 Cyrillic letters.
 - Deleting an account frees its seats, and deletes the exercises that it ran.

@@ -27,7 +27,7 @@ post() { curl -s -H "Authorization: Bearer $1" "$url$2" --json "$3"; echo; }
 fay=$(join fay) oyun=$(join oyun) bat=$(join bat)
 
 # Fay sets up an exercise, and gives each player the code for a seat.
-drill=/exercises/$(post $fay /exercises '{"name": "Drill", "winters": 3, "seed": 7, "districts":
+drill=/exercises/$(post $fay /exercises '{"name": "Drill", "winters": 3, "districts":
   [{"name": "Uvs", "households": 2}, {"name": "Reserve", "households": 0}]}' | field id)
 post $oyun /seats "$(post $fay $drill/invitations '{"role": "forecaster", "number": 1}')"
 post $bat /seats "$(post $fay $drill/invitations '{"role": "herder", "number": 1}')"
@@ -108,6 +108,9 @@ it's safe to retry. An error has a code in `error`, and a `message`.
 An exercise has up to 10 winters, 21 districts, 60 households and 20 forecasters, and a member may run
 50 exercises.
 
+Leave `seed` out for a real session, since a player can find one such as 7 or 2027 in seconds. To give
+another team the same winters, pass the random seed that `GET …` shows the facilitator.
+
 ## What's proved, and what's tested
 
 The numbers are those of the rules in NOTES.md.
@@ -125,7 +128,8 @@ Proved of the rules of play, in src/game/:
   the condition after a trek, the births and `worth`.
 - **The replay has the same weather (2).** It's the household's part in a winter with the same weather
   and grass in every district, in which it did nothing and its neighbors did as before. A household
-  that did nothing gets exactly its own winter back.
+  that did nothing gets exactly its own winter back. One that trekked is replayed at home, in that
+  district's weather. That the replays reach the saved report unchanged is only tested.
 - **Herds never eat more than the snow leaves reachable (3).** In each week, the grazing reported for
   the households that camped in a district adds up to what its pasture is reported to have lost. That's
   no more than the week's snow left reachable, and no grass is eaten twice.
@@ -167,4 +171,5 @@ Only tested:
 - That whole replies give nothing of the weather away. Two seeds are compared on every route in each
   month of the first autumn, for a herder, and for a forecaster who has seen the same signs. A herder's
   second autumn, and their pasture requests after September, are compared on a list of routes.
+- That a move out of turn is refused, and that finished winters don't fill the server's memory.
 - That simultaneous moves and crashes lose or repeat nothing, and the game's balance.
