@@ -31,11 +31,20 @@ data Team {
 }
 
 const two_winters = """
-  \{"name": "Drill", "winters": 2, "forecasters": 2, "seed": 7, "districts": [
+  \{"name": "Drill", "winters": 2, "forecasters": 2, "districts": [
     \{"name": "Uvs", "households": 2},
     \{"name": "Khovd", "households": 1},
     \{"name": "Reserve", "households": 0}]}
   """
+
+// Creates an exercise for which the server happens to draw this seed.
+fn create_with_seed(facilitator: TestClient, setup: Str, seed: Int) -> Reply {
+  Random.below.answer_next(seed)
+  created = facilitator.post("/exercises", setup)
+  expect facilitator.get("/exercises/{created.text_at("id")}/signs").json_at("districts.0.signs.0")
+    == json.encode(weather.draw(seed, 1, 1)[0].signs[0])
+  created
+}
 
 fn invite(facilitator: TestClient, path: Str, role: Str, number: Int) -> Reply {
   facilitator.post(
@@ -51,7 +60,7 @@ fn accept(client: TestClient, invitation: Reply) -> Reply {
 // `prefix` keeps the names of two teams apart.
 fn new_team(prefix: Str = "") -> Team {
   fay = sign_up("{prefix}fay")
-  created = fay.post("/exercises", two_winters.replace("Drill", "{prefix}Drill"))
+  created = create_with_seed(fay, two_winters.replace("Drill", "{prefix}Drill"), 7)
   path = "/exercises/{created.text_at("id")}"
   seats = [
     ("oyun", "forecaster", 1),
@@ -648,8 +657,8 @@ test "before the winter, nothing that a herder is sent depends on the weather" {
     created = worlds.secretly_either(
       owner: fay,
       outsiders: [bat, anonymous()],
-      () => fay.post("/exercises", two_winters),
-      () => fay.post("/exercises", two_winters.replace(`"seed": 7`, `"seed": 8`)),
+      () => create_with_seed(fay, two_winters, 7),
+      () => create_with_seed(fay, two_winters, 8),
     )
 
     path = "/exercises/{created.text_at("id")}"
@@ -666,14 +675,14 @@ test "before the winter, nothing that a herder is sent depends on the weather" {
 // here, which two_worlds notes. The test of the second autumn compares those requests in each
 // month.
 fn expect_alike(role: Str, turn: Int, seeds: (Int, Int)) {
-  setup = `{"name":"Drill","districts":[{"name":"Uvs","households":1}],"seed":`
+  setup = with_districts(`{"name":"Uvs","households":1}`)
   two_worlds.run(with_server, worlds => {
     (fay, player) = (sign_up("fay"), sign_up("player"))
     created = worlds.secretly_either(
       owner: fay,
       outsiders: [player],
-      () => fay.post("/exercises", "{setup}{seeds.0}}"),
-      () => fay.post("/exercises", "{setup}{seeds.1}}"),
+      () => create_with_seed(fay, setup, seeds.0),
+      () => create_with_seed(fay, setup, seeds.1),
     )
 
     path = "/exercises/{created.text_at("id")}"
@@ -717,8 +726,7 @@ test "in the second autumn, nothing that a herder is sent depends on the second 
   with_server(() => {
     (fay, bat) = (sign_up("fay"), sign_up("bat"))
     sent = [7, 8].map(seed => {
-      id = fay.post("/exercises", two_winters.replace(`"seed": 7`, "\"seed\": {seed}"))
-        .text_at("id")
+      id = create_with_seed(fay, two_winters, seed).text_at("id")
       path = "/exercises/{id}"
       expect accept(bat, invite(fay, path, "herder", 1)).status() == 201
       expect bat.post("{path}/sales", move(1, "animals", 200)).status() == 200
