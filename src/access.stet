@@ -6,6 +6,7 @@ import server/private_rows { Private, Reader }
 import server/saved_state { Tx }
 import ./game/exercise { Exercise, Report }
 import ./game/refusal { Refusal }
+import ./game/setup { Setup }
 import ./game/weather { Signs }
 import ./state { Player, Seat, State }
 
@@ -69,6 +70,14 @@ pub fn Viewer.end_turn(self, edit state: State, turn: Int) {
   if @play(edit state, exercise => exercise.advance(turn)) is some(report) {
     state.reports.insert((@reader.owner, report.number), Private(@reader.owner, report))
   }
+}
+
+// Whoever has a copy can play ahead in it, and see every winter of the original.
+pub fn Viewer.copy_winters(self, state: State, take setup: Setup) -> Exercise {
+  claim succeeds == (@seat is :facilitator)
+
+  @must_facilitate()
+  @exercise(state).with_same_winters(setup)
 }
 
 // Players may leave by themselves.

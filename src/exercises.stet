@@ -23,7 +23,8 @@ data NewExercise is Json {
   winters: WinterCount = 3,
   forecasters: ForecasterCount = 1,
   districts: Districts,
-  seed: Seed?,  // The same seed gives another team the same winters.
+  seed: Seed?,             // The same seed gives another team the same winters.
+  same_winters_as: Text?,  // the id of an exercise that the caller runs
 }
 
 data DistrictView is Json { number: Int, name: Text, households: List<Int> }
@@ -72,9 +73,13 @@ fn show(caller: SignedIn<Text>, request: Request, id: Str) -> ExerciseView {
 
 fn create(caller: SignedIn<Text>, request: Request, new: NewExercise) -> Response {
   NewExercise { name, winters, forecasters, districts, .. } = new
-  seed = new.seed else Random.below(max_seed + 1)
-  exercise = Exercise(Setup { name, winters, forecasters, districts }, seed)
+  setup = Setup { name, winters, forecasters, districts }
   database.write(request, caller, (state, tx) => {
+    exercise = match new.same_winters_as {
+      some(original) => access.writer_for(state, tx, original).copy_winters(state, setup)
+      none => Exercise(setup, new.seed else Random.below(max_seed + 1))
+    }
+
     id = tx.new_id()
     state.exercises.insert(id, Private(id, exercise))
     state.add_player(tx, id, :facilitator)

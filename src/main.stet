@@ -34,6 +34,7 @@ claim never uses private_rows.read_as except [
 // These are the only ways to a coming winter. game/secrecy.stet proves that an exercise's other
 // methods give nothing away.
 claim never uses Exercise.secret_seed except [access.Viewer.visible_seed, state.State.rules]
+claim never uses Exercise.with_same_winters except [access.Viewer.copy_winters]
 claim never uses Exercise.signs except [access.Viewer.signs]
 claim never uses Exercise.advance except [access.Viewer.end_turn]
 claim never uses weather.draw except [Exercise.signs, Exercise.advance]

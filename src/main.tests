@@ -5,6 +5,7 @@ import server/access_test { Customer }
 import server/request_search
 import server/scenarios { Reply, TestClient, anonymous, as_user, becomes_true, day, wait }
 import server/two_worlds
+import ./game/setup { District }
 
 with scenarios
 
@@ -136,14 +137,17 @@ test "an exercise needs 1 to 21 districts, with 1 to 60 households in all" {
   })
 }
 
-test "a member runs at most 50 exercises" {
+test "a member runs at most 50 exercises, including copies" {
+  are_copies = each(false, true)
   with_server(() => {
     ann = sign_up("ann")
-    for _ in 0..50 {
-      expect ann.post("/exercises", with_districts(one_district)).status() == 201
+    fresh = with_districts(one_district)
+    copied = setup_of(3, [31], original: create(ann, fresh))
+    for _ in 1..50 {
+      _ = create(ann, if are_copies { copied } else { fresh })
     }
 
-    expect ann.post("/exercises", with_districts(one_district)).status() == 409
+    for setup in [fresh, copied] { expect ann.post("/exercises", setup).status() == 409 }
   })
 }
 
@@ -649,6 +653,152 @@ test "a seed that the facilitator doesn't choose is new each time, and too large
   })
 }
 
+// A setup with a district for each count of households. It's a copy if it has an original.
+fn setup_of(winters: Int, households: [Int], original: Str? = none) -> Text {
+  districts = households.map(count => District { name: "Uvs", households: count })
+  body = json.object().put("name", "Drill").put("winters", winters).put("districts", districts)
+  id = original else return body.finish()
+  body.put("same_winters_as", id).finish()
+}
+
+// Returns the new exercise's id.
+fn create(facilitator: TestClient, setup: Str) -> Text {
+  created = facilitator.post("/exercises", setup)
+  expect created.status() == 201
+  created.text_at("id")
+}
+
+// What a district was shown to have in one year, as JSON. `signs` has an item for each turn.
+data ShownSeason { signs: List<Text>, grass_percent: Text, weeks: List<Text>, was_dzud: Text }
+
+// Plays a year from its September, and returns each district's season.
+fn play_year(facilitator: TestClient, id: Str, winter: Int) -> List<ShownSeason> {
+  path = "/exercises/{id}"
+  autumn = [3 * winter - 2, 3 * winter - 1, 3 * winter].map(turn => {
+    signs = facilitator.get("{path}/signs")
+    expect facilitator.post("{path}/advance", at_turn(turn)).status() == 200
+    signs
+  })
+
+  played = facilitator.get("{path}/winters/{winter}")
+  List.filled_by(played.int_at("districts.size"), at => ShownSeason {
+    signs: autumn.map(signs => signs.json_at("districts.{at}.signs")),
+    grass_percent: played.json_at("districts.{at}.grass_percent"),
+    weeks: List.filled_by(20, week => played.json_at("districts.{at}.weeks.{week}.weather")),
+    was_dzud: played.json_at("districts.{at}.was_dzud"),
+  })
+}
+
+fn play_years(facilitator: TestClient, id: Str, winters: Int) -> List<List<ShownSeason>> {
+  List.filled_by(winters, at => play_year(facilitator, id, at + 1))
+}
+
+test "a copy has its original's winters, and none of its seats, moves or results" {
+  with_server(() => {
+    (fay, bat) = (sign_up("fay"), sign_up("bat"))
+    a = create(fay, setup_of(3, [2, 0]))
+    when_new = fay.get("/exercises/{a}")
+    expect accept(bat, invite(fay, "/exercises/{a}", "herder", 1)).status() == 201
+    expect bat.post("/exercises/{a}/sales", move(1, "animals", 40)).status() == 200
+    winters = play_years(fay, a, 3)
+
+    b = create(fay, setup_of(3, [2, 0], original: a))
+    path = "/exercises/{b}"
+    expect fay.get(path).int_at("turn.number") == 1
+    expect fay.get(path).body == when_new.body.replace(a, b)
+    expect fay.get("{path}/players").int_at("players.size") == 1
+    expect bat.get(path).status() == 404 and fay.get("{path}/winters/1").status() == 404
+    for number in 1..=2 {
+      expect fay.get("{path}/households/{number}").int_at("assets.animals") == 200
+    }
+
+    expect play_years(fay, b, 3) == winters
+  })
+}
+
+test "a copy may have more districts and winters or fewer, however far its original has got" {
+  played = each(0, 1, 3)
+  with_server(() => {
+    fay = sign_up("fay")
+    a = create(fay, setup_of(3, [2, 0]))
+    var winters = play_years(fay, a, played)
+    larger = play_years(fay, create(fay, setup_of(4, [5, 1, 0], original: a)), 4)
+    smaller = play_years(fay, create(fay, setup_of(2, [60], original: a)), 2)
+    for winter in played + 1..=3 { winters.push(play_year(fay, a, winter)) }
+
+    expect larger.all(seasons => seasons.size == 3) and not larger[..3].has(larger[3])
+    for at in 0..3 { expect larger[at][..2] == winters[at] }
+    for at in 0..2 { expect smaller[at] == winters[at][..1] }
+  })
+}
+
+test "only its facilitator copies an exercise, and a stranger can't tell that it exists" {
+  with_server(() => {
+    team = new_team()
+    Team { path, fay, oyun, bat, .. } = team
+    dorj = sign_up("dorj")
+    setup = setup_of(3, [2, 0], original: path.trim_prefix("/exercises/"))
+    for player in [oyun, bat] {
+      refused = player.post("/exercises", setup)
+      expect refused.status() == 403 and refused.text_at("error") == "wrong_seat"
+    }
+
+    unknown = dorj.post("/exercises", setup_of(3, [2, 0], original: "nope"))
+    expect unknown.status() == 404 and unknown.text_at("error") == "not_found"
+    expect bat.delete(team.player_path(2)).status() == 204
+    for refused in [
+      dorj.post("/exercises", setup),
+      bat.post("/exercises", setup),
+      fay.post("/exercises", setup_of(3, [2, 0], original: "")),
+      fay.post("/exercises", setup_of(3, [2, 0], original: "x".repeat(60_000))),
+    ] {
+      expect refused.status() == 404 and refused.body == unknown.body
+    }
+
+    expect [fay, oyun, bat, dorj].map(member => member.get("/exercises").int_at("exercises.size"))
+      == [1, 1, 0, 0]
+  })
+}
+
+test "a copy outlasts its original, and passes its winters on" {
+  with_server(() => {
+    fay = sign_up("fay")
+    a = create(fay, setup_of(3, [2, 0]))
+    b = create(fay, setup_of(3, [2, 0], original: a))
+    winters = play_years(fay, a, 3)
+    _ = play_years(fay, b, 3)
+    pages = [1, 2, 3].map(winter => "/exercises/{b}/winters/{winter}")
+    reports = pages.map(page => fay.get(page).body)
+
+    expect fay.delete("/exercises/{a}").status() == 204
+    expect pages.map(page => fay.get(page).body) == reports
+    expect fay.post("/exercises", setup_of(3, [2, 0], original: a)).text_at("error") == "not_found"
+    expect play_years(fay, create(fay, setup_of(3, [2, 0], original: b)), 3) == winters
+  })
+}
+
+test "a copy that races its original's deletion has its winters, or isn't made" {
+  with_server(() => {
+    fay = sign_up("fay")
+    a = create(fay, setup_of(1, [1]))
+    winter = play_year(fay, a, 1)
+    (copied, deleted) = simulate(
+      only: [],
+      () => tasks.all(
+        () => fay.post("/exercises", setup_of(1, [1], original: a)),
+        () => fay.delete("/exercises/{a}"),
+      ),
+    )
+
+    expect deleted.status() == 204
+    if copied.status() == 201 {
+      expect play_year(fay, copied.text_at("id"), 1) == winter
+    } else {
+      expect copied.status() == 404 and fay.get("/exercises").int_at("exercises.size") == 0
+    }
+  })
+}
+
 // The two worlds have different seeds, and the test tries every route in both.
 test "before the winter, nothing that a herder is sent depends on the weather" {
   set_time_limit(2m)
@@ -799,6 +949,9 @@ fn set_up_customer(name: Str) -> Customer {
   expect tuya.post("{path}/pasture-answers", answer(4, 1, 2, true)).status() == 200
   expect bat.post("{path}/pasture-withdrawals", at_turn(4)).status() == 200
   expect bat.post("{path}/pasture-requests", move(4, "district", 2)).status() == 200
+  expect fay.delete(team.player_path(3)).status() == 204
+  expect accept(saran, invite(fay, path, "herder", 2)).status() == 201
+  _ = create(fay, setup_of(1, [1], original: path.trim_prefix("/exercises/")))
   Customer {
     people: [fay, oyun, bat, tuya],
     leavers: [(saran, fay.new_request("DELETE", team.player_path(3), ""))],

@@ -36,7 +36,10 @@ pub fn Exercise.new(take setup: Setup, seed: Seed) -> Exercise {
   Exercise { setup, seed, households }
 }
 
-// main.stet lists who may call this, and `signs`.
+// Starts a new exercise that has this one's winters, and nothing else of it.
+pub fn Exercise.with_same_winters(self, take setup: Setup) -> Exercise { Exercise(setup, @seed) }
+
+// main.stet lists who may call this, `with_same_winters` and `signs`.
 pub fn Exercise.secret_seed(self) -> Seed { @seed }
 
 pub fn Exercise.household(self, number: Int) -> Household? {

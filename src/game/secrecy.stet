@@ -1,5 +1,5 @@
-// Proves that an exercise gives nothing of its seed away before the winter, except by `signs` and
-// `secret_seed`. The server doesn't call any of this.
+// Proves that an exercise gives nothing of its seed away before the winter, except by `signs`,
+// `secret_seed` and `with_same_winters`. The server doesn't call any of this.
 part of exercise
 
 // Each of an exercise's other public methods, with its arguments.
