@@ -642,6 +642,21 @@ test "only the facilitator sees the seed" {
   })
 }
 
+// A player who could choose seeds would try them in turn, until the signs were their facilitator's.
+test "nobody chooses a seed" {
+  with_server(() => {
+    Team { fay, oyun, .. } = new_team()
+    setup = `{"name":"Drill","districts":[{"name":"Uvs","households":2}],"seed":2027}`
+    for member in [oyun, fay] {
+      listed = member.get("/exercises").body
+      refused = member.post("/exercises", setup)
+      expect refused.status() == 400
+      expect refused.text_at("error") == "unknown_name" and refused.text_at("field") == "seed"
+      expect member.get("/exercises").body == listed
+    }
+  })
+}
+
 // A player can try about a thousand seeds a second, in exercises of their own.
 test "a seed that the facilitator doesn't choose is new each time, and too large to search for" {
   with_server(() => {
