@@ -1,7 +1,6 @@
 // The routes that create and run exercises.
 import json { Json }
 import server/http { Created, Reply, Request, Response, SignedIn }
-import server/private_rows { Private }
 import server/verbs { Verbs }
 import ./access { Viewer }
 import ./game/calendar { Turn }
@@ -80,9 +79,7 @@ fn create(caller: SignedIn<Text>, request: Request, new: NewExercise) -> Respons
       none => Exercise(setup, new.seed else Random.below(max_seed + 1))
     }
 
-    id = tx.new_id()
-    state.exercises.insert(id, Private(id, exercise))
-    state.add_player(tx, id, :facilitator)
+    id = state.add_exercise(edit tx, exercise)
     Created(view(state, access.writer_for(state, tx, id), id)).respond()
   })
 }

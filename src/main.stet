@@ -21,23 +21,35 @@ import ./game/weather
 import ./herding
 import ./players
 import ./results
-import ./state { database }
+import ./state { database, State }
 
 // An exercise's rows can only be read for someone who has a seat in it, and by the rules, which
 // show them to nobody.
 claim never uses private_rows.read_as except [
   access.viewer_for,
   access.writer_for,
-  state.State.rules,
+  State.rules,
 ]
 
 // These are the only ways to a coming winter. game/secrecy.stet proves that an exercise's other
 // methods give nothing away.
-claim never uses Exercise.secret_seed except [access.Viewer.visible_seed, state.State.rules]
+claim never uses Exercise.secret_seed except [State.rules]
 claim never uses Exercise.with_same_winters except [access.Viewer.copy_winters]
 claim never uses Exercise.signs except [access.Viewer.signs]
 claim never uses Exercise.advance except [access.Viewer.end_turn]
 claim never uses weather.draw except [Exercise.signs, Exercise.advance]
+
+// A new exercise has a seed that was drawn for it from 2^53, or is its facilitator's own copy.
+claim before State.add_exercise(_, _, new) inside exercises.create {
+  Random.below(1 << 53) returned new.secret_seed()
+    or any access.Viewer.copy_winters(_) returned copied { identical(new, copied) }
+}
+
+claim never uses private_rows.Private.new except [
+  State.add_exercise,
+  access.Viewer.play,
+  access.Viewer.end_turn,
+]
 
 fn add_routes(edit router: http.Router<Text>) {
   accounts.add_routes(edit router)

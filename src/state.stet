@@ -115,6 +115,14 @@ pub fn State.remove_player(edit self, exercise_id: Str, member_id: Str) {
   @players.remove((exercise_id, member_id))
 }
 
+// The member that the change is for becomes its facilitator. Returns its id.
+pub fn State.add_exercise(edit self, edit tx: Tx, take exercise: Exercise) -> Text {
+  id = tx.new_id()
+  @exercises.insert(id, Private(id, exercise))
+  @add_player(tx, id, :facilitator)
+  id
+}
+
 pub fn State.remove_exercise(edit self, id: Str) {
   // A new table won't compile until it's listed here.
   State { exercises: _, reports: _, players: _, invitations: _ } = self
