@@ -85,12 +85,6 @@ pub fn Viewer.must_be_able_to_unseat(self, member_id: Str) {
   if member_id != @member_id { @must_facilitate() }
 }
 
-pub fn Viewer.visible_seed(self, exercise: Exercise) -> Int? {
-  claim (result is not none) == (@seat is :facilitator)
-
-  if @seat is :facilitator { exercise.secret_seed() } else { none }
-}
-
 fn Viewer.must_see_signs(self) {
   claim succeeds == (@seat is :facilitator | :forecaster(_))
 

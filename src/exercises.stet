@@ -1,12 +1,13 @@
 // The routes that create and run exercises.
 import json { Json }
 import server/http { Created, Reply, Request, Response, SignedIn }
+import server/saved_state { Tx }
 import server/verbs { Verbs }
 import ./access { Viewer }
 import ./game/calendar { Turn }
 import ./game/exercise { Exercise }
 import ./game/household { Prices, prices_in }
-import ./game/setup { Districts, ForecasterCount, max_seed, Name, Seed, Setup, WinterCount }
+import ./game/setup { Districts, ForecasterCount, max_seed, Name, Setup, WinterCount }
 import ./state { database, State }
 
 pub fn add_routes(edit router: http.Router<Text>) {
@@ -22,7 +23,6 @@ data NewExercise is Json {
   winters: WinterCount = 3,
   forecasters: ForecasterCount = 1,
   districts: Districts,
-  seed: Seed?,             // The same seed gives another team the same winters.
   same_winters_as: Text?,  // the id of an exercise that the caller runs
 }
 
@@ -39,7 +39,6 @@ data ExerciseView {
   prices: Prices?,
   forecasters: Int,
   districts: List<DistrictView>,
-  seed: Int??,
 }
 
 ExerciseView is Json { writes_null = true }
@@ -62,7 +61,6 @@ fn view(state: State, viewer: Viewer, id: Str) -> ExerciseView {
       name: districts[i].name,
       households: exercise.residents(i + 1),
     }),
-    seed: viewer.visible_seed(exercise).map(seed => some(seed)),
   }
 }
 
@@ -70,16 +68,21 @@ fn show(caller: SignedIn<Text>, request: Request, id: Str) -> ExerciseView {
   database.read(request, state => view(state, access.viewer_for(state, caller, id), id))
 }
 
-fn create(caller: SignedIn<Text>, request: Request, new: NewExercise) -> Response {
-  NewExercise { name, winters, forecasters, districts, .. } = new
+// Returns the new exercise's id.
+fn set_up(edit state: State, edit tx: Tx, new: NewExercise) -> Text {
+  NewExercise { name, winters, forecasters, districts, same_winters_as } = new
   setup = Setup { name, winters, forecasters, districts }
-  database.write(request, caller, (state, tx) => {
-    exercise = match new.same_winters_as {
-      some(original) => access.writer_for(state, tx, original).copy_winters(state, setup)
-      none => Exercise(setup, new.seed else Random.below(max_seed + 1))
-    }
+  exercise = match same_winters_as {
+    some(original) => access.writer_for(state, tx, original).copy_winters(state, setup)
+    none => Exercise(setup, Random.below(max_seed + 1))
+  }
 
-    id = state.add_exercise(edit tx, exercise)
+  state.add_exercise(edit tx, exercise)
+}
+
+fn create(caller: SignedIn<Text>, request: Request, new: NewExercise) -> Response {
+  database.write(request, caller, (state, tx) => {
+    id = set_up(edit state, edit tx, new)
     Created(view(state, access.writer_for(state, tx, id), id)).respond()
   })
 }

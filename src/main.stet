@@ -25,11 +25,7 @@ import ./state { database, State }
 
 // An exercise's rows can only be read for someone who has a seat in it, and by the rules, which
 // show them to nobody.
-claim never uses private_rows.read_as except [
-  access.viewer_for,
-  access.writer_for,
-  State.rules,
-]
+claim never uses private_rows.read_as except [access.viewer_for, access.writer_for, State.rules]
 
 // These are the only ways to a coming winter. game/secrecy.stet proves that an exercise's other
 // methods give nothing away.
@@ -40,7 +36,7 @@ claim never uses Exercise.advance except [access.Viewer.end_turn]
 claim never uses weather.draw except [Exercise.signs, Exercise.advance]
 
 // A new exercise has a seed that was drawn for it from 2^53, or is its facilitator's own copy.
-claim before State.add_exercise(_, _, new) inside exercises.create {
+claim before State.add_exercise(_, _, new) inside exercises.set_up {
   Random.below(1 << 53) returned new.secret_seed()
     or any access.Viewer.copy_winters(_) returned copied { identical(new, copied) }
 }

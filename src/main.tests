@@ -47,6 +47,10 @@ fn create_with_seed(facilitator: TestClient, setup: Str, seed: Int) -> Reply {
   created
 }
 
+fn last_seed() -> Int {
+  Random.below.calls.last()?.result else panic("no seed was drawn")
+}
+
 fn invite(facilitator: TestClient, path: Str, role: Str, number: Int) -> Reply {
   facilitator.post(
     "{path}/invitations",
@@ -634,11 +638,26 @@ test "whatever fails, a sale that races the winter is counted once or refused" {
   })
 }
 
-test "only the facilitator sees the seed" {
+test "nobody sees the seed" {
   with_server(() => {
-    Team { path, fay, oyun, bat, .. } = new_team()
-    expect fay.get(path).int_at("seed") == 7
-    for player in [oyun, bat] { expect not player.get(path).contains("seed") }
+    (fay, oyun, bat) = (sign_up("fay"), sign_up("oyun"), sign_up("bat"))
+    seed = 8_765_432_101_234_567
+    created = create_with_seed(fay, two_winters, seed)
+    id = created.text_at("id")
+    path = "/exercises/{id}"
+    expect accept(oyun, invite(fay, path, "forecaster", 1)).status() == 201
+    expect accept(bat, invite(fay, path, "herder", 1)).status() == 201
+    for reply in [
+      created,
+      fay.post("/exercises", setup_of(1, [1], original: id)),
+      fay.post("{path}/advance", at_turn(1)),
+      fay.get("/exercises"),
+      fay.get(path),
+      oyun.get(path),
+      bat.get(path),
+    ] {
+      expect reply.contains("Drill") and not reply.contains("seed") and not reply.contains("{seed}")
+    }
   })
 }
 
@@ -657,13 +676,20 @@ test "nobody chooses a seed" {
   })
 }
 
-// A player can try about a thousand seeds a second, in exercises of their own.
-test "a seed that the facilitator doesn't choose is new each time, and too large to search for" {
+test "each exercise has its own weather, from a seed that's too large to search for" {
   with_server(() => {
     fay = sign_up("fay")
-    seeds =
-      List.filled_by(8, _ => fay.post("/exercises", with_districts(one_district)).int_at("seed"))
-    expect Set.of(seeds).size == 8
+    var seeds = Set<Int>(), winters = Set<List<Text>>()
+    for _ in 0..8 {
+      id = create(fay, with_districts(one_district))
+      seed = last_seed()
+      weeks = play_year(fay, id, 1)[0].weeks
+      expect weeks == weather.draw(seed, 1, 1)[0].weather.weeks.map(week => json.encode(week))
+      seeds.add(seed)
+      winters.add(weeks)
+    }
+
+    expect seeds.size == 8 and winters.size == 8
     expect seeds.any(seed => seed >= 1 << 48)
   })
 }
@@ -849,6 +875,11 @@ fn expect_alike(role: Str, turn: Int, seeds: (Int, Int)) {
       () => create_with_seed(fay, setup, seeds.0),
       () => create_with_seed(fay, setup, seeds.1),
     )
+
+    // two_worlds needs Fay to tell the worlds apart, but in autumn she sees no more of the weather
+    // than a forecaster does. So the test has a refusal echo the seed to her, as a field's name.
+    unknown = json.object().put("code", "").put("seed{last_seed()}", "").finish()
+    expect fay.post("/seats", unknown).text_at("error") == "unknown_name"
 
     path = "/exercises/{created.text_at("id")}"
     expect accept(player, invite(fay, path, role, 1)).status() == 201

@@ -10,7 +10,7 @@ import ./winter { is_winter_on, Land, resolve, Winter }
 
 part secrecy
 
-// The seed gives away every winter, so only the facilitator may be shown it. If you add a method,
+// The seed gives away every winter, so nobody chooses it or is shown it. If you add a method,
 // add a `Question` for it in secrecy.stet.
 pub type Exercise {
   pub readonly setup: Setup,

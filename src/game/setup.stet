@@ -11,7 +11,7 @@ pub type WinterCount = Int where 1 <= it <= max_winters
 pub type HouseholdCount = Int where 0 <= it <= max_households
 pub type ForecasterCount = Int where 1 <= it <= max_forecasters
 
-// Every JSON reader can hold a number in this range exactly.
+// There are far too many seeds for a player to come across another exercise's by making their own.
 pub const max_seed = (1 << 53) - 1
 pub type Seed = Int where 0 <= it <= max_seed
 
