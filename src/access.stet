@@ -75,6 +75,9 @@ pub fn Viewer.end_turn(self, edit state: State, turn: Int) {
 // Whoever has a copy can play ahead in it, and see every winter of the original.
 pub fn Viewer.copy_winters(self, state: State, take setup: Setup) -> Exercise {
   claim succeeds == (@seat is :facilitator)
+  claim if succeeds {
+    result == Exercise(old setup, @exercise(state).secret_seed())
+  }
 
   @must_facilitate()
   @exercise(state).with_same_winters(setup)

@@ -8,7 +8,7 @@ import ./setup { Seed, Setup }
 import ./weather { foretell, Percent, Season, Signs }
 import ./winter { is_winter_on, Land, resolve, Winter }
 
-part secrecy
+part copies, secrecy
 
 // The seed gives away every winter, so nobody chooses it or is shown it. If you add a method,
 // add a `Question` for it in secrecy.stet.

@@ -66,14 +66,34 @@ pub fn draw(seed: Int, winter: Int, district_count: Size) -> List<Season> {
     season.signs.size == 3 and foretell(season.signs, season.weather)
   }
 
+  // A district's season doesn't depend on how many districts there are.
+  claim every at, season in result { season == draw_through(seed, winter, at).0 }
+
   var rng = random.stream(seed, winter), seasons = List<Season>()
   nationwide = rng.between(0, 100)
-  for _ in 0..district_count {
+  spec first = rng
+  for at in 0..district_count {
+    invariant seasons.size == at
+    invariant identical(rng, if at == 0 { first } else { draw_through(seed, winter, at - 1).1 })
+    invariant every i, season in seasons { season == draw_through(seed, winter, i).0 }
+
     harshness = (nationwide + rng.between(0, 100)) / 2
     seasons.push(draw_season(edit rng, harshness))
   }
 
   seasons
+}
+
+// The season of the district at this position, and the generator as that leaves it.
+spec fn draw_through(seed: Int, winter: Int, at: Int) -> (Season, Rng) {
+  require Int.min_value() <= seed <= Int.max_value(), Int.min_value() <= winter <= Int.max_value()
+
+  var rng = random.stream(seed, winter)
+  nationwide = rng.between(0, 100)
+  if at > 0 { rng = draw_through(seed, winter, at - 1).1 }
+  local = rng.between(0, 100)
+  season = draw_season(edit rng, (nationwide + local) / 2)
+  (season, rng)
 }
 
 fn noise(edit rng: Rng, size: Int) -> Int { rng.between(-size, size) }

@@ -30,6 +30,11 @@ test "a seed repeats its winters, and each winter is different" (seed: Int) {
   expect draw(seed, 1, 3) != draw(seed, 2, 3)
 }
 
+test "more districts don't change the seasons of the first ones" (seed: Int) {
+  most = draw(seed, 1, 21)
+  for count in 1..21 { expect draw(seed, 1, count) == most[..count] }
+}
+
 test "dzuds are about as common as the players are told" {
   expect (dzud_percent(many_seasons()) - usual_dzud_percent).abs() <= 2
 }
