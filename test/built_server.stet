@@ -11,8 +11,9 @@ pub const forecasters = 20
 data Login is Json { name: Text, password: Text }
 data Joined is Json { token: Text }
 pub data Identified is Json { id: Text }
+data ExerciseList is Json { exercises: List<Identified> }
 pub data Code is Json { code: Text }
-data District is Json { name: Text, households: Int }
+pub data District is Json { name: Text, households: Int }
 data Setup is Json { name: Text, winters: Int, forecasters: Int, districts: List<District> }
 
 // Starts the server with these variables, and waits until it says that it's ready.
@@ -30,11 +31,15 @@ pub fn start(take variables: List<exec.EnvVar> = []) -> exec.Child {
   server
 }
 
-pub fn sign_up(name: Str) -> web.Client {
+pub fn sign_up(name: Str) -> web.Client { signed_in("join", name) }
+
+pub fn log_in(name: Str) -> web.Client { signed_in("login", name) }
+
+fn signed_in(route: Str, name: Str) -> web.Client {
   url = settings.url("URL") else panic("URL isn't set")
   var client = web.Client { site: web.site(url) }
   login = Login { name, password: "a long password" }
-  token = client.post_json<Joined>("/join", json.encode(login)).token
+  token = client.post_json<Joined>("/{route}", json.encode(login)).token
   client.auth = web.bearer_from_secret(copy token, url)
   client
 }
@@ -52,6 +57,10 @@ pub fn create_largest(facilitator: web.Client) -> Text {
   }
 
   facilitator.post_json<Identified>("/exercises", json.encode(setup)).id
+}
+
+pub fn exercise_ids(member: web.Client) -> List<Text> {
+  member.get_json<ExerciseList>("/exercises").exercises.map(exercise => exercise.id)
 }
 
 pub fn invite(facilitator: web.Client, id: Str, role: Str, number: Int) -> Code {

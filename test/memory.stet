@@ -1,14 +1,11 @@
 // Two members play out as many of the largest exercises as they may, on a server with little
 // memory. Another team has to be able to carry on, and such an account has to be deletable.
 import exec
-import json { Json }
 import tasks
 import web
 import ./built_server {
-  accept, create_largest, end_turn, Identified, invite, sign_up, start, winters,
+  accept, create_largest, end_turn, exercise_ids, invite, sign_up, start, winters,
 }
-
-data ExerciseList is Json { exercises: List<Identified> }
 
 // Returns the exercises' ids.
 fn use_up_quota(member: web.Client) -> List<Text> {
@@ -22,7 +19,7 @@ fn use_up_quota(member: web.Client) -> List<Text> {
 // A deleted account's exercises are removed in the background.
 fn wait_until_gone(player: web.Client, id: Str) {
   for _ in 0..300 {
-    if player.get_json<ExerciseList>("/exercises").exercises.all(each => each.id != id) { return }
+    if not exercise_ids(player).has(id) { return }
     _ = tasks.sleep(100ms)
   }
 

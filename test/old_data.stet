@@ -1,0 +1,44 @@
+// An exercise that was saved when seeds could be chosen keeps its winters, and can be copied.
+//
+// That build wrote seed_7/store, where Fay has played the first of two winters with seed 7. The
+// JSON files beside it are its replies for both winters, when it played on from there.
+import exec
+import io
+import json
+import web
+import ./built_server { District, end_turn, exercise_ids, Identified, log_in, start }
+
+const saved_files = embed "seed_7/store/"
+const first_winter: [u8] = embed "seed_7/winter1.json"
+const second_winter: [u8] = embed "seed_7/winter2.json"
+
+fn check_both_winters(facilitator: web.Client, id: Str, first_turn: Int) {
+  for turn in first_turn..=6 { end_turn(facilitator, id, turn) }
+  for at, expected in [first_winter, second_winter] {
+    shown = facilitator.get_json<json.Tree>("/exercises/{id}/winters/{at + 1}")
+    if shown != json.decode<json.Tree>(expected) { panic("winter {at + 1} has changed") }
+  }
+}
+
+fn main() {
+  folder: Path = "data"
+  io.make_folders("{folder}/store")
+  for (name, bytes) in saved_files { io.save(folder.inside(name) else panic("a bad name"), bytes) }
+
+  server = start()
+  fay = log_in("fay")
+  [id] = exercise_ids(fay) else panic("the saved exercise is missing")
+  districts: List<District> = [
+    District { name: "Uvs", households: 2 },
+    District { name: "Reserve", households: 0 },
+  ]
+  setup = json.object()
+    .put("name", "Again")
+    .put("districts", districts)
+    .put("same_winters_as", id)
+    .finish()
+  copied = fay.post_json<Identified>("/exercises", setup).id
+  check_both_winters(fay, id, 4)
+  check_both_winters(fay, copied, 1)
+  _ = exec.stop(server, :kill, 0s)
+}
