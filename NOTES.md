@@ -1,7 +1,10 @@
 # Notes
 
 ## Open questions about the spec
-None.
+- **What about exercises that were saved with a chosen seed?** They keep their winters and can be
+  copied, so rules 6 and 8 can't be promised of them. A member who already has an exercise with the
+  same seed can still play ahead in it or in a copy, and anyone with this source can search for a small
+  seed. The alternative is to draw their unplayed winters again.
 
 ## Rules that must always hold
 1. Exaggerating or playing down a forecast never improves the score that I can expect.
@@ -52,6 +55,6 @@ None.
 - Every player sees the forecasts and each district's losses. So they can work out any forecaster's
   score, and the losses of a household that wintered alone.
 - A write that's repeated under its idempotency key within a day gets its first reply, even if the
-  player has since lost their seat.
+  player has since lost their seat, or an older build gave the facilitator a seed in it.
 - An exercise's or a district's name has at most 200 bytes, which is 100 Cyrillic letters.
 - Deleting an account frees its seats, and deletes the exercises that it ran.

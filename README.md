@@ -16,6 +16,9 @@ It listens on http://127.0.0.1:8080 and saves to data/. `HOST`, `PORT` and `DATA
 member who has played 50 of the largest exercises. Give the server at least 128 MB of memory, which it
 needs to delete such an account.
 
+The service is meant for a team's own network. Anyone who can reach it may sign up, and enough accounts
+could fill it.
+
 ## One winter
 
 ```sh
@@ -80,7 +83,7 @@ it's safe to retry. An error has a code in `error`, and a `message`.
 
 | Route | Who | Body, or what it shows |
 |-|-|-|
-| `POST /exercises` | any member | `name`, `districts`, and optionally `winters` (3), `forecasters` (1), `seed` |
+| `POST /exercises` | any member | `name`, `districts`, and optionally `winters` (3), `forecasters` (1), `same_winters_as` |
 | `GET /exercises` | any member | Their exercises. Pass `next` as `?from=` for more |
 | `POST /seats` | any member | `code` |
 | `GET …` | players | The turn, the prices, the districts and the caller's seat |
@@ -106,10 +109,24 @@ it's safe to retry. An error has a code in `error`, and a `message`.
 | `GET …/scores` | facilitator, forecasters | Every score, or a forecaster's own |
 
 An exercise has up to 10 winters, 21 districts, 60 households and 20 forecasters, and a member may run
-50 exercises.
+50 exercises, including copies.
 
-Leave `seed` out for a real session, since a player can find one such as 7 or 2027 in seconds. To give
-another team the same winters, pass the random seed that `GET …` shows the facilitator.
+## Using the same winters again
+
+A new exercise gets random winters, from a seed that nobody chooses or sees. To try some winters alone
+and then give them to one team after another, pass the id of an exercise that you run as
+`same_winters_as`. That one may be unplayed, under way or finished, and may itself be a copy.
+
+Each district number and winter number that the two share has the same signs, grass and weather. The
+rest of the setup comes from the new body, which may have more districts and winters, or fewer. No
+seats, moves or results are copied, and the two are separate from then on. A forecaster or herder of
+the named exercise gets 403 `wrong_seat`, and any other member gets 404 `not_found`.
+
+- Winters can't be passed to another facilitator or another server.
+- They're gone once every exercise that has them is deleted.
+- Someone who has played them before knows them.
+- An exercise that was saved when seeds could be chosen keeps its winters. If its seed was shared or is
+  easy to guess, they aren't secret, in it or in a copy. Use new winters where the scores matter.
 
 ## What's proved, and what's tested
 
@@ -139,6 +156,9 @@ Proved of the rules of play, in src/game/:
 - **No household sells animals or spends money that it doesn't have (5).**
 - **A district's signs are those of the winter that's then played there.** Its survey of the grass and
   its outlook for cold are within that month's error. How well the snow outlook does is only tested.
+- **A copy has its original's signs, grass and weather (9),** in every district and winter that they
+  share, whatever else differs in their setups and moves. That the route makes a copy when it's asked
+  to, and of the exercise that was named, is only tested.
 
 Proved of every write that any route can make, and checked again on each one (src/fair_play.stet and
 src/state.stet):
@@ -152,13 +172,15 @@ src/state.stet):
   as it is until the facilitator deletes the exercise.
 - Only an exercise's players change it, and only its facilitator invites.
 
-Proved of the coming winter (6), in any month of any year:
+Proved of the coming winter (6, 8), in any month of any year:
 - **Another seed would change no move's result or refusal,** and nothing else that an exercise tells a
-  route, except the seed itself, the signs and the end of November. The proof covers the methods that
-  src/game/secrecy.stet lists, which today are all the others.
-- **Only the facilitator gets the seed or ends a turn, and a herder never gets the signs.** The signs
-  stop at the current month. The compiler checks that no other code asks for the seed or the signs, ends
-  a turn even on a copy, or draws the weather.
+  route, except the seed itself, a copy, the signs and the end of November. The proof covers the methods
+  that src/game/secrecy.stet lists, which today are all the others.
+- **No route gets a saved seed, only the facilitator makes a copy or ends a turn, and a herder never
+  gets the signs.** The signs stop at the current month. The compiler checks that no other code asks for
+  the seed, a copy or the signs, ends a turn even without saving it, or draws the weather.
+- **Nobody chooses a new exercise's winters.** Its seed was drawn for it at random, out of 2^53, or is
+  that of an exercise that its facilitator already runs.
 - This says nothing of timing, or of working the seed out from the signs or from past winters.
 
 Checked on every write, but not proved: seats are taken by invitation, only the facilitator unseats
@@ -171,5 +193,7 @@ Only tested:
 - That whole replies give nothing of the weather away. Two seeds are compared on every route in each
   month of the first autumn, for a herder, and for a forecaster who has seen the same signs. A herder's
   second autumn, and their pasture requests after September, are compared on a list of routes.
+- That no reply shows a seed or says that an exercise is a copy, and that an exercise saved with a
+  chosen seed keeps its winters.
 - That a move out of turn is refused, and that finished winters don't fill the server's memory.
 - That simultaneous moves and crashes lose or repeat nothing, and the game's balance.

@@ -62,7 +62,7 @@ pub fn Viewer.must_facilitate(self) {
   if @seat is not :facilitator { fail wrong_seat("only the facilitator may do that") }
 }
 
-// Ending November gives away the winter, even on a copy of the exercise that's never saved.
+// Ending November gives away the winter, even if the result is never saved.
 pub fn Viewer.end_turn(self, edit state: State, turn: Int) {
   claim if @seat is not :facilitator { fails and Exercise.advance never called }
 
