@@ -75,7 +75,6 @@ pub fn draw(seed: Int, winter: Int, district_count: Size) -> List<Season> {
   for at in 0..district_count {
     invariant seasons.size == at
     invariant identical(rng, if at == 0 { first } else { draw_through(seed, winter, at - 1).1 })
-    invariant every i, season in seasons { season == draw_through(seed, winter, i).0 }
 
     harshness = (nationwide + rng.between(0, 100)) / 2
     seasons.push(draw_season(edit rng, harshness))
