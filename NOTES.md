@@ -1,10 +1,7 @@
 # Notes
 
 ## Open questions about the spec
-- **What about exercises that were saved with a chosen seed?** They keep their winters and can be
-  copied, so rules 6 and 8 can't be promised of them. A member who already has an exercise with the
-  same seed can still play ahead in it or in a copy, and anyone with this source can search for a small
-  seed. The alternative is to draw their unplayed winters again.
+None.
 
 ## Rules that must always hold
 1. Exaggerating or playing down a forecast never improves the score that I can expect.
@@ -17,6 +14,12 @@
 8. No request lets a member get the winters of an exercise that another member runs, before they're
    played.
 9. A copy has exactly its original's signs and weather, in every district and winter that they share.
+10. Every tögrög of the fund is accounted for: it's still there, or it bought hay that a household got,
+    at that month's price. The fund is never overdrawn.
+11. A household gets aid at most once an autumn, only when it's due, and as much as any other that's due
+    in that turn.
+12. The replay without aid differs from the real winter only by that autumn's aid, and by what follows
+    from it.
 
 ## Other rules
 - A forecast is the probability of a dzud in one district in the coming winter. The weather alone
@@ -27,10 +30,15 @@
   rate if they've issued none. So it doesn't pay to skip the hard districts.
 - A request for pasture goes to the herders who live there, and the first to answer decides. The
   facilitator may answer too, as the district's governor.
-- A replay leaves out that one household's hay purchases, sales and trek in that one autumn. Its earlier
-  winters, and all that its neighbors did, stay as they were.
-- A household that trekked stays at home in its replay, in that winter's weather at home, so that the
-  debrief shows what the trek was worth.
+- The replay without preparations leaves out that one household's hay purchases, sales and trek in that
+  one autumn. Its earlier winters, all that its neighbors did and everyone's aid stay as they were.
+- A household that trekked stays at home in that replay, in that winter's weather at home, so that the
+  debrief shows what the trek was worth. It has the aid that it really got, even if it wouldn't have been
+  due any at home, and none that it missed by trekking or by selling its herd.
+- The replay without aid keeps any hay that's left from an earlier autumn's aid.
+- A household whose share came to zero has had no aid, so it may be due again in the next month.
+- A delivery's district is where its households were to winter when it went out. That district decides
+  whether it was a false alarm, even if they then wintered elsewhere.
 - The numbers are invented to make the choices hard, and aren't fitted to Mongolian records. There's one
   kind of animal, roughly a sheep.
 - Anyone may sign up, up to 600 an hour from one address.
@@ -51,9 +59,12 @@
 - An invitation works once, for whoever has its code. A new one for that seat cancels the old.
 - Nobody chooses or sees a seed. A new exercise has random winters, unless it's a copy of one that its
   facilitator runs. A `same_winters_as` of null is the same as none.
+- An exercise that was saved with a chosen seed keeps its winters, and can be copied. Rules 6 and 8 hold
+  of it only as far as that seed is secret.
 - A copy takes nothing but the winters, and no reply says that it's a copy or has one.
 - Every player sees the forecasts and each district's losses. So they can work out any forecaster's
-  score, and the losses of a household that wintered alone.
+  score, and the losses of a household that wintered alone. In the same way, the fund's lists can show
+  who got aid, who had no animals left, and what aid did for a lone household.
 - A write that's repeated under its idempotency key within a day gets its first reply, even if the
   player has since lost their seat, or an older build gave the facilitator a seed in it.
 - An exercise's or a district's name has at most 200 bytes, which is 100 Cyrillic letters.
