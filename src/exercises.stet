@@ -7,7 +7,7 @@ import ./access { Viewer }
 import ./game/calendar { Turn }
 import ./game/exercise { Exercise }
 import ./game/household { Prices, prices_in }
-import ./game/setup { Districts, ForecasterCount, max_seed, Name, Setup, WinterCount }
+import ./game/setup { Aid, Districts, ForecasterCount, max_seed, Name, Setup, WinterCount }
 import ./state { database, State }
 
 pub fn add_routes(edit router: http.Router<Text>) {
@@ -23,6 +23,7 @@ data NewExercise is Json {
   winters: WinterCount = 3,
   forecasters: ForecasterCount = 1,
   districts: Districts,
+  aid: Aid?,
   same_winters_as: Text?,  // the id of an exercise that the caller runs
 }
 
@@ -45,7 +46,7 @@ ExerciseView is Json { writes_null = true }
 
 fn view(state: State, viewer: Viewer, id: Str) -> ExerciseView {
   exercise = viewer.exercise(state)
-  Setup { name, winters, forecasters, districts } = exercise.setup
+  Setup { name, winters, forecasters, districts, .. } = exercise.setup
   ExerciseView {
     id,
     name,
@@ -70,8 +71,8 @@ fn show(caller: SignedIn<Text>, request: Request, id: Str) -> ExerciseView {
 
 // Returns the new exercise's id.
 fn set_up(edit state: State, edit tx: Tx, new: NewExercise) -> Text {
-  NewExercise { name, winters, forecasters, districts, same_winters_as } = new
-  setup = Setup { name, winters, forecasters, districts }
+  NewExercise { name, winters, forecasters, districts, aid, same_winters_as } = new
+  setup = Setup { name, winters, forecasters, districts, aid }
   exercise = match same_winters_as {
     some(original) => access.writer_for(state, tx, original).copy_winters(state, setup)
     none => Exercise(setup, Random.below(max_seed + 1))

@@ -14,6 +14,7 @@ import server/saved_state
 import server/saved_state_disk
 import ./access
 import ./accounts
+import ./aid
 import ./exercises
 import ./forecasting
 import ./game/exercise { Exercise }
@@ -54,6 +55,7 @@ fn add_routes(edit router: http.Router<Text>) {
   forecasting.add_routes(edit router)
   herding.add_routes(edit router)
   results.add_routes(edit router)
+  aid.add_routes(edit router)
   router.health("/healthz", () => true)
 }
 

@@ -63,10 +63,14 @@ fn accept(client: TestClient, invitation: Reply) -> Reply {
 }
 
 // `prefix` keeps the names of two teams apart.
-fn new_team(prefix: Str = "") -> Team {
+fn new_team(prefix: Str = "", setup: Str = two_winters) -> Team {
   fay = sign_up("{prefix}fay")
-  created = create_with_seed(fay, two_winters.replace("Drill", "{prefix}Drill"), 7)
-  path = "/exercises/{created.text_at("id")}"
+  created = create_with_seed(fay, setup.replace("Drill", "{prefix}Drill"), 7)
+  seat_team(fay, created.text_at("id"), prefix)
+}
+
+fn seat_team(take fay: TestClient, id: Str, prefix: Str) -> Team {
+  path = "/exercises/{id}"
   seats = [
     ("oyun", "forecaster", 1),
     ("bat", "herder", 1),
@@ -840,6 +844,69 @@ test "a copy that races its original's deletion has its winters, or isn't made" 
   })
 }
 
+const usual_aid = `{"fund": 15001000, "hay_kg": 6000}`
+
+// `sent` is the JSON of the field `aid`, if there's to be one.
+fn with_aid(setup: Str, sent: Str?) -> Text {
+  setup.replace(`"districts"`, `"aid": ` + (sent else return setup) + `, "districts"`)
+}
+
+fn copy_with_aid(original: Str, sent: Str?) -> Text {
+  copied = `"winters": 3, "same_winters_as": ` + json.quote(original)
+  with_aid(two_winters.replace(`"winters": 2`, copied), sent)
+}
+
+// This team has seed 7's winters. The first is a dzud in Uvs and Khovd, the second nowhere, and the
+// third in Uvs and the reserve.
+fn aided_team(aid: Str? = usual_aid, prefix: Str = "") -> Team {
+  fay = sign_up("{prefix}fay")
+  original = create_with_seed(fay, two_winters, 7).text_at("id")
+  seat_team(fay, create(fay, copy_with_aid(original, aid)), prefix)
+}
+
+// Fay gives a copy of this team's exercise to other players.
+fn Team.copied(self, aid: Str?) -> Team {
+  seat_team(@fay, create(@fay, copy_with_aid(@path.trim_prefix("/exercises/"), aid)), "next")
+}
+
+fn Team.fund(self) -> Reply { @fay.get("{@path}/aid") }
+
+test "aid needs a fund of 1 to 10,000,000,000, and 1 to 50,000 kg of hay" {
+  with_server(() => {
+    fay = sign_up("fay")
+    original = create(fay, two_winters)
+    for sent in [
+      `{"fund": 0, "hay_kg": 6000}`,
+      `{"fund": 10000000001, "hay_kg": 6000}`,
+      `{"fund": 1000.5, "hay_kg": 6000}`,
+      `{"fund": 15001000, "hay_kg": 0}`,
+      `{"fund": 15001000, "hay_kg": 50001}`,
+      `{"fund": 15001000, "hay_kg": null}`,
+      `{"fund": 15001000}`,
+      `{"hay_kg": 6000}`,
+      `{}`,
+    ] {
+      expect fay.post("/exercises", copy_with_aid(original, sent)).status() == 400
+    }
+
+    expect fay.get("/exercises").int_at("exercises.size") == 1
+    for (fund, hay_kg) in [(1, 1), (10_000_000_000, 50_000)] {
+      sent = json.object().put("fund", fund).put("hay_kg", hay_kg).finish()
+      shown = fay.get("/exercises/{create(fay, copy_with_aid(original, sent))}/aid")
+      expect ["fund", "hay_kg", "spent", "left"].map(field => shown.int_at(field))
+        == [fund, hay_kg, 0, fund]
+    }
+  })
+}
+
+test "an exercise without aid has no fund, even if its original has one" {
+  sent: Str? = each(none, "null")
+  with_server(() => {
+    team = aided_team().copied(sent)
+    expect team.fund().status() == 404 and team.fund().text_at("error") == "not_found"
+  })
+}
+
 // The two worlds have different seeds, and the test tries every route in both.
 test "before the winter, nothing that a herder is sent depends on the weather" {
   set_time_limit(2m)
@@ -965,11 +1032,11 @@ test "an old session needs the password to delete the account" {
 // The access test below knows a leak by the names in it, and these replies have only numbers.
 test "another team's players can't read signs, households or results" {
   with_server(() => {
-    (ours, theirs) = (new_team("a"), new_team("b"))
+    (ours, theirs) = (new_team("a", with_aid(two_winters, usual_aid)), new_team("b"))
     ours.advance(1, 3)
     for page in [
       "signs", "forecasts", "scores", "households/1", "pasture-requests", "winters/1",
-      "winters/1/households/1", "winters/1/replays", "winters/1/replays/1",
+      "winters/1/households/1", "winters/1/replays", "winters/1/replays/1", "aid",
     ] {
       expect ours.fay.get("{ours.path}/{page}").status() == 200
       for stranger in [theirs.fay, theirs.oyun, theirs.bat] {
@@ -981,7 +1048,7 @@ test "another team's players can't read signs, households or results" {
 
 // A customer is one team with its own exercise. The next two tests find each route by themselves.
 fn set_up_customer(name: Str) -> Customer {
-  team = new_team(name)
+  team = new_team(name, with_aid(two_winters, usual_aid))
   Team { path, fay, oyun, bat, saran, tuya } = team
   team.advance(1, 3)
   for page in ["winters/1", "winters/1/households/1", "winters/1/replays", "winters/1/replays/1"] {

@@ -2,6 +2,7 @@
 import server/store
 import ./calendar { Month, Turn }
 import ./forecasts { Bulletin, Forecast }
+import ./fund { Fund }
 import ./household { Amount, first_assets, Household, Preparations, prices_in }
 import ./refusal { Refusal }
 import ./setup { Seed, Setup }
@@ -19,6 +20,7 @@ pub type Exercise {
   pub readonly month: Month = :september,
   pub readonly bulletin: Bulletin = Bulletin(),
   pub readonly households: List<Household>,
+  pub readonly fund: Fund = Fund(0),
 }
 
 pub Exercise is store.Row
@@ -33,7 +35,7 @@ pub fn Exercise.new(take setup: Setup, seed: Seed) -> Exercise {
     households.grow_by(district.households, Household(at + 1, first_assets))
   }
 
-  Exercise { setup, seed, households }
+  Exercise { setup, seed, households, fund: Fund(setup.aid?.fund else 0) }
 }
 
 // Starts a new exercise that has this one's winters, and nothing else of it.

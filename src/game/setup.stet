@@ -23,12 +23,20 @@ pub type Districts = List<District>
     1 <= it.sum(district => district.households) <= max_households,
     "must have 1 to 60 households in all"
 
+pub type FundSize = Int where 1 <= it <= 10_000_000_000
+pub type AidKg = Int where 1 <= it <= 50_000
+
+// `fund` is in tögrög, and serves the whole exercise. `hay_kg` is for each household that's due
+// aid.
+pub data Aid is Json { fund: FundSize, hay_kg: AidKg }
+
 // Districts, households, forecasters and winters are each numbered from 1.
 pub data Setup {
   name: Name,
   winters: WinterCount,
   forecasters: ForecasterCount,
   districts: Districts,
+  aid: Aid? = none,
 }
 
 pub fn Setup.household_count(self) -> Int { @districts.sum(district => district.households) }
