@@ -52,6 +52,11 @@ pub fn Viewer.report(self, state: State, winter: Int) -> Report {
   stored.read(@reader) else panic("an exercise owns its reports")
 }
 
+// The report of each winter that has been played.
+pub fn Viewer.reports(self, state: State) -> List<Report> {
+  List.filled_by(@exercise(state).winters_played, at => @report(state, at + 1))
+}
+
 pub fn Viewer.players(self, state: State) -> List<(Text, Player)> { state.players_in(@reader) }
 
 fn wrong_seat(reason: error.Sentence) -> error.Error { error.forbidden(reason, code: "wrong_seat") }

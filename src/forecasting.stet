@@ -57,9 +57,8 @@ data ScoreList is Json { scores: List<Score> }
 fn list_scores(caller: SignedIn<Text>, request: Request, id: Str) -> ScoreList {
   database.read(request, state => {
     viewer = access.viewer_for(state, caller, id)
-    exercise = viewer.exercise(state)
-    desks = viewer.desks_with_visible_scores(exercise)
-    reports = List.filled_by(exercise.winters_played, at => viewer.report(state, at + 1))
+    desks = viewer.desks_with_visible_scores(viewer.exercise(state))
+    reports = viewer.reports(state)
     ScoreList { scores: desks.map(desk => Score.over(reports, desk)) }
   })
 }

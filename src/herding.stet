@@ -25,6 +25,7 @@ data HouseholdView is Json {
   winters_in: Int,
   assets: Assets,
   preparations: Preparations,
+  aid_kg: Size?,  // left out unless the exercise has a fund
 }
 
 fn view(exercise: Exercise, number: Int) -> HouseholdView {
@@ -35,6 +36,7 @@ fn view(exercise: Exercise, number: Int) -> HouseholdView {
     winters_in: household.camp(),
     assets: household.assets(),
     preparations: household.preparations,
+    aid_kg: exercise.setup.aid.map(_ => household.aid_kg),
   }
 }
 

@@ -871,6 +871,16 @@ fn Team.copied(self, aid: Str?) -> Team {
 
 fn Team.fund(self) -> Reply { @fay.get("{@path}/aid") }
 
+// This field of each household's view.
+fn Team.of_households(self, field: Str) -> List<Int> {
+  List.filled_by(3, at => @fay.get("{@path}/households/{at + 1}").int_at(field))
+}
+
+fn Team.warn(self, turn: Int, district: Int) {
+  expect @oyun.post("{@path}/forecasts", forecast(turn, district, 50, warning: true)).status()
+    == 201
+}
+
 test "aid needs a fund of 1 to 10,000,000,000, and 1 to 50,000 kg of hay" {
   with_server(() => {
     fay = sign_up("fay")
@@ -903,7 +913,131 @@ test "an exercise without aid has no fund, even if its original has one" {
   sent: Str? = each(none, "null")
   with_server(() => {
     team = aided_team().copied(sent)
+    team.warn(1, 1)
+    team.advance(1, 2)
+    expect team.of_households("assets.hay_kg") == [1_000, 1_000, 1_000]
+    team.advance(3, 3)
     expect team.fund().status() == 404 and team.fund().text_at("error") == "not_found"
+    for page in [
+      "", "/households/1", "/winters/1", "/winters/1/households/1", "/winters/1/replays",
+      "/winters/1/replays/1",
+    ] {
+      shown = team.fay.get("{team.path}{page}")
+      expect shown.status() == 200
+      for field in [`"aid"`, "aid_kg", "aid_effect", "without_aid"] {
+        expect not shown.contains(field)
+      }
+    }
+  })
+}
+
+// The three autumns below follow one another. Dorj has desk 2.
+fn Team.play_first_autumn(self) {
+  Team { path, fay, oyun, bat, saran, tuya } = self
+  dorj = sign_up("dorj")
+  expect accept(dorj, invite(fay, path, "forecaster", 2)).status() == 201
+
+  // Only the warning counts, and it sends nothing until the turn ends.
+  expect oyun.post("{path}/forecasts", forecast(1, 1, 5, warning: true)).status() == 201
+  expect dorj.post("{path}/forecasts", forecast(1, 1, 90, warning: true)).status() == 201
+  expect oyun.post("{path}/forecasts", forecast(1, 2, 100)).status() == 201
+  expect bat.post("{path}/hay", move(1, "kg", 4_000)).int_at("aid_kg") == 0
+  expect @fund().int_at("spent") == 0
+  @advance(1, 1)
+  expect @of_households("aid_kg") == [6_000, 6_000, 0]
+  expect @of_households("assets.hay_kg") == [11_000, 7_000, 1_000]
+  expect @of_households("assets.cash") == [0, 2_000_000, 2_000_000]
+  expect @of_households("preparations.hay_bought_kg") == [4_000, 0, 0]
+  expect @fund().int_at("left") == 9_001_000
+  expect @fund().json_at("deliveries")
+    == `[{"winter":1,"month":"september","district":1,"warned_by":[1,2],`
+      + `"households":2,"kg_each":6000,"cost":6000000}]`
+
+  // A household is due a reserve's aid once it has been let in, unless it has had aid already.
+  expect dorj.post("{path}/forecasts", forecast(2, 3, 50, warning: true)).status() == 201
+  expect tuya.post("{path}/pasture-requests", move(2, "district", 3)).status() == 200
+  @advance(2, 2)
+  expect @fund().int_at("left") == 9_001_000 and @fund().int_at("deliveries.size") == 1
+  expect saran.post("{path}/pasture-requests", move(3, "district", 3)).status() == 200
+  for guest in [2, 3] {
+    expect fay.post("{path}/pasture-answers", answer(3, guest, 3, true)).status() == 200
+  }
+
+  @advance(3, 3)
+  expect @fund().int_at("left") == 4_201_000 and @fund().int_at("deliveries.size") == 2
+  expect @fund().json_at("deliveries.1")
+    == `{"winter":1,"month":"november","district":3,"warned_by":[2],`
+      + `"households":1,"kg_each":6000,"cost":4800000}`
+  expect @of_households("aid_kg") == [0, 0, 0]
+  expect @of_households("assets.hay_kg")[1..] == [3_196, 3_196]
+}
+
+// The fund can't cover 6,000 kg each.
+fn Team.play_second_autumn(self) {
+  @advance(4, 4)
+  expect @fund().int_at("left") == 4_201_000
+  for district in [2, 1] { @warn(5, district) }
+  @advance(5, 5)
+  expect @of_households("aid_kg") == [2_240, 2_240, 2_240]
+  @advance(6, 6)
+  expect @fund().int_at("left") == 1_000 and @fund().int_at("deliveries.size") == 4
+  expect @fund().json_at("deliveries.2")
+    == `{"winter":2,"month":"october","district":1,"warned_by":[1],`
+      + `"households":2,"kg_each":2240,"cost":2800000}`
+  expect @fund().json_at("deliveries.3")
+    == `{"winter":2,"month":"october","district":2,"warned_by":[1],`
+      + `"households":1,"kg_each":2240,"cost":1400000}`
+}
+
+// The fund can't cover a kilogram each.
+fn Team.play_third_autumn(self) {
+  for district in [1, 2] { @warn(7, district) }
+  for turn in 7..=9 {
+    @advance(turn, turn)
+    expect @of_households("aid_kg") == [0, 0, 0]
+    expect ["spent", "left", "deliveries.size"].map(field => @fund().int_at(field))
+      == [15_000_000, 1_000, 4]
+  }
+}
+
+test "warnings release aid until the fund runs out, and every player sees the same account" {
+  with_server(() => {
+    team = aided_team()
+    Team { path, fay, oyun, bat, .. } = team
+    team.play_first_autumn()
+    team.play_second_autumn()
+    team.play_third_autumn()
+    expect fay.get("{path}/scores").int_at("scores.0.dzuds_warned") == 2
+
+    for player in [oyun, bat] { expect player.get("{path}/aid").body == team.fund().body }
+    refused = sign_up("ann").get("{path}/aid")
+    expect refused.status() == 404 and refused.text_at("error") == "not_found"
+  })
+}
+
+test "a household whose share came to zero is still due aid in the next month" {
+  with_server(() => {
+    team = aided_team(`{"fund": 999, "hay_kg": 6000}`)
+    team.warn(1, 1)
+    team.advance(1, 1)
+    expect team.bat.post("{team.path}/sales", move(2, "animals", 200)).status() == 200
+    team.advance(2, 2)
+    expect team.of_households("aid_kg") == [0, 1, 0] and team.fund().int_at("left") == 374
+  })
+}
+
+test "the replay without preparations keeps the household's aid" {
+  with_server(() => {
+    team = aided_team()
+    team.play_first_autumn()
+    replays = [1, 2, 3].map(number => team.fay.get("{team.path}/winters/1/replays/{number}"))
+    expect replays[0].int_at("with_preparations.animals.died") == 95
+    expect replays[0].int_at("without_preparations.animals.died") == 115
+    expect replays[0].json_at("effect") == `{"deaths_avoided":20,"worth_gained":1100000}`
+
+    // Household 3 was only due aid because it trekked.
+    for replay in replays { expect replay.int_at("without_preparations.aid_kg") == 6_000 }
+    expect team.tuya.get("{team.path}/winters/1/households/3").int_at("aid_kg") == 6_000
   })
 }
 

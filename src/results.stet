@@ -1,9 +1,11 @@
-// The routes that show how finished winters went.
+// The routes that show how finished winters went. Their fields about aid are left out unless the
+// exercise has a fund.
 import error
 import json { Json }
 import server/http { Request, SignedIn }
 import server/verbs { Verbs }
 import ./access
+import ./game/exercise { Report }
 import ./game/forecasts { Forecast }
 import ./game/herd { HerdWeek }
 import ./game/household { Assets, Preparations }
@@ -73,17 +75,19 @@ data HouseholdWeek is Json { week: Int, weather: Week, herd: HerdWeek }
 data OutcomeView is Json {
   wintered_in: Int,
   preparations: Preparations,
+  aid_kg: Size?,
   animals: Headcount,
   closing: Assets,
   worth: Int,
   weeks: List<HouseholdWeek>,
 }
 
-fn outcome_view(winter: Winter, outcome: Outcome) -> OutcomeView {
-  weather = winter.districts[outcome.camp - 1].weather
+fn outcome_view(report: Report, outcome: Outcome) -> OutcomeView {
+  weather = report.winter.districts[outcome.camp - 1].weather
   OutcomeView {
     wintered_in: outcome.camp,
     preparations: outcome.preparations,
+    aid_kg: report.aid.map(_ => outcome.aid_kg),
     animals: outcome.animals,
     closing: outcome.closing,
     worth: outcome.worth(),
@@ -111,8 +115,8 @@ fn show_outcome(
   database.read(request, state => {
     viewer = access.viewer_for(state, caller, id)
     viewer.must_see_household(number)
-    played = viewer.report(state, winter).winter
-    outcome_view(played, played.outcomes[position_of(played, number)])
+    report = viewer.report(state, winter)
+    outcome_view(report, report.winter.outcomes[position_of(report.winter, number)])
   })
 }
 
@@ -162,12 +166,13 @@ fn show_replay(
   database.read(request, state => {
     viewer = access.viewer_for(state, caller, id)
     viewer.must_facilitate()
-    played = viewer.report(state, winter).winter
+    report = viewer.report(state, winter)
+    played = report.winter
     at = position_of(played, number)
     Replay {
       effect: effect_at(played, at),
-      with_preparations: outcome_view(played, played.outcomes[at]),
-      without_preparations: outcome_view(played, played.unprepared[at]),
+      with_preparations: outcome_view(report, played.outcomes[at]),
+      without_preparations: outcome_view(report, played.unprepared[at]),
     }
   })
 }

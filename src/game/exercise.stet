@@ -2,7 +2,7 @@
 import server/store
 import ./calendar { Month, Turn }
 import ./forecasts { Bulletin, Forecast }
-import ./fund { Fund }
+import ./fund { Delivery, Fund }
 import ./household { Amount, first_assets, Household, Preparations, prices_in }
 import ./refusal { Refusal }
 import ./setup { Seed, Setup }
@@ -25,8 +25,10 @@ pub type Exercise {
 
 pub Exercise is store.Row
 
-// All that's kept of a finished winter.
-pub data Report { number: Int, forecasts: List<Forecast>, winter: Winter }
+pub data AidReport { deliveries: List<Delivery> }
+
+// All that's kept of a finished winter. It has `aid` if the exercise was set up with that.
+pub data Report { number: Int, forecasts: List<Forecast>, winter: Winter, aid: AidReport? = none }
 
 pub fn Exercise.new(take setup: Setup, seed: Seed) -> Exercise {
   // Households are numbered district by district.
@@ -139,8 +141,8 @@ pub fn Exercise.answer_request(edit self, turn: Int, guest: Int, district: Int, 
   @households[guest - 1].hear_answer(district, is_granted)
 }
 
-// Ends the turn. November's end brings the winter, whose report this returns, and then the next
-// September.
+// Ends the turn, and sends out any aid that's due. November's end then brings the winter, whose
+// report this returns, and the next September.
 pub fn Exercise.advance(edit self, turn: Int) -> Report? {
   claim if succeeds { (result is not none) == (old @month is :november) }
   claim if succeeds and result is some(report) {
@@ -148,12 +150,19 @@ pub fn Exercise.advance(edit self, turn: Int) -> Report? {
   }
 
   @must_be_at(turn)
+  @release_aid()
   if @month.next() is some(next) {
     @month = next
     return none
   }
 
   @play_winter()
+}
+
+fn Exercise.release_aid(edit self) {
+  aid = @setup.aid else return
+  turn = Turn.of(@winters_played + 1, @month)
+  @fund.release(edit @households, @bulletin, turn, aid.hay_kg, @setup.districts.size)
 }
 
 fn Exercise.play_winter(edit self) -> Report {
@@ -192,6 +201,7 @@ fn Exercise.play_winter(edit self) -> Report {
     number: @winters_played + 1,
     forecasts: @bulletin.forecasts,
     winter: resolve(@households, lands),
+    aid: @setup.aid.map(_ => AidReport { deliveries: @fund.deliveries }),
   }
 
   for at, edit household in @households {
@@ -201,6 +211,7 @@ fn Exercise.play_winter(edit self) -> Report {
   @winters_played += 1
   @month = :september
   @bulletin = Bulletin()
+  @fund = Fund(@fund.left)
   report
 }
 

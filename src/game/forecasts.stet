@@ -33,3 +33,19 @@ pub fn Bulletin.issue(edit self, forecast: Forecast) {
   if @forecasts.any(earlier => earlier.has_same_slot(forecast)) { fail Refusal.already_issued }
   @forecasts.push(forecast)
 }
+
+fn Forecast.warns(self, district: Int) -> Bool { @warning and @district == district }
+
+// A warning stands for the rest of the autumn, whatever is forecast later.
+pub fn Bulletin.is_warned(self, district: Int) -> Bool {
+  @forecasts.any(forecast => forecast.warns(district))
+}
+
+// The forecasters who have warned this district, in order of number.
+pub fn Bulletin.warned_by(self, district: Int) -> List<Int> {
+  var desks =
+    @forecasts.filter(forecast => forecast.warns(district)).map(forecast => forecast.forecaster)
+  desks.sort()
+  desks.dedup()
+  desks
+}

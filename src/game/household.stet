@@ -44,12 +44,13 @@ fn Preparations.trek_cost(self) -> Size {
   }
 }
 
-// `opening` is what the household had at the start of September. Its preparations are kept apart
-// from that, so that a replay can leave them out.
+// `opening` is what the household had at the start of September. Its preparations and this
+// autumn's aid are kept apart from that, so that a replay can leave either out.
 pub type Household {
   pub readonly home: Int,
   pub readonly opening: Assets,
   pub readonly preparations: Preparations = Preparations {},
+  pub readonly aid_kg: Size = 0,
 }
   // Nobody sells animals or spends money that they don't have.
   claim @preparations.animals_sold <= @opening.animals
@@ -59,6 +60,11 @@ pub type Household {
 pub Household is store.Row
 
 pub fn Household.new(home: Int, opening: Assets) -> Household { Household { home, opening } }
+
+// The same household, with this much aid in all for this autumn.
+pub fn Household.with_aid(self, aid_kg: Size) -> Household { Household { ..self, aid_kg } }
+
+pub fn Household.has_animals(self) -> Bool { @preparations.animals_sold < @opening.animals }
 
 // What the household has now.
 pub fn Household.assets(self) -> Assets {
@@ -70,12 +76,12 @@ pub fn Household.assets(self) -> Assets {
   }
 
   claim result.animals + done.animals_sold == @opening.animals
-  claim result.hay_kg == @opening.hay_kg + done.hay_bought_kg
+  claim result.hay_kg == @opening.hay_kg + done.hay_bought_kg + @aid_kg
   claim result.cash + done.hay_cost + set_aside == @opening.cash + done.sale_income
 
   Assets {
     animals: @opening.animals - @preparations.animals_sold,
-    hay_kg: @opening.hay_kg + @preparations.hay_bought_kg,
+    hay_kg: @opening.hay_kg + @preparations.hay_bought_kg + @aid_kg,
     cash: @opening.cash
       + @preparations.sale_income
       - @preparations.hay_cost
@@ -93,6 +99,7 @@ spec fn Household.differs_by(
 ) -> Bool {
   (now, was) = (@preparations, earlier.preparations)
   @opening == earlier.opening
+    and @aid_kg == earlier.aid_kg
     and now.pasture_request == was.pasture_request
     and was.animals_sold - now.animals_sold == animals
     and now.hay_bought_kg - was.hay_bought_kg == hay_kg

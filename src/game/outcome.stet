@@ -17,6 +17,7 @@ pub data Headcount is Json { opening: Size, sold: Size, died: Size, born: Size, 
 pub data Outcome {
   camp: Int,
   preparations: Preparations,
+  aid_kg: Size = 0,
   weeks: List<HerdWeek>,
   animals: Headcount,
   closing: Assets,
@@ -59,7 +60,7 @@ pub fn after_summer(household: Household, herd: Herd) -> Outcome {
     == household.opening.animals - household.preparations.animals_sold
   claim accounts_for_every_animal(result, household)
   claim result.camp == household.camp() and result.weeks == herd.weeks
-  claim result.preparations == household.preparations
+  claim result.preparations == household.preparations and result.aid_kg == household.aid_kg
 
   born = births(herd)
   closing = Assets {
@@ -79,6 +80,7 @@ pub fn after_summer(household: Household, herd: Herd) -> Outcome {
   Outcome {
     camp: household.camp(),
     preparations: household.preparations,
+    aid_kg: household.aid_kg,
     weeks: herd.weeks,
     animals,
     closing,

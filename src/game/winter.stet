@@ -69,18 +69,21 @@ fn outcome_at(households: [Household], at: Size, lands: [Land]) -> Outcome {
 }
 
 // The same households, except that the one at this position has done nothing since September.
+// Aid isn't a preparation, so it keeps what it really got.
 fn without_preparations(households: [Household], at: Size) -> List<Household> {
   require at < households.size
   claim result.size == households.size
   claim every other, household in result {
     household.home == households[other].home
       and household.opening == households[other].opening
+      and household.aid_kg == households[other].aid_kg
       and household.preparations
         == if other == at { Preparations {} } else { households[other].preparations }
   }
 
   var changed = copy households
-  changed[at] = Household(households[at].home, households[at].opening)
+  changed[at] =
+    Household(households[at].home, households[at].opening).with_aid(households[at].aid_kg)
   changed
 }
 
