@@ -998,6 +998,12 @@ fn Team.play_third_autumn(self) {
     expect ["spent", "left", "deliveries.size"].map(field => @fund().int_at(field))
       == [15_000_000, 1_000, 4]
   }
+
+  replays = [1, 2, 3].map(number => @fay.get("{@path}/winters/3/replays/{number}"))
+  expect replays[..2].map(replay => replay.int_at("with_preparations.animals.died")) == [71, 146]
+  for replay in replays {
+    expect replay.json_at("without_aid") == replay.json_at("with_preparations")
+  }
 }
 
 test "warnings release aid until the fund runs out, and every player sees the same account" {
@@ -1038,6 +1044,52 @@ test "the replay without preparations keeps the household's aid" {
     // Household 3 was only due aid because it trekked.
     for replay in replays { expect replay.int_at("without_preparations.aid_kg") == 6_000 }
     expect team.tuya.get("{team.path}/winters/1/households/3").int_at("aid_kg") == 6_000
+  })
+}
+
+test "the facilitator sees what the aid did for each household" {
+  with_server(() => {
+    team = aided_team()
+    team.play_first_autumn()
+    summary = team.fay.get("{team.path}/winters/1/replays")
+    replays = [1, 2, 3].map(number => team.fay.get("{team.path}/winters/1/replays/{number}"))
+    expect replays[0].int_at("without_aid.animals.died") == 125
+    for at, effect in [
+      `{"deaths_avoided":30,"worth_gained":4650000}`,
+      `{"deaths_avoided":0,"worth_gained":1200000}`,
+      `{"deaths_avoided":0,"worth_gained":1200000}`,
+    ] {
+      expect replays[at].json_at("aid_effect") == effect
+      expect summary.json_at("households.{at}.aid_effect") == effect
+      expect replays[at].int_at("without_aid.aid_kg") == 0
+    }
+  })
+}
+
+// Both teams have hay left from the second autumn's aid, and only one is warned in the third.
+test "the replay without aid is exactly the winter of a team that got none in that autumn" {
+  with_server(() => {
+    (warned, unwarned) = (aided_team(prefix: "a"), aided_team(prefix: "b"))
+    for team in [warned, unwarned] {
+      Team { path, fay, bat, saran, tuya, .. } = team
+      team.advance(1, 3)
+      team.warn(4, 1)
+      team.advance(4, 6)
+      expect bat.post("{path}/sales", move(7, "animals", 5)).status() == 200
+      expect saran.post("{path}/hay", move(7, "kg", 100)).status() == 200
+      expect saran.post("{path}/pasture-requests", move(7, "district", 2)).status() == 200
+      expect tuya.post("{path}/pasture-requests", move(7, "district", 1)).status() == 200
+      expect fay.post("{path}/pasture-answers", answer(7, 3, 1, true)).status() == 200
+    }
+
+    warned.warn(7, 1)
+    for team in [warned, unwarned] { team.advance(7, 9) }
+    for number in 1..=3 {
+      replay = warned.fay.get("{warned.path}/winters/3/replays/{number}")
+      expect replay.int_at("with_preparations.aid_kg") == 6_000
+      expect replay.json_at("without_aid")
+        == unwarned.fay.get("{unwarned.path}/winters/3/households/{number}").body
+    }
   })
 }
 

@@ -120,30 +120,46 @@ fn show_outcome(
   })
 }
 
-// What a household's preparations did for it. Either number can be negative.
+// What a household's preparations, or the aid, did for it. Either number can be negative.
 data Effect is Json { deaths_avoided: Int, worth_gained: Int }
 
-fn effect_at(winter: Winter, at: Size) -> Effect {
-  (prepared, unprepared) = (winter.outcomes[at], winter.unprepared[at])
+fn Effect.of(lived: Outcome, replayed: Outcome) -> Effect {
   Effect {
-    deaths_avoided: unprepared.animals.died - prepared.animals.died,
-    worth_gained: prepared.worth() - unprepared.worth(),
+    deaths_avoided: replayed.animals.died - lived.animals.died,
+    worth_gained: lived.worth() - replayed.worth(),
   }
 }
 
-data ReplaySummary is Json { household: Int, preparations: Preparations, died: Int, effect: Effect }
+fn effect_at(winter: Winter, at: Size) -> Effect {
+  Effect.of(winter.outcomes[at], winter.unprepared[at])
+}
+
+fn aid_effect_at(report: Report, at: Size) -> Effect? {
+  report.aid.map(aid => Effect.of(report.winter.outcomes[at], aid.unaided[at]))
+}
+
+data ReplaySummary is Json {
+  household: Int,
+  preparations: Preparations,
+  died: Int,
+  effect: Effect,
+  aid_effect: Effect?,
+}
+
 data ReplayList is Json { households: List<ReplaySummary> }
 
 fn list_replays(caller: SignedIn<Text>, request: Request, id: Str, winter: Int) -> ReplayList {
   database.read(request, state => {
     viewer = access.viewer_for(state, caller, id)
     viewer.must_facilitate()
-    played = viewer.report(state, winter).winter
+    report = viewer.report(state, winter)
+    played = report.winter
     households = List.filled_by(played.outcomes.size, at => ReplaySummary {
       household: at + 1,
       preparations: played.outcomes[at].preparations,
       died: played.outcomes[at].animals.died,
       effect: effect_at(played, at),
+      aid_effect: aid_effect_at(report, at),
     })
 
     ReplayList { households }
@@ -152,8 +168,10 @@ fn list_replays(caller: SignedIn<Text>, request: Request, id: Str, winter: Int) 
 
 data Replay is Json {
   effect: Effect,
+  aid_effect: Effect?,
   with_preparations: OutcomeView,
   without_preparations: OutcomeView,
+  without_aid: OutcomeView?,
 }
 
 fn show_replay(
@@ -171,8 +189,10 @@ fn show_replay(
     at = position_of(played, number)
     Replay {
       effect: effect_at(played, at),
+      aid_effect: aid_effect_at(report, at),
       with_preparations: outcome_view(report, played.outcomes[at]),
       without_preparations: outcome_view(report, played.unprepared[at]),
+      without_aid: report.aid.map(aid => outcome_view(report, aid.unaided[at])),
     }
   })
 }

@@ -4,10 +4,11 @@ import ./calendar { Month, Turn }
 import ./forecasts { Bulletin, Forecast }
 import ./fund { Delivery, Fund }
 import ./household { Amount, first_assets, Household, Preparations, prices_in }
+import ./outcome { Outcome }
 import ./refusal { Refusal }
 import ./setup { Seed, Setup }
 import ./weather { foretell, Percent, Season, Signs }
-import ./winter { is_winter_on, Land, resolve, Winter }
+import ./winter { is_winter_on, Land, replay_without_aid, resolve, Winter }
 
 part copies, secrecy
 
@@ -25,7 +26,8 @@ pub type Exercise {
 
 pub Exercise is store.Row
 
-pub data AidReport { deliveries: List<Delivery> }
+// `unaided` has what each household's outcome would have been without these deliveries.
+pub data AidReport { deliveries: List<Delivery>, unaided: List<Outcome> }
 
 // All that's kept of a finished winter. It has `aid` if the exercise was set up with that.
 pub data Report { number: Int, forecasts: List<Forecast>, winter: Winter, aid: AidReport? = none }
@@ -201,7 +203,10 @@ fn Exercise.play_winter(edit self) -> Report {
     number: @winters_played + 1,
     forecasts: @bulletin.forecasts,
     winter: resolve(@households, lands),
-    aid: @setup.aid.map(_ => AidReport { deliveries: @fund.deliveries }),
+    aid: @setup.aid.map(_ => AidReport {
+      deliveries: @fund.deliveries,
+      unaided: replay_without_aid(@households, lands),
+    }),
   }
 
   for at, edit household in @households {

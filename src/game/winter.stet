@@ -87,6 +87,12 @@ fn without_preparations(households: [Household], at: Size) -> List<Household> {
   changed
 }
 
+// Each household's outcome if nobody had got this autumn's aid.
+pub fn replay_without_aid(households: [Household], lands: [Land]) -> List<Outcome> {
+  unaided = households.map(household => household.with_aid(0))
+  List.filled_by(unaided.size, at => outcome_at(unaided, at, lands))
+}
+
 pub fn resolve(households: [Household], lands: [Land]) -> Winter {
   claim result.outcomes.size == households.size
   claim every at, household in households {

@@ -109,7 +109,7 @@ fn ModelHerd.of(household: Household) -> ModelHerd {
   ModelHerd {
     camp: trek?.district else household.home,
     animals: opening.animals - done.animals_sold,
-    hay_kg: opening.hay_kg + done.hay_bought_kg,
+    hay_kg: opening.hay_kg + done.hay_bought_kg + household.aid_kg,
     cash: opening.cash + done.sale_income - done.hay_cost - (trek?.trek_cost else 0),
     condition: if trek is none { 80 } else { 70 },
   }
@@ -158,6 +158,25 @@ test "a year and its replays end as the model says" (seed: Int, moves: List<(Pos
   for at, replay in winter.unprepared {
     others_moves = moves.filter(((mover, _)) => mover != at)
     expect replay.closing == model_year(prepared(others_moves), seasons)[at]
+  }
+}
+
+fn aided(households: [Household], aid_kg: [u16; 4]) -> List<Household> {
+  List.filled_by(4, at => households[at].with_aid(aid_kg[at]))
+}
+
+test "a year with aid and both of its replays end as the model says" (
+  seed: Int,
+  moves: List<(Position, Move)>,
+  aid_kg: [u16; 4],
+) {
+  (households, lands, seasons) = (aided(prepared(moves), aid_kg), lands_for(seed), draw(seed, 1, 3))
+  winter = resolve(households, lands)
+  expect winter.outcomes.map(outcome => outcome.closing) == model_year(households, seasons)
+  expect replay_without_aid(households, lands) == resolve(prepared(moves), lands).outcomes
+  for at, replay in winter.unprepared {
+    others_moves = moves.filter(((mover, _)) => mover != at)
+    expect replay.closing == model_year(aided(prepared(others_moves), aid_kg), seasons)[at]
   }
 }
 
