@@ -948,7 +948,7 @@ fn Team.play_first_autumn(self) {
   expect @of_households("assets.hay_kg") == [11_000, 7_000, 1_000]
   expect @of_households("assets.cash") == [0, 2_000_000, 2_000_000]
   expect @of_households("preparations.hay_bought_kg") == [4_000, 0, 0]
-  expect @fund().int_at("left") == 9_001_000
+  expect @fund().int_at("left") == 9_001_000 and @fund().json_at("winters") == "[]"
   expect @fund().json_at("deliveries")
     == `[{"winter":1,"month":"september","district":1,"warned_by":[1,2],`
       + `"households":2,"kg_each":6000,"cost":6000000}]`
@@ -970,6 +970,9 @@ fn Team.play_first_autumn(self) {
       + `"households":1,"kg_each":6000,"cost":4800000}`
   expect @of_households("aid_kg") == [0, 0, 0]
   expect @of_households("assets.hay_kg")[1..] == [3_196, 3_196]
+  expect @fund().json_at("winters")
+    == `[{"winter":1,"spent":10800000,"spent_on_false_alarms":4800000,`
+      + `"households_missed":0,"deaths_avoided":30}]`
 }
 
 // The fund can't cover 6,000 kg each.
@@ -987,6 +990,9 @@ fn Team.play_second_autumn(self) {
   expect @fund().json_at("deliveries.3")
     == `{"winter":2,"month":"october","district":2,"warned_by":[1],`
       + `"households":1,"kg_each":2240,"cost":1400000}`
+  expect @fund().json_at("winters.1")
+    == `{"winter":2,"spent":4200000,"spent_on_false_alarms":4200000,`
+      + `"households_missed":0,"deaths_avoided":0}`
 }
 
 // The fund can't cover a kilogram each.
@@ -999,6 +1005,8 @@ fn Team.play_third_autumn(self) {
       == [15_000_000, 1_000, 4]
   }
 
+  expect @fund().json_at("winters.2")
+    == `{"winter":3,"spent":0,"spent_on_false_alarms":0,"households_missed":2,"deaths_avoided":0}`
   replays = [1, 2, 3].map(number => @fay.get("{@path}/winters/3/replays/{number}"))
   expect replays[..2].map(replay => replay.int_at("with_preparations.animals.died")) == [71, 146]
   for replay in replays {
@@ -1090,6 +1098,63 @@ test "the replay without aid is exactly the winter of a team that got none in th
       expect replay.json_at("without_aid")
         == unwarned.fay.get("{unwarned.path}/winters/3/households/{number}").body
     }
+  })
+}
+
+test "a copy's fund is full, and a household with no animals is neither aided nor missed" {
+  with_server(() => {
+    first = aided_team()
+    first.play_first_autumn()
+    team = first.copied(usual_aid)
+    expect team.fund().body
+      == `{"fund":15001000,"hay_kg":6000,"spent":0,"left":15001000,"deliveries":[],"winters":[]}`
+    expect team.bat.post("{team.path}/sales", move(1, "animals", 200)).status() == 200
+    team.warn(1, 1)
+    team.advance(1, 1)
+    expect team.of_households("aid_kg") == [0, 6_000, 0]
+    team.advance(2, 3)
+
+    replay = team.fay.get("{team.path}/winters/1/replays/2")
+    expect replay.int_at("with_preparations.animals.died") == 115
+    expect replay.int_at("without_aid.animals.died") == 143
+    expect team.fund().json_at("winters")
+      == `[{"winter":1,"spent":3000000,"spent_on_false_alarms":0,`
+        + `"households_missed":1,"deaths_avoided":28}]`
+    expect first.fund().int_at("left") == 4_201_000
+  })
+}
+
+// The reserve has no dzud in the first winter.
+test "aid that's carried out of a dzud is no false alarm, and a household that left isn't missed" {
+  with_server(() => {
+    team = aided_team()
+    Team { path, fay, bat, tuya, .. } = team
+    team.warn(1, 1)
+    team.advance(1, 1)
+    for (herder, number) in [(bat, 1), (tuya, 3)] {
+      expect herder.post("{path}/pasture-requests", move(2, "district", 3)).status() == 200
+      expect fay.post("{path}/pasture-answers", answer(2, number, 3, true)).status() == 200
+    }
+
+    expect team.of_households("assets.hay_kg") == [7_000, 7_000, 1_000]
+    team.advance(2, 3)
+    expect team.fund().int_at("winters.0.spent") == 6_000_000
+    expect team.fund().int_at("winters.0.spent_on_false_alarms") == 0
+    expect team.fund().int_at("winters.0.households_missed") == 0
+  })
+}
+
+test "the fund, this autumn's aid and the replays outlast a restart" {
+  with_server(() => {
+    team = aided_team()
+    team.play_first_autumn()
+    team.warn(4, 2)
+    team.advance(4, 4)
+    pages = ["aid", "households/2", "households/3", "winters/1/replays", "winters/1/replays/1"]
+    shown = pages.map(page => team.fay.get("{team.path}/{page}").body)
+    scenarios.kill()
+    scenarios.start([])
+    expect pages.map(page => team.fay.get("{team.path}/{page}").body) == shown
   })
 }
 
