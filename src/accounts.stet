@@ -15,7 +15,11 @@ pub fn add_routes(edit router: http.Router<Text>) {
     group.write("DELETE /me", leave)
   })
 
-  members.on_removed(edit router, database, State.remove_member)
+  // This is `members.on_removed`, in several changes. The operator can act for any member, so
+  // don't give it to anything else.
+  database.background(edit router, operator => {
+    members.clean_up_removed(operator, database, State.remove_member)
+  })
 }
 
 // server/members limits the rate of these two itself.

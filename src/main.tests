@@ -219,6 +219,23 @@ test "deleting an account frees its seats, and deletes the exercises that it ran
   })
 }
 
+test "a deleted account's exercises and seats all go, even if the server is killed meanwhile" {
+  with_server(() => {
+    (fay, ann) = (sign_up("fay"), sign_up("ann"))
+    paths = [(fay, ann), (ann, fay), (ann, fay), (ann, fay)].map(((facilitator, player)) => {
+      path = "/exercises/{create(facilitator, two_winters)}"
+      expect accept(player, invite(facilitator, path, "herder", 1)).status() == 201
+      path
+    })
+
+    expect ann.delete("/me").status() == 204
+    scenarios.kill()
+    scenarios.start([])
+    expect becomes_true(1m, () => fay.get("{paths[0]}/players").int_at("players.size") == 1)
+    expect fay.get("/exercises").int_at("exercises.size") == 1
+  })
+}
+
 test "the facilitator ends each turn once, until the last winter has been played" {
   with_server(() => {
     team = new_team()

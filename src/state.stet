@@ -60,7 +60,7 @@ InvitationIndexes is store.Indexes<(Text, Text, Int), Invitation> {
 // A private row's owner is its exercise, and access.stet lets only that exercise's players read it.
 pub type State {
   pub exercises: store.Table<Text, Private<Exercise>> = store.Table(),
-  // By exercise and winter. These are on disk, since one member's can take 77 MB of memory.
+  // By exercise and winter. These are on disk, since one member's can take 110 MB of memory.
   pub reports: store.Table<(Text, Int), Private<Report>, store.OnDisk> = store.Table(),
   // by exercise and member
   players: store.Table<(Text, Text), Player, store.InMemory, PlayerIndexes> = store.Table(),
@@ -132,14 +132,17 @@ pub fn State.remove_exercise(edit self, id: Str) {
   _ = @invitations.remove_range(:under(id))
 }
 
-// Deletes the exercises that a removed member ran, and frees their seats in the others. The library
-// calls it as that member.
-pub fn State.remove_member(edit self, edit tx: Tx, _member_id: Str) {
-  for (id, _) in @players.all_with_key(it => it.facilitator, tx.user_id).keys() {
+// Deletes one exercise that a removed member ran, or else frees their seats in the others. The
+// library calls it as that member, until it returns false. A change holds every report that it
+// removes in memory, so it can't take all of their exercises at once.
+pub fn State.remove_member(edit self, edit tx: Tx, _member_id: Str) -> Bool {
+  if @players.all_with_key(it => it.facilitator, tx.user_id).keys() is [(id, _), ..] {
     @remove_exercise(id)
+    return true
   }
 
   for key in @players.all_with_key(it => it.member, tx.user_id).keys() { @players.remove(key) }
+  false
 }
 
 // Whether `rule` holds of a stored exercise that was edited. One that was created or deleted

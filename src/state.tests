@@ -86,7 +86,7 @@ test "a removed facilitator's exercise leaves no rows behind" {
   state.invite("drill", :herder(2), "code")
   seat(edit state, "fay", :facilitator)
   seat(edit state, "bat", :herder(1))
-  state.remove_member(edit tx, "fay")
+  while state.remove_member(edit tx, "fay") {}
   expect state.exercises.size()
       + state.reports.size()
       + state.players.size()

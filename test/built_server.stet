@@ -14,7 +14,15 @@ pub data Identified is Json { id: Text }
 data ExerciseList is Json { exercises: List<Identified> }
 pub data Code is Json { code: Text }
 pub data District is Json { name: Text, households: Int }
-data Setup is Json { name: Text, winters: Int, forecasters: Int, districts: List<District> }
+data Aid is Json { fund: Int, hay_kg: Int }
+
+data Setup is Json {
+  name: Text,
+  winters: Int,
+  forecasters: Int,
+  districts: List<District>,
+  aid: Aid,
+}
 
 // Starts the server with these variables, and waits until it says that it's ready.
 pub fn start(take variables: List<exec.EnvVar> = []) -> exec.Child {
@@ -54,6 +62,7 @@ pub fn create_largest(facilitator: web.Client) -> Text {
       name: "d".repeat(200),
       households: if at == 0 { 40 } else { 1 },
     }),
+    aid: Aid { fund: 10_000_000_000, hay_kg: 50_000 },
   }
 
   facilitator.post_json<Identified>("/exercises", json.encode(setup)).id

@@ -1,7 +1,9 @@
-// An exercise that was saved when seeds could be chosen keeps its winters, and can be copied.
+// An exercise that was saved when seeds could be chosen keeps its winters, and can be copied. It
+// has no fund.
 //
 // That build wrote seed_7/store, where Fay has played the first of two winters with seed 7. The
 // JSON files beside it are its replies for both winters, when it played on from there.
+import error
 import exec
 import io
 import json
@@ -18,6 +20,25 @@ fn check_both_winters(facilitator: web.Client, id: Str, first_turn: Int) {
     shown = facilitator.get_json<json.Tree>("/exercises/{id}/winters/{at + 1}")
     if shown != json.decode<json.Tree>(expected) { panic("winter {at + 1} has changed") }
   }
+}
+
+fn check_no_aid(facilitator: web.Client, id: Str) {
+  for shown in [
+    facilitator.get_json<json.Tree>("/exercises/{id}/households/1"),
+    facilitator.get_json<json.Tree>("/exercises/{id}/winters/1/replays"),
+    facilitator.get_json<json.Tree>("/exercises/{id}/winters/1/replays/1"),
+    facilitator.get_json<json.Tree>("/exercises/{id}/winters/2/replays/1"),
+  ] {
+    if json.encode(shown).contains("aid") { panic("a reply mentions aid") }
+  }
+
+  _ = facilitator.get_json<json.Tree>(
+    "/exercises/{id}/aid"
+  ) catch error.Error { cause: :missing, .. } {
+    return
+  }
+
+  panic("the exercise has a fund")
 }
 
 fn main() {
@@ -40,5 +61,6 @@ fn main() {
   copied = fay.post_json<Identified>("/exercises", setup).id
   check_both_winters(fay, id, 4)
   check_both_winters(fay, copied, 1)
+  check_no_aid(fay, id)
   _ = exec.stop(server, :kill, 0s)
 }

@@ -15,7 +15,12 @@ fn seat_forecaster(facilitator: web.Client, id: Str, number: Int) -> web.Client 
 
 fn forecast_every_district(client: web.Client, id: Str, turn: Int) {
   for district in 1..=districts {
-    body = json.object().put("turn", turn).put("district", district).put("percent", 50).finish()
+    body = json.object()
+      .put("turn", turn)
+      .put("district", district)
+      .put("percent", 50)
+      .put("warning", true)
+      .finish()
     _ = client.post_json<json.Tree>("/exercises/{id}/forecasts", body)
   }
 }
@@ -26,6 +31,7 @@ fn debrief(facilitator: web.Client, id: Str) -> List<json.Tree> {
     facilitator.get_json<json.Tree>("/exercises/{id}/winters/{winters}"),
     facilitator.get_json<json.Tree>("/exercises/{id}/winters/{winters}/replays"),
     facilitator.get_json<json.Tree>("/exercises/{id}/winters/{winters}/replays/60"),
+    facilitator.get_json<json.Tree>("/exercises/{id}/aid"),
   ]
 }
 
@@ -48,6 +54,10 @@ fn main() {
   if before[0].at("scores").item(forecasters - 1).at("marks").items().count()
       != winters * districts {
     panic("a mark is missing")
+  }
+
+  if before[4].at("deliveries").item(0).at("warned_by").items().count() != forecasters {
+    panic("a warning is missing")
   }
 
   _ = exec.stop(server, :kill, 0s)
