@@ -43,6 +43,13 @@ pub fn Bulletin.is_warned(self, district: Int) -> Bool {
 
 // The forecasters who have warned this district, in order of number.
 pub fn Bulletin.warned_by(self, district: Int) -> List<Int> {
+  claim every at in 1..result.size { result[at - 1] < result[at] }
+  claim every desk: Int {
+    result.has(desk) == any forecast in @forecasts {
+      forecast.forecaster == desk and forecast.district == district and forecast.warning
+    }
+  }
+
   var desks =
     @forecasts.filter(forecast => forecast.warns(district)).map(forecast => forecast.forecaster)
   desks.sort()

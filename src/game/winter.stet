@@ -61,6 +61,7 @@ fn outcome_at(households: [Household], at: Size, lands: [Land]) -> Outcome {
   claim accounts_for_every_animal(result, households[at])
   claim result.camp == households[at].camp() and 1 <= result.camp <= lands.size
   claim result.preparations == households[at].preparations
+    and result.aid_kg == households[at].aid_kg
   claim result.weeks
     == graze_district(households, result.camp, lands[result.camp - 1]).herds[at].weeks
 
@@ -98,6 +99,7 @@ pub fn resolve(households: [Household], lands: [Land]) -> Winter {
   claim every at, household in households {
     accounts_for_every_animal(result.outcomes[at], household)
       and result.outcomes[at].preparations == household.preparations
+      and result.outcomes[at].aid_kg == household.aid_kg
   }
 
   claim is_winter_on(result, households, lands)

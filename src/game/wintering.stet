@@ -60,7 +60,7 @@ pub spec fn is_winter_on(winter: Winter, households: [Household], lands: [Land])
 }
 
 // A replay is the household's part in a whole winter on the same lands, in which it stayed at home
-// and did nothing, and its neighbors did the same as before.
+// and did nothing, and its neighbors did the same as before. Everyone has the same aid.
 pub proof fn replay_is_a_winter_on_the_same_lands(
   households: [Household],
   lands: [Land],
@@ -73,7 +73,29 @@ pub proof fn replay_is_a_winter_on_the_same_lands(
     lived.unprepared[at] == replayed.outcomes[at]
       and is_winter_on(replayed, idle, lands)
       and lived.unprepared[at].camp == households[at].home
+      and every i, outcome in lived.outcomes { outcome.aid_kg == replayed.outcomes[i].aid_kg }
       and every i, district in lived.districts { district.weather == replayed.districts[i].weather }
+  }
+}
+
+// The replay without aid is the whole winter that would have been played on the same lands, by
+// households that differ only in having had no aid. So if there was none, it's the real winter.
+pub proof fn replay_without_aid_lacks_only_the_aid(
+  households: [Household],
+  unaided: [Household],
+  lands: [Land],
+) {
+  require unaided.size == households.size
+  require every at, household in households {
+    unaided[at].home == household.home
+      and unaided[at].opening == household.opening
+      and unaided[at].preparations == household.preparations
+      and unaided[at].aid_kg == 0
+  }
+
+  claim if replay_without_aid(households, lands) returns replay
+      and resolve(unaided, lands) returns winter {
+    replay == winter.outcomes
   }
 }
 
