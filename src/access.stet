@@ -4,6 +4,7 @@ import error
 import server/http { SignedIn }
 import server/private_rows { Private, Reader }
 import server/saved_state { Tx }
+import ./fair_play
 import ./game/exercise { Exercise, Report }
 import ./game/refusal { Refusal }
 import ./game/setup { Setup }
@@ -67,12 +68,23 @@ pub fn Viewer.must_facilitate(self) {
   if @seat is not :facilitator { fail wrong_seat("only the facilitator may do that") }
 }
 
+// The proof of `State.rules` needs these claims.
+fn advance(edit exercise: Exercise, turn: Int) -> Report? {
+  claim if succeeds { fair_play.gives_aid_fairly(old exercise, exercise) }
+  claim if succeeds and result is some(report) {
+    fair_play.reports_equal_aid(old exercise, exercise, report)
+      and fair_play.reports_spending(old exercise, exercise, report)
+  }
+
+  exercise.advance(turn)
+}
+
 // Ending November gives away the winter, even if the result is never saved.
 pub fn Viewer.end_turn(self, edit state: State, turn: Int) {
   claim if @seat is not :facilitator { fails and Exercise.advance never called }
 
   @must_facilitate()
-  if @play(edit state, exercise => exercise.advance(turn)) is some(report) {
+  if @play(edit state, exercise => advance(edit exercise, turn)) is some(report) {
     state.reports.insert((@reader.owner, report.number), Private(@reader.owner, report))
   }
 }

@@ -2,6 +2,7 @@
 // exercise as it `was` and as it is `now`. They don't call the moves in game/, so that a slip in a
 // move isn't repeated here.
 import ./game/exercise { Exercise, Report }
+import ./game/fund { Delivery }
 import ./game/household { Household, PastureRequest, Preparations, Prices, prices_in }
 import ./state { Seat }
 
@@ -33,8 +34,8 @@ pub fn only_adds_own_forecasts(was: Exercise, now: Exercise, seat: Seat?) -> Boo
   }
 }
 
-// Within an autumn, a household is changed only by its own herder's moves, or by an answer to its
-// request. What it began the autumn with never changes.
+// Within an autumn, a household's preparations are changed only by its own herder's moves, or by an
+// answer to its request. What it began the autumn with never changes.
 pub fn only_moves_own_household(was: Exercise, now: Exercise, seat: Seat?) -> Bool {
   if now.winters_played != was.winters_played { return true }
   now.households.size == was.households.size and every at, earlier in was.households {
@@ -101,4 +102,57 @@ fn when_winter_comes(done: Preparations) -> Preparations {
   request = done.pasture_request else return done
   if request.status is not :asked { return done }
   Preparations { ..done, pasture_request: PastureRequest { ..request, status: :unanswered } }
+}
+
+// Within an autumn, the fund and the households' aid change only as a turn ends, and fairly.
+pub fn gives_aid_fairly(was: Exercise, now: Exercise) -> Bool {
+  if now.winters_played != was.winters_played { return true }
+  aid_kg = now.households.map(household => household.aid_kg)
+  if now.month == was.month {
+    return now.fund == was.fund and aid_kg == was.households.map(household => household.aid_kg)
+  }
+
+  is_shared_equally(was, aid_kg) and is_paid_for(was, aid_kg, now.fund.left, now.fund.deliveries)
+}
+
+fn aid_in(report: Report) -> List<Size> { report.winter.outcomes.map(outcome => outcome.aid_kg) }
+
+// November's aid is shared as fairly, and is in the winter's report. The next autumn starts with
+// none.
+pub fn reports_equal_aid(was: Exercise, now: Exercise, report: Report) -> Bool {
+  is_shared_equally(was, aid_in(report)) and now.households.all(household => household.aid_kg == 0)
+}
+
+// The autumn's deliveries move to the report, and the fund keeps what they left.
+pub fn reports_spending(was: Exercise, now: Exercise, report: Report) -> Bool {
+  is_paid_for(was, aid_in(report), now.fund.left, report.aid?.deliveries else was.fund.deliveries)
+    and now.fund.deliveries.is_empty()
+}
+
+fn was_due(exercise: Exercise, household: Household) -> Bool {
+  household.aid_kg == 0
+    and household.preparations.animals_sold < household.opening.animals
+    and exercise.bulletin.forecasts.any(
+      forecast => forecast.warning and forecast.district == household.camp()
+    )
+}
+
+// `aid_kg` has each household's aid for this autumn, once the turn has ended. Only those that were
+// due have gained any, and they all have the same.
+fn is_shared_equally(was: Exercise, aid_kg: [Size]) -> Bool {
+  aid_kg.size == was.households.size and every at, household in was.households {
+    aid_kg[at] == household.aid_kg
+      or (was_due(was, household)
+        and every i, other in was.households { aid_kg[i] == aid_kg[at] or not was_due(was, other) })
+  }
+}
+
+// The fund has lost just this month's price of the hay that was gained, and its deliveries say so.
+fn is_paid_for(was: Exercise, aid_kg: [Size], left: Size, deliveries: [Delivery]) -> Bool {
+  (spent, earlier) = (was.fund.left - left, was.fund.deliveries)
+  gained_kg = aid_kg.sum() - was.households.sum(household => household.aid_kg)
+  spent == gained_kg * prices_in(was.month).hay_kg
+    and earlier.size <= deliveries.size
+    and deliveries[..earlier.size] == earlier
+    and spent == deliveries.sum(delivery => delivery.cost) - earlier.sum(delivery => delivery.cost)
 }

@@ -160,6 +160,22 @@ fn if_edited(
     and rule(earlier, later)
 }
 
+// Whether `rule` holds of each report that a change saves, with its exercise before and after.
+fn all_new_reports(
+  before: State,
+  after: State,
+  rule: fn(Exercise, Exercise, Report) -> Bool,
+) -> Bool {
+  after.reports.all_changes(before.reports, ((id, _), _, now) => {
+    reader = private_rows.read_as(id)
+    stored = now else return true
+    stored.read(reader) is some(report)
+      and before.exercises.get(id)?.read(reader) is some(earlier)
+      and after.exercises.get(id)?.read(reader) is some(later)
+      and rule(earlier, later, report)
+  })
+}
+
 pub State is saved_state.Stored {
   keeps_members = true
 
@@ -226,20 +242,30 @@ pub State is saved_state.Stored {
     kept_reported = tx.keeps_rule("the write that ends a winter adds its report", is_reported)
     proved require kept_reported
 
-    is_carried_over = reports.all_changes(before.reports, ((id, _), _, now) => {
-      reader = private_rows.read_as(id)
-      stored = now else return true
-      stored.read(reader) is some(report)
-        and before.exercises.get(id)?.read(reader) is some(earlier)
-        and exercises.get(id)?.read(reader) is some(later)
-        and fair_play.is_reported(earlier, later, report)
-    })
-
+    is_carried_over = all_new_reports(before, after, fair_play.is_reported)
     kept_carried_over = tx.keeps_rule(
       "a winter is reported, and the next autumn starts from its report",
       is_carried_over,
     )
     proved require kept_carried_over
+
+    is_fair_aid = exercises.all_changes(before.exercises, (id, was, now) => {
+      if_edited(was, now, private_rows.read_as(id), fair_play.gives_aid_fairly)
+    })
+
+    kept_fair_aid = tx.keeps_rule(
+      "aid goes out as a turn ends, equally to those due, and is paid for",
+      is_fair_aid,
+    )
+    proved require kept_fair_aid
+
+    is_equal_aid = all_new_reports(before, after, fair_play.reports_equal_aid)
+    kept_equal_aid = tx.keeps_rule("November's aid goes equally to those due", is_equal_aid)
+    proved require kept_equal_aid
+
+    is_accounted = all_new_reports(before, after, fair_play.reports_spending)
+    kept_accounted = tx.keeps_rule("a report accounts for what the fund spent", is_accounted)
+    proved require kept_accounted
 
     is_final = reports.all_changes(before.reports, ((id, _), was, now) => {
       before.seat_of(id, tx.user_id) == :facilitator

@@ -1,16 +1,16 @@
 // These tests break each rule in `State.rules` on purpose. The routes never do, so nothing else
 // would notice if a rule were weakened or removed.
 import ./game/refusal { Refusal }
-import ./game/setup { District, Setup }
+import ./game/setup { Aid, District, Setup }
 import ./game/winter { Winter }
 
 // Households 1 and 2 live in Uvs, and household 3 in Khovd.
-fn drill(winters: Int = 2, seed: Int = 1) -> Exercise {
+fn drill(winters: Int = 2, seed: Int = 1, aid: Aid? = none) -> Exercise {
   districts: List<District> = [
     District { name: "Uvs", households: 2 },
     District { name: "Khovd", households: 1 },
   ]
-  Exercise(Setup { name: "Drill", winters, forecasters: 2, districts }, seed)
+  Exercise(Setup { name: "Drill", winters, forecasters: 2, districts, aid }, seed)
 }
 
 fn after_moves(moves: fn(edit Exercise) fails Refusal) -> Exercise {
@@ -260,4 +260,52 @@ test "the write that ends a winter makes no move in the next autumn" {
 
 test "no report is saved before its winter" {
   expect who_may(at_turn(3), at_turn(3), play_winter(at_turn(3)).1) == []
+}
+
+// It's this turn of the first autumn, in an exercise with a fund, and Uvs has just been warned.
+fn warned_at(turn: Int) -> Exercise {
+  var exercise = drill(aid: Aid { fund: 10_000_000, hay_kg: 1_000 })
+  end_turns(edit exercise, 1, turn - 1)
+  _ = exercise.forecast(turn, 1, 1, 80, true)
+  exercise
+}
+
+test "aid goes out only as a turn ends, once, and to those that are due" {
+  var aided = warned_at(1)
+  end_turns(edit aided, 1, 1)
+  expect who_may(warned_at(1), aided) == ["fay"]
+
+  // These pairs differ in their moves too, so other rules would hide a gap in this one.
+  var sold_up = warned_at(1), in_november = warned_at(2)
+  sold_up.sell(1, 1, 200)
+  end_turns(edit in_november, 2, 2)
+  for was in [sold_up, drill(aid: aided.setup.aid), warned_at(2)] {
+    expect not fair_play.gives_aid_fairly(was, aided)
+  }
+
+  // The hay would be bought at the wrong month's price, or be paid for again.
+  for was in [warned_at(1), aided] { expect not fair_play.gives_aid_fairly(was, in_november) }
+}
+
+test "a winter's report has the aid that was due, and that the fund paid for" {
+  (ended, report) = play_winter(warned_at(3))
+  expect who_may(warned_at(3), ended, report) == ["fay"]
+
+  for shares in [
+    [1_001, 999, 0],
+    [2_000, 0, 0],
+    [0, 1_000, 1_000],
+    [999, 999, 2],
+    [1_001, 1_001, 0],
+    [0, 0, 0],
+  ] {
+    var forged = report
+    for at, aid_kg in shares { forged.winter.outcomes[at].aid_kg = aid_kg }
+    expect who_may(warned_at(3), ended, forged) == []
+  }
+
+  var overcharged = report
+  if edit overcharged.aid is some(aid) { aid.deliveries[0].cost += 1 }
+  expect who_may(warned_at(3), ended, overcharged) == []
+  expect who_may(warned_at(3), ended, Report { ..report, aid: none }) == []
 }

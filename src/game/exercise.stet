@@ -162,6 +162,12 @@ pub fn Exercise.advance(edit self, turn: Int) -> Report? {
 }
 
 fn Exercise.release_aid(edit self) {
+  claim @households.size == (old @households).size
+  claim every at, now in @households {
+    was = (old @households)[at]
+    now.home == was.home and now.opening == was.opening and now.preparations == was.preparations
+  }
+
   aid = @setup.aid else return
   turn = Turn.of(@winters_played + 1, @month)
   @fund.release(edit @households, @bulletin, turn, aid.hay_kg, @setup.districts.size)
@@ -188,6 +194,17 @@ fn Exercise.play_winter(edit self) -> Report {
       and now.opening == outcome.closing
       and now.preparations == Preparations {}
   }
+
+  claim @fund.left == (old @fund).left and @fund.deliveries.is_empty()
+  claim if result.aid is some(aid) {
+    aid.deliveries == (old @fund).deliveries
+  } else {
+    @setup.aid is none
+  }
+
+  claim result.winter.outcomes.map(outcome => outcome.aid_kg)
+    == (old @households).map(household => household.aid_kg)
+  claim every household in @households { household.aid_kg == 0 }
 
   lands = @coming_lands()
   for edit household in @households { household.stop_waiting() }
@@ -236,6 +253,11 @@ pub fn signs_foretell_the_winter(
   signs = earlier.signs() catch _ { return proof_only(true) }
   ended = later.advance(turn) catch _ { return proof_only(true) }
   report = ended else return proof_only(true)
+  prove report.winter.districts.size == signs.size
+  prove every at, district in report.winter.districts {
+    district.weather == earlier.coming_seasons()[at].weather
+  }
+
   proof_only(
     signs.size == report.winter.districts.size and every at,
     district in report.winter.districts {
