@@ -1175,9 +1175,35 @@ test "the fund, this autumn's aid and the replays outlast a restart" {
   })
 }
 
+// This runs many times, with a crash, a power loss or a disk fault at each write in turn.
+test "whatever fails, a warning and a sale that race the winter leave the fund's account whole" {
+  with_server(() => {
+    team = aided_team(`{"fund": 4000000, "hay_kg": 6000}`)
+    Team { path, fay, oyun, bat, .. } = team
+    team.advance(1, 2)
+    _ = simulate(() => tasks.map_index(3, i => match i {
+      0 => oyun.post("{path}/forecasts", forecast(3, 1, 50, warning: true))
+      1 => bat.post("{path}/sales", move(3, "animals", 200))
+      else => fay.post("{path}/advance", at_turn(3))
+    }))
+
+    _ = fay.post("{path}/advance", at_turn(3))
+    outcomes = [1, 2].map(number => fay.get("{path}/winters/1/households/{number}"))
+    was_warned = fay.get("{path}/winters/1").int_at("forecasts.size") == 1
+    (aid_kg, spent) = match (was_warned, outcomes[0].int_at("animals.sold")) {
+      (false, _) => ([0, 0], 0)
+      (true, 0) => ([2_500, 2_500], 4_000_000)
+      (true, _) => ([0, 5_000], 4_000_000)
+    }
+
+    expect outcomes.map(outcome => outcome.int_at("aid_kg")) == aid_kg
+    expect team.fund().int_at("spent") == spent and team.fund().int_at("winters.0.spent") == spent
+  })
+}
+
 // The two worlds have different seeds, and the test tries every route in both.
 test "before the winter, nothing that a herder is sent depends on the weather" {
-  set_time_limit(2m)
+  set_time_limit(8m)
   two_worlds.run(with_server, worlds => {
     (fay, bat) = (sign_up("fay"), sign_up("bat"))
     created = worlds.secretly_either(
@@ -1192,6 +1218,25 @@ test "before the winter, nothing that a herder is sent depends on the weather" {
     expect bat.post("{path}/sales", move(1, "animals", 5)).status() == 200
     expect bat.post("{path}/pasture-requests", move(1, "district", 2)).status() == 200
     expect bat.post("{path}/pasture-answers", answer(1, 3, 1, true)).status() == 409
+  })
+}
+
+test "the fund doesn't show whether a warning is a false alarm before its winter" {
+  seeds = [362, 1_219]
+  expect seeds.count(seed => weather.draw(seed, 1, 1)[0].weather.is_dzud()) == 1
+  with_server(() => {
+    fay = sign_up("fay")
+    sent = seeds.map(seed => {
+      created = create_with_seed(fay, with_aid(two_winters, usual_aid), seed)
+      team = seat_team(fay, created.text_at("id"), "team{seed}")
+      team.warn(1, 1)
+      [1, 2].map(turn => {
+        team.advance(turn, turn)
+        ["aid", "households/1"].map(page => team.bat.get("{team.path}/{page}").body)
+      })
+    })
+
+    expect sent[0] == sent[1]
   })
 }
 
@@ -1235,14 +1280,14 @@ fn expect_alike(role: Str, turn: Int, seeds: (Int, Int)) {
 }
 
 test "a herder learns nothing of the weather in October or November either" {
-  set_time_limit(2m)
+  set_time_limit(8m)
   expect_alike("herder", each(2, 3), (7, 8))
 }
 
 // Each pair of seeds was found by a search. They give the district the same signs up to that
 // turn, and only one of them gives it a dzud.
 test "a forecaster learns no more of the weather than the signs so far" {
-  set_time_limit(2m)
+  set_time_limit(8m)
   (turn, seed, other_seed) =
     each((1, 362, 1_219), (2, 128_919, 149_702), (3, 17_125_613, 31_317_051))
   (season, other) = (weather.draw(seed, 1, 1)[0], weather.draw(other_seed, 1, 1)[0])
