@@ -253,10 +253,12 @@ pub fn signs_foretell_the_winter(
   signs = earlier.signs() catch _ { return proof_only(true) }
   ended = later.advance(turn) catch _ { return proof_only(true) }
   report = ended else return proof_only(true)
+
+  // Without this step, the proof needs the longer search.
   prove report.winter.districts.size == signs.size
-  prove every at, district in report.winter.districts {
-    district.weather == earlier.coming_seasons()[at].weather
-  }
+    and every at, district in report.winter.districts {
+      district.weather == earlier.coming_seasons()[at].weather
+    }
 
   proof_only(
     signs.size == report.winter.districts.size and every at,

@@ -143,6 +143,4 @@ proof fn week_of_campers(
   prove every i, herd in grazing.herds {
     alive(herd, at) == if outcomes[i].camp == district { outcomes[i].alive(at) } else { 0 }
   }
-
-  prove animals_at(outcomes, district, at) == grazing.herds.sum(herd => alive(herd, at))
 }
