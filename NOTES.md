@@ -1,7 +1,9 @@
 # Notes
 
 ## Open questions about the spec
-None.
+- **Does a share of zero count as a household's aid for that autumn?** Here it doesn't, since nothing
+  went out. The household is still due in the next month, and gets a few kilograms if fewer are then due
+  and the fund can pay for them. The alternative is that it waits for the next autumn.
 
 ## Rules that must always hold
 1. Exaggerating or playing down a forecast never improves the score that I can expect.
@@ -36,7 +38,6 @@ None.
   debrief shows what the trek was worth. It has the aid that it really got, even if it wouldn't have been
   due any at home, and none that it missed by trekking or by selling its herd.
 - The replay without aid keeps any hay that's left from an earlier autumn's aid.
-- A household whose share came to zero has had no aid, so it may be due again in the next month.
 - A delivery's district is where its households were to winter when it went out. That district decides
   whether it was a false alarm, even if they then wintered elsewhere.
 - The numbers are invented to make the choices hard, and aren't fitted to Mongolian records. There's one

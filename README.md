@@ -4,7 +4,7 @@ An HTTP service for rehearsing dzud warnings. Forecasters read noisy signs and i
 Herders decide whether to buy hay, sell animals or ask for another district's pasture. The service
 then plays the winter week by week, and the herds that are left go on into the next one. The
 facilitator gets each forecaster's score, and each household's winter with and without its
-preparations.
+preparations. An exercise may also have a limited fund, from which warnings release hay.
 
 ## Running it
 
@@ -13,8 +13,8 @@ preparations.
 
 It listens on http://127.0.0.1:8080 and saves to data/. `HOST`, `PORT` and `DATA` change those, and
 `HOSTS` lists the names that it answers to. Finished winters stay on disk, and take about 4 MB for a
-member who has played 50 of the largest exercises. Give the server at least 128 MB of memory, which it
-needs to delete such an account.
+member who has played 50 of the largest exercises, or up to half as much again with aid. Give the server
+at least 128 MB of memory.
 
 The service is meant for a team's own network. Anyone who can reach it may sign up, and enough accounts
 could fill it.
@@ -69,9 +69,37 @@ month, and the prices get worse. Money is in tögrög.
   signs, and the snow outlook is the best of them.
 - **A score** is the mean squared error (Brier score) of the forecast that stood in each district in
   each month, from 0 to 1, to eight decimal places. Lower is better, and `silent_brier` is the one to
-  beat. `warning` is a separate flag, which is counted but not scored.
+  beat. `warning` is a separate flag, which is counted but not scored, and releases any aid.
 
 NOTES.md has the finer rules, and the open questions.
+
+## Early aid
+
+To make a warning cost something, set the exercise up with `aid`. Its `fund` (1 to 10,000,000,000
+tögrög) serves every winter, and is never refilled. Its `hay_kg` (1 to 50,000) is for each household.
+Try 6,000 kg, and a fund of a million for each household and winter. For the drill above, that's
+`"aid": {"fund": 6000000, "hay_kg": 6000}`.
+
+- **Aid goes out when the facilitator ends a turn,** and the fund buys it at that month's price.
+  November's arrives before the winter.
+- **A household is due aid** if it has animals, has had none this autumn, and its `winters_in` is a
+  district that any forecaster has warned this autumn. That may be a reserve. `percent` plays no part.
+- **Each gets `hay_kg`.** If the fund can't cover that, all who are due get the most whole kilograms
+  that it can pay for, which may be none. The hay is then the household's own, wherever it goes. Its
+  view and its winter show that autumn's `aid_kg`.
+- **Aid isn't a preparation,** so the replay without preparations keeps it. `without_aid` is the
+  household's part in a winter in which nobody got that autumn's aid, and `aid_effect` compares the real
+  winter with that one.
+
+`GET …/aid` shows `fund`, `hay_kg`, `spent`, `left` and two lists:
+- `deliveries`, in order of turn and then district: `winter`, `month`, `district`, `warned_by` (the
+  forecasters who had warned it by then), `households` (how many), `kg_each` and `cost`.
+- `winters`, for those that are finished: `winter`, `spent`, `spent_on_false_alarms` (deliveries to
+  districts that then had no dzud), `households_missed` (those that took animals into a dzud with no
+  aid) and `deaths_avoided`.
+
+Without `aid`, that route gets 404 `not_found`, and the other replies leave out their fields about aid.
+A copy takes `aid` only from its own body.
 
 ## Routes
 
@@ -83,7 +111,7 @@ it's safe to retry. An error has a code in `error`, and a `message`.
 
 | Route | Who | Body, or what it shows |
 |-|-|-|
-| `POST /exercises` | any member | `name`, `districts`, and optionally `winters` (3), `forecasters` (1), `same_winters_as` |
+| `POST /exercises` | any member | `name`, `districts`, and optionally `winters` (3), `forecasters` (1), `aid`, `same_winters_as` |
 | `GET /exercises` | any member | Their exercises. Pass `next` as `?from=` for more |
 | `POST /seats` | any member | `code` |
 | `GET …` | players | The turn, the prices, the districts and the caller's seat |
@@ -104,9 +132,10 @@ it's safe to retry. An error has a code in `error`, and a `message`.
 | `POST …/pasture-answers` | facilitator, that district's herders | `turn`, `household`, `district`, `granted` |
 | `GET …/winters/:winter` | players | Each district's weather, grazing and losses, and the forecasts |
 | `GET …/winters/:winter/households/:number` | facilitator, its herder | Its winter, week by week |
-| `GET …/winters/:winter/replays` | facilitator | What preparing did for each household |
+| `GET …/winters/:winter/replays` | facilitator | What preparing, and any aid, did for each household |
 | `GET …/winters/:winter/replays/:number` | facilitator | One household's winter, with and without |
 | `GET …/scores` | facilitator, forecasters | Every score, or a forecaster's own |
+| `GET …/aid` | players | The fund, its deliveries and what they did |
 
 An exercise has up to 10 winters, 21 districts, 60 households and 20 forecasters, and a member may run
 50 exercises, including copies.
@@ -144,9 +173,14 @@ Proved of the rules of play, in src/game/:
   to its hay, condition and deaths is only tested, against a plain model. So are the size of a pasture,
   the condition after a trek, the births and `worth`.
 - **The replay has the same weather (2).** It's the household's part in a winter with the same weather
-  and grass in every district, in which it did nothing and its neighbors did as before. A household
-  that did nothing gets exactly its own winter back. One that trekked is replayed at home, in that
-  district's weather. That the replays reach the saved report unchanged is only tested.
+  and grass in every district, in which it did nothing, its neighbors did as before, and everyone had the
+  same aid. A household that did nothing gets exactly its own winter back. One that trekked is replayed
+  at home, in that district's weather. That the replays reach the saved report unchanged is only tested.
+- **The replay without aid lacks only the aid (12).** It's the winter that's played, with the same
+  weather and grass, by households that differ only in having had no aid that autumn. That the saved one
+  is made from the real winter's households and weather is only tested.
+- **Each household that's due gets `hay_kg`, or else the most that the fund can buy for them all (11).**
+  That ending a turn does this, with the exercise's own `hay_kg`, is only tested, against a plain model.
 - **Herds never eat more than the snow leaves reachable (3).** In each week, the grazing reported for
   the households that camped in a district adds up to what its pasture is reported to have lost. That's
   no more than the week's snow left reachable, and no grass is eaten twice.
@@ -170,6 +204,11 @@ src/state.stet):
   the setup and the seed never change. Only the facilitator ends a turn, one at a time. A winter's
   report has the forecasts and preparations as they stood, the next autumn starts from it, and it stays
   as it is until the facilitator deletes the exercise.
+- **Every tögrög of the fund is accounted for (10).** It changes only as a turn ends, and is never
+  below zero. It falls by just that month's price of the hay that households gained, which is what the
+  new deliveries cost in all. No delivery is rewritten.
+- **Aid goes only to households that are due, equally, and at most once an autumn (11).** If one that's
+  due gets any, they all do. It's never taken back, and the winter's report has it.
 - Only an exercise's players change it, and only its facilitator invites.
 
 Proved of the coming winter (6, 8), in any month of any year:
@@ -189,10 +228,13 @@ another player, and a member runs at most 50 exercises.
 Only tested:
 - That the routes pass the rules the right values, accept fair moves and show the answers, and what a
   new exercise starts with.
+- The order and the details of the deliveries that are shown, `aid_effect`, and each winter's totals
+  of aid.
 - Who may see households, scores and replays, and that teams are kept apart.
 - That whole replies give nothing of the weather away. Two seeds are compared on every route in each
   month of the first autumn, for a herder, and for a forecaster who has seen the same signs. A herder's
-  second autumn, and their pasture requests after September, are compared on a list of routes.
+  second autumn, their pasture requests after September, and the fund and their aid, are compared on a
+  list of routes.
 - That no reply shows a seed or says that an exercise is a copy, and that an exercise saved with a
   chosen seed keeps its winters.
 - That a move out of turn is refused, and that finished winters don't fill the server's memory.
