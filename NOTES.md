@@ -1,9 +1,13 @@
 # Notes
 
 ## Open questions about the spec
-- **Does a share of zero count as a household's aid for that autumn?** Here it doesn't, since nothing
-  went out. The household is still due in the next month, and gets a few kilograms if fewer are then due
-  and the fund can pay for them. The alternative is that it waits for the next autumn.
+- **What does the replay without aid do with a household that sold its aid?** The aid is the household's
+  own hay, so it may sell it and spend the money. Without aid it couldn't have, so keeping all of its
+  moves would break rules 5 and 13. Here it tries the same moves, in the same order. A sale is cut to the
+  hay that it would have had then, a purchase to the whole kilograms that it could have paid for, and a
+  request for pasture that it couldn't have paid for isn't made. That's taken to follow from the aid
+  (rule 12), so `aid_effect` includes what the money did. The alternative is that aid can't be sold in the
+  autumn that it's given.
 
 ## Rules that must always hold
 1. Exaggerating or playing down a forecast never improves the score that I can expect.
@@ -22,6 +26,9 @@
     in that turn.
 12. The replay without aid differs from the real winter only by that autumn's aid, and by what follows
     from it.
+13. A household never sells more hay than it has, and gets exactly 300 for each kilogram.
+14. Only its own herder sells a household's hay, and a sale is never taken back.
+15. Only the clean-up after a deleted account has the power to act for any member.
 
 ## Other rules
 - A forecast is the probability of a dzud in one district in the coming winter. The weather alone
@@ -32,11 +39,13 @@
   rate if they've issued none. So it doesn't pay to skip the hard districts.
 - A request for pasture goes to the herders who live there, and the first to answer decides. The
   facilitator may answer too, as the district's governor.
-- The replay without preparations leaves out that one household's hay purchases, sales and trek in that
+- The replay without preparations leaves out that one household's purchases, sales and trek in that
   one autumn. Its earlier winters, all that its neighbors did and everyone's aid stay as they were.
 - A household that trekked stays at home in that replay, in that winter's weather at home, so that the
   debrief shows what the trek was worth. It has the aid that it really got, even if it wouldn't have been
   due any at home, and none that it missed by trekking or by selling its herd.
+- A share of zero isn't that autumn's aid, so the household stays due. One that sells its aid has still
+  had it: its `aid_kg` stays, it isn't due again, and the fund gets nothing back.
 - The replay without aid keeps any hay that's left from an earlier autumn's aid.
 - A delivery's district is where its households were to winter when it went out. That district decides
   whether it was a false alarm, even if they then wintered elsewhere.
