@@ -6,3 +6,6 @@ limits src/main.stet
   may read $BACKUP_SENT
   // `including` lets an operator link a subfolder to another disk, which they name in MORE_DATA.
   may edit ($DATA or data) including $MORE_DATA
+  // Several opt-outs give the power to act for any member. Only the clean-up of accounts has one.
+  only src/accounts may use saved_state.Database.background
+  nobody may use other opt-outs

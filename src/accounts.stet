@@ -2,6 +2,7 @@
 import server/account
 import server/http { Anyone, NoLimit, Request, Response, SignedIn }
 import server/members
+import server/saved_state
 import server/verbs { Verbs }
 import ./state { database, State }
 
@@ -15,9 +16,21 @@ pub fn add_routes(edit router: http.Router<Text>) {
     group.write("DELETE /me", leave)
   })
 
-  // This is `members.on_removed`, in several changes. The operator can act for any member, so
-  // don't give it to anything else.
+  add_clean_up(edit router)
+}
+
+// This is `members.on_removed`, in several changes. The operator can act for any member, so
+// main.stet lets nothing else get one, and it can't be put to another use here.
+fn add_clean_up(edit router: http.Router<Text>) {
+  claim saved_state.Database.background.calls.size == 1
+  claim never uses saved_state.Store except [
+    saved_state.Database.background,
+    members.clean_up_removed,
+  ]
+
   database.background(edit router, operator => {
+    claim members.clean_up_removed.calls.size == 1
+
     members.clean_up_removed(operator, database, State.remove_member)
   })
 }

@@ -48,6 +48,12 @@ claim never uses private_rows.Private.new except [
   access.Viewer.end_turn,
 ]
 
+// Only the clean-up after a deleted account gets the store's operator, or acts for another member.
+// package.stet rules out the other ways to get that power.
+claim never uses saved_state.Database.background except [accounts.add_clean_up]
+claim never uses members.clean_up_removed except [accounts.add_clean_up]
+claim never uses saved_state.Tx.act_for
+
 fn add_routes(edit router: http.Router<Text>) {
   accounts.add_routes(edit router)
   exercises.add_routes(edit router)
