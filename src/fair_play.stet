@@ -54,10 +54,13 @@ fn are_own_moves(household: Household, now: Preparations, prices: Prices) -> Boo
   was = household.preparations
   sold = i128(now.animals_sold - was.animals_sold)
   bought_kg = i128(now.hay_bought_kg - was.hay_bought_kg)
+  sold_kg = i128(now.hay_sold_kg - was.hay_sold_kg)
   is_fair_trade = sold >= 0
     and now.sale_income - was.sale_income == sold * prices.animal
     and bought_kg >= 0
     and now.hay_cost - was.hay_cost == bought_kg * prices.hay_kg
+    and sold_kg >= 0
+    and now.hay_income - was.hay_income == sold_kg * prices.hay_sale_kg
   request = now.pasture_request else return is_fair_trade
   is_fair_trade
     and (was.pasture_request == request

@@ -12,6 +12,7 @@ import ./state { database }
 pub fn add_routes(edit router: http.Router<Text>) {
   router.read("GET /exercises/:id/households/:number", show)
   router.write("POST /exercises/:id/hay", buy_hay)
+  router.write("POST /exercises/:id/hay-sales", sell_hay)
   router.write("POST /exercises/:id/sales", sell)
   router.read("GET /exercises/:id/pasture-requests", list_requests)
   router.write("POST /exercises/:id/pasture-requests", ask)
@@ -67,6 +68,15 @@ data HayOrder is Json { turn: Int, kg: Amount }
 
 fn buy_hay(caller: SignedIn<Text>, request: Request, id: Str, order: HayOrder) -> Response {
   prepare(caller, request, id, (exercise, number) => exercise.buy_hay(order.turn, number, order.kg))
+}
+
+fn sell_hay(caller: SignedIn<Text>, request: Request, id: Str, order: HayOrder) -> Response {
+  prepare(
+    caller,
+    request,
+    id,
+    (exercise, number) => exercise.sell_hay(order.turn, number, order.kg),
+  )
 }
 
 data Sale is Json { turn: Int, animals: Amount }

@@ -259,6 +259,7 @@ test "every move is refused unless it names the current turn, and after the last
         for reply in [
           oyun.post("{path}/forecasts", forecast(turn, 1, 50)),
           bat.post("{path}/hay", move(turn, "kg", 1)),
+          bat.post("{path}/hay-sales", move(turn, "kg", 1)),
           bat.post("{path}/sales", move(turn, "animals", 1)),
           bat.post("{path}/pasture-requests", move(turn, "district", 2)),
           tuya.post("{path}/pasture-answers", answer(turn, 1, 2, true)),
@@ -394,12 +395,18 @@ test "each month charges the prices that it shows, in every winter" {
     for turn in 1..=6 {
       (hay_kg, animal, trek) = months[(turn - 1) % 3]
       expect bat.get(path).json_at("prices")
-        == json.object().put("hay_kg", hay_kg).put("animal", animal).put("trek", trek).finish()
+        == json.object()
+          .put("hay_kg", hay_kg)
+          .put("animal", animal)
+          .put("trek", trek)
+          .put("hay_sale_kg", 300)
+          .finish()
 
       var cash = bat.get("{path}/households/1").int_at("assets.cash")
       for (route, body, gain) in [
         ("sales", move(turn, "animals", 2), 2 * animal),
         ("hay", move(turn, "kg", 3), -3 * hay_kg),
+        ("hay-sales", move(turn, "kg", 2), 600),
         ("pasture-requests", move(turn, "district", 2), -trek),
         ("pasture-withdrawals", at_turn(turn), trek),
       ] {
@@ -1201,6 +1208,128 @@ test "whatever fails, a warning and a sale that race the winter leave the fund's
   })
 }
 
+// Its hay and cash, and then the hay that it has bought and sold, each with its price.
+fn hay_account(household: Reply) -> List<Int> {
+  fields: List<Text> = [
+    "assets.hay_kg", "assets.cash", "preparations.hay_bought_kg", "preparations.hay_cost",
+    "preparations.hay_sold_kg", "preparations.hay_income",
+  ]
+  fields.map(field => household.int_at(field))
+}
+
+// Plays the first autumn, in which each household sells hay.
+fn Team.play_hay_sales(self) {
+  Team { path, fay, bat, saran, tuya, .. } = self
+  (hay, hay_sales) = ("{path}/hay", "{path}/hay-sales")
+  expect bat.post(hay, move(1, "kg", 4_000)).status() == 200
+  @advance(1, 1)
+  expect bat.post(hay_sales, move(2, "kg", 1_500)).status() == 200
+  sold = bat.post(hay_sales, move(2, "kg", 500))
+  expect hay_account(sold) == [3_000, 600_000, 4_000, 2_000_000, 2_000, 600_000]
+  expect sold.body == bat.get("{path}/households/1").body
+  @advance(2, 2)
+  expect bat.post(hay, move(3, "kg", 750)).int_at("assets.cash") == 0
+
+  for kg in [1_001, Int.max_value()] {
+    refused = saran.post(hay_sales, move(3, "kg", kg))
+    expect refused.status() == 409 and refused.text_at("error") == "too_little_hay"
+  }
+
+  expect hay_account(saran.get("{path}/households/2")) == [1_000, 2_000_000, 0, 0, 0, 0]
+  expect hay_account(saran.post(hay_sales, move(3, "kg", 1_000)))
+    == [0, 2_300_000, 0, 0, 1_000, 300_000]
+  expect saran.post(hay_sales, move(3, "kg", 1)).text_at("error") == "too_little_hay"
+
+  (requests, reserve) = ("{path}/pasture-requests", move(3, "district", 3))
+  expect tuya.post(hay, move(3, "kg", 1_000)).status() == 200
+  expect tuya.post(requests, reserve).text_at("error") == "too_little_cash"
+  expect tuya.post(hay_sales, move(3, "kg", 1_000)).status() == 200
+  expect tuya.post(requests, reserve).status() == 200
+  expect fay.post("{path}/pasture-answers", answer(3, 3, 3, true)).status() == 200
+  expect hay_account(tuya.get("{path}/households/3")) == [1_000, 0, 1_000, 800_000, 1_000, 300_000]
+  @advance(3, 3)
+}
+
+test "a herder sells hay and spends the money, and the replay leaves the sale out" {
+  with_server(() => {
+    team = aided_team(none)
+    Team { path, fay, .. } = team
+    team.play_hay_sales()
+    pages = ["replays", "replays/2"].map(page => "{path}/winters/1/{page}")
+    (summary, replay) = (fay.get(pages[0]), fay.get(pages[1]))
+    for (winter, sold_kg, fed_kg, died) in [
+      ("with_preparations", 1_000, 0, 153),
+      ("without_preparations", 0, 1_000, 149),
+    ] {
+      expect replay.int_at("{winter}.preparations.hay_sold_kg") == sold_kg
+      expect List
+          .filled_by(20, week => replay.int_at("{winter}.weeks.{week}.herd.hay_fed_kg"))
+          .sum()
+        == fed_kg
+      expect replay.int_at("{winter}.animals.died") == died
+    }
+
+    expect replay.json_at("effect") == `{"deaths_avoided":-4,"worth_gained":-320000}`
+    expect summary.json_at("households.0.effect") == `{"deaths_avoided":9,"worth_gained":-605000}`
+    expect summary.int_at("households.0.preparations.hay_income") == 600_000
+
+    scenarios.kill()
+    scenarios.start([])
+    expect pages.map(page => fay.get(page).body) == [summary.body, replay.body]
+  })
+}
+
+test "each autumn starts with no hay sold, and hay that's bought and sold loses the difference" {
+  with_server(() => {
+    team = aided_team(none)
+    Team { path, fay, saran, .. } = team
+    team.play_hay_sales()
+    for field in ["hay_sold_kg", "hay_income"] {
+      expect team.of_households("preparations.{field}") == [0, 0, 0]
+    }
+
+    expect saran.post("{path}/hay", move(4, "kg", 4_000)).status() == 200
+    team.advance(4, 5)
+    expect saran.post("{path}/hay-sales", move(6, "kg", 4_000)).int_at("assets.cash") == 1_735_000
+    team.advance(6, 6)
+    expect fay.get("{path}/winters/2/replays/2").json_at("effect")
+      == `{"deaths_avoided":0,"worth_gained":-800000}`
+  })
+}
+
+test "only a herder sells hay, in whole kilograms, and a retry sells no more" {
+  with_server(() => {
+    Team { path, fay, oyun, bat, .. } = new_team()
+    (hay_sales, sale) = ("{path}/hay-sales", move(1, "kg", 400))
+    for body in [move(1, "kg", 0), move(1, "kg", -1), `{"turn":1,"kg":1.5}`, at_turn(1)] {
+      expect bat.post(hay_sales, body).status() == 400
+    }
+
+    early = bat.post(hay_sales, move(2, "kg", 400))
+    expect early.status() == 409 and early.text_at("error") == "wrong_turn"
+    for other in [fay, oyun] {
+      refused = other.post(hay_sales, sale)
+      expect refused.status() == 403 and refused.text_at("error") == "wrong_seat"
+    }
+
+    seller = bat.with_header("idempotency-key", "sale")
+    for _ in 0..2 { expect seller.post(hay_sales, sale).status() == 200 }
+    expect hay_account(bat.get("{path}/households/1")) == [600, 2_120_000, 0, 0, 400, 120_000]
+  })
+}
+
+test "two sales at once can't sell the same hay" {
+  with_server(() => {
+    Team { path, bat, .. } = new_team()
+    statuses = simulate(
+      only: [],
+      () => tasks.map_index(2, _ => bat.post("{path}/hay-sales", move(1, "kg", 600)).status()),
+    )
+    expect statuses.sorted() == [200, 409]
+    expect hay_account(bat.get("{path}/households/1")) == [400, 2_180_000, 0, 0, 600, 180_000]
+  })
+}
+
 // The two worlds have different seeds, and the test tries every route in both.
 test "before the winter, nothing that a herder is sent depends on the weather" {
   set_time_limit(8m)
@@ -1312,6 +1441,7 @@ test "in the second autumn, nothing that a herder is sent depends on the second 
         expect fay.post("{path}/advance", at_turn(turn - 1)).status() == 200
         replies.append([
           bat.post("{path}/hay", move(turn, "kg", 5)),
+          bat.post("{path}/hay-sales", move(turn, "kg", 2)),
           bat.post("{path}/sales", move(turn, "animals", 1)),
           bat.post("{path}/pasture-requests", move(turn, "district", 2)),
           bat.post("{path}/pasture-answers", answer(turn, 3, 1, true)),
@@ -1371,6 +1501,7 @@ fn set_up_customer(name: Str) -> Customer {
   expect oyun.post("{path}/forecasts", forecast(4, 1, 60)).status() == 201
   expect bat.post("{path}/sales", move(4, "animals", 1)).status() == 200
   expect bat.post("{path}/hay", move(4, "kg", 10)).status() == 200
+  expect bat.post("{path}/hay-sales", move(4, "kg", 1)).status() == 200
   expect bat.post("{path}/pasture-requests", move(4, "district", 2)).status() == 200
   expect tuya.post("{path}/pasture-answers", answer(4, 1, 2, true)).status() == 200
   expect bat.post("{path}/pasture-withdrawals", at_turn(4)).status() == 200

@@ -166,11 +166,12 @@ test "a forecast can't be backdated" {
   expect who_may(at_turn(2), backdated) == []
 }
 
-type Move = buy_hay | sell | ask
+type Move = buy_hay | sell_hay | sell | ask
 
 fn make(edit exercise: Exercise, turn: Int, household: Int, move: Move) {
   match move {
     :buy_hay => exercise.buy_hay(turn, household, 100)
+    :sell_hay => exercise.sell_hay(turn, household, 100)
     :sell => exercise.sell(turn, household, 5)
     :ask => exercise.ask_for_pasture(turn, household, 2)
   }
@@ -192,9 +193,10 @@ test "a herder's own move doesn't cover another in the same write" {
   expect who_may(drill(), both) == []
 }
 
+// A sale of hay has the same price in both.
 test "a move in October can't have September's price" {
   backdated = after_moves(exercise => {
-    make(edit exercise, 1, 1, each(Move.all))
+    make(edit exercise, 1, 1, each(:buy_hay, :sell, :ask))
     end_turns(edit exercise, 1, 1)
   })
 

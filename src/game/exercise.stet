@@ -121,6 +121,11 @@ pub fn Exercise.buy_hay(edit self, turn: Int, number: Int, kg: Amount) {
   @households[number - 1].buy_hay(kg, prices_in(@month))
 }
 
+pub fn Exercise.sell_hay(edit self, turn: Int, number: Int, kg: Amount) {
+  @must_be_at(turn)
+  @households[number - 1].sell_hay(kg)
+}
+
 pub fn Exercise.sell(edit self, turn: Int, number: Int, animals: Amount) {
   @must_be_at(turn)
   @households[number - 1].sell(animals, prices_in(@month))

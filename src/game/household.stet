@@ -6,15 +6,18 @@ import ./refusal { Refusal }
 
 pub type Amount = Int where it >= 1
 
-pub data Prices is Json { hay_kg: Amount, animal: Amount, trek: Amount }
+pub data Prices is Json { hay_kg: Amount, animal: Amount, trek: Amount, hay_sale_kg: Amount }
+
+// What a kilogram of hay fetches, in every month.
+const hay_sale_kg = 300
 
 // Waiting for clearer signs has a cost: hay gets scarce, buyers pay less for thinner animals, and
 // the trek to another district gets harder.
 pub fn prices_in(month: Month) -> Prices {
   match month {
-    :september => Prices { hay_kg: 500, animal: 120_000, trek: 800_000 }
-    :october => Prices { hay_kg: 625, animal: 100_000, trek: 1_100_000 }
-    :november => Prices { hay_kg: 800, animal: 75_000, trek: 1_500_000 }
+    :september => Prices { hay_kg: 500, animal: 120_000, trek: 800_000, hay_sale_kg }
+    :october => Prices { hay_kg: 625, animal: 100_000, trek: 1_100_000, hay_sale_kg }
+    :november => Prices { hay_kg: 800, animal: 75_000, trek: 1_500_000, hay_sale_kg }
   }
 }
 
@@ -33,6 +36,8 @@ pub data Preparations is Json {
   sale_income: Size = 0,
   hay_bought_kg: Size = 0,
   hay_cost: Size = 0,
+  hay_sold_kg: Size = 0,
+  hay_income: Size = 0,
   pasture_request: PastureRequest? = none,
 }
 
@@ -52,17 +57,22 @@ pub type Household {
   pub readonly preparations: Preparations = Preparations {},
   pub readonly aid_kg: Size = 0,
 }
-  // Nobody sells animals or spends money that they don't have.
+  // Nobody sells animals or hay, or spends money, that they don't have.
   claim @preparations.animals_sold <= @opening.animals
+  claim @preparations.hay_sold_kg <= @opening.hay_kg + @preparations.hay_bought_kg + @aid_kg
   claim @preparations.hay_cost + @preparations.trek_cost()
-    <= @opening.cash + @preparations.sale_income
+    <= @opening.cash + @preparations.sale_income + @preparations.hay_income
 
 pub Household is store.Row
 
 pub fn Household.new(home: Int, opening: Assets) -> Household { Household { home, opening } }
 
 // The same household, with this much aid in all for this autumn.
-pub fn Household.with_aid(self, aid_kg: Size) -> Household { Household { ..self, aid_kg } }
+pub fn Household.with_aid(self, aid_kg: Size) -> Household {
+  require @preparations.hay_sold_kg <= @opening.hay_kg + @preparations.hay_bought_kg + aid_kg
+
+  Household { ..self, aid_kg }
+}
 
 pub fn Household.has_animals(self) -> Bool { @preparations.animals_sold < @opening.animals }
 
@@ -76,14 +86,16 @@ pub fn Household.assets(self) -> Assets {
   }
 
   claim result.animals + done.animals_sold == @opening.animals
-  claim result.hay_kg == @opening.hay_kg + done.hay_bought_kg + @aid_kg
-  claim result.cash + done.hay_cost + set_aside == @opening.cash + done.sale_income
+  claim result.hay_kg + done.hay_sold_kg == @opening.hay_kg + done.hay_bought_kg + @aid_kg
+  claim result.cash + done.hay_cost + set_aside
+    == @opening.cash + done.sale_income + done.hay_income
 
   Assets {
     animals: @opening.animals - @preparations.animals_sold,
-    hay_kg: @opening.hay_kg + @preparations.hay_bought_kg + @aid_kg,
+    hay_kg: @opening.hay_kg + @preparations.hay_bought_kg + @aid_kg - @preparations.hay_sold_kg,
     cash: @opening.cash
       + @preparations.sale_income
+      + @preparations.hay_income
       - @preparations.hay_cost
       - @preparations.trek_cost(),
   }
@@ -102,8 +114,10 @@ spec fn Household.differs_by(
     and @aid_kg == earlier.aid_kg
     and now.pasture_request == was.pasture_request
     and was.animals_sold - now.animals_sold == animals
-    and now.hay_bought_kg - was.hay_bought_kg == hay_kg
-    and (now.sale_income - now.hay_cost) - (was.sale_income - was.hay_cost) == cash
+    and (now.hay_bought_kg - now.hay_sold_kg) - (was.hay_bought_kg - was.hay_sold_kg) == hay_kg
+    and (now.sale_income + now.hay_income - now.hay_cost)
+        - (was.sale_income + was.hay_income - was.hay_cost)
+      == cash
 }
 
 pub fn Household.buy_hay(edit self, kg: Amount, prices: Prices) {
@@ -117,6 +131,18 @@ pub fn Household.buy_hay(edit self, kg: Amount, prices: Prices) {
   if kg > @assets().cash / prices.hay_kg { fail Refusal.too_little_cash }
   @preparations.hay_bought_kg += kg
   @preparations.hay_cost += kg * prices.hay_kg
+}
+
+pub fn Household.sell_hay(edit self, kg: Amount) {
+  claim succeeds == (kg <= (old self).assets().hay_kg)
+  claim if fails { self == old self }
+  claim if succeeds {
+    @differs_by(old self, animals: 0, hay_kg: -kg, cash: kg * 300)
+  }
+
+  if kg > @assets().hay_kg { fail Refusal.too_little_hay }
+  @preparations.hay_sold_kg += kg
+  @preparations.hay_income += kg * hay_sale_kg
 }
 
 pub fn Household.sell(edit self, animals: Amount, prices: Prices) {

@@ -8,6 +8,7 @@ pub table Refusal   | status: u16 | code: Sentence      | reason: Sentence {
   already_issued    | 409         | "already_issued"    | "you've issued this month's forecast for that district"
   too_little_cash   | 409         | "too_little_cash"   | "the household can't afford that"
   too_few_animals   | 409         | "too_few_animals"   | "the household doesn't have that many animals"
+  too_little_hay    | 409         | "too_little_hay"    | "the household doesn't have that much hay"
   no_such_household | 400         | "no_such_household" | "the exercise has no such household"
   home_district     | 400         | "home_district"     | "that's the household's own district"
   already_asked     | 409         | "already_asked"     | "withdraw the household's other request first"

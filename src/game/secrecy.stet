@@ -9,6 +9,7 @@ pub type Question =
   | turn
   | forecast(forecaster: Int, district: Int, percent: Percent, warning: Bool)
   | buy_hay(number: Int, kg: Amount)
+  | sell_hay(number: Int, kg: Amount)
   | sell(number: Int, animals: Amount)
   | ask_for_pasture(number: Int, district: Int)
   | withdraw_request(Int)
@@ -33,6 +34,7 @@ fn Exercise.respond(edit self, turn: Int, question: Question) -> Answer {
       return :issued(@forecast(turn, forecaster, district, percent, warning))
     }
     :buy_hay(number, kg) => @buy_hay(turn, number, kg)
+    :sell_hay(number, kg) => @sell_hay(turn, number, kg)
     :sell(number, animals) => @sell(turn, number, animals)
     :ask_for_pasture(number, district) => @ask_for_pasture(turn, number, district)
     :withdraw_request(number) => @withdraw_request(turn, number)

@@ -14,7 +14,7 @@ fn lands_for(seed: Int) -> List<Land> {
 
 type Position = Int where 0 <= it < 4
 type DistrictNumber = Int where 1 <= it <= 3
-type Move = buy_hay(u16) | sell(u8) | trek(DistrictNumber)
+type Move = buy_hay(u16) | sell_hay(u16) | sell(u8) | trek(DistrictNumber)
 
 // A move that the rules refuse is left out.
 fn prepared(moves: [(Position, Move)]) -> List<Household> {
@@ -30,6 +30,7 @@ fn make(edit household: Household, move: Move) {
   prices = prices_in(:september)
   match move {
     :buy_hay(kg) => household.buy_hay(Int(kg) + 1, prices)
+    :sell_hay(kg) => household.sell_hay(Int(kg) + 1)
     :sell(animals) => household.sell(Int(animals) + 1, prices)
     :trek(district) => {
       household.ask_for_pasture(district, prices)
@@ -79,7 +80,8 @@ test "each week's count is the last one less its deaths" (
     }
 
     expect outcome.closing.animals == alive + outcome.animals.born
-    expect outcome.weeks.sum(week => week.hay_fed_kg) <= 1_000 + outcome.preparations.hay_bought_kg
+    expect outcome.weeks.sum(week => week.hay_fed_kg)
+      <= 1_000 + outcome.preparations.hay_bought_kg - outcome.preparations.hay_sold_kg
   }
 }
 
@@ -109,8 +111,12 @@ fn ModelHerd.of(household: Household) -> ModelHerd {
   ModelHerd {
     camp: trek?.district else household.home,
     animals: opening.animals - done.animals_sold,
-    hay_kg: opening.hay_kg + done.hay_bought_kg + household.aid_kg,
-    cash: opening.cash + done.sale_income - done.hay_cost - (trek?.trek_cost else 0),
+    hay_kg: opening.hay_kg + done.hay_bought_kg + household.aid_kg - done.hay_sold_kg,
+    cash: opening.cash
+      + done.sale_income
+      + 300 * done.hay_sold_kg
+      - done.hay_cost
+      - (trek?.trek_cost else 0),
     condition: if trek is none { 80 } else { 70 },
   }
 }
