@@ -1330,6 +1330,58 @@ test "two sales at once can't sell the same hay" {
   })
 }
 
+test "aid can be sold, isn't given again, and fetches nothing in the replay without it" {
+  with_server(() => {
+    team = aided_team()
+    Team { path, fay, bat, .. } = team
+    team.warn(1, 1)
+    team.advance(1, 1)
+    expect bat.post("{path}/hay-sales", move(2, "kg", 7_001)).text_at("error") == "too_little_hay"
+    expect bat.post("{path}/hay-sales", move(2, "kg", 7_000)).int_at("assets.cash") == 4_100_000
+    team.advance(2, 3)
+    expect team.fund().int_at("spent") == 6_000_000
+
+    replay = fay.get("{path}/winters/1/replays/1")
+    expect replay.int_at("with_preparations.aid_kg") == 6_000
+    expect replay.int_at("without_aid.preparations.hay_sold_kg") == 1_000
+    expect replay.int_at("without_aid.preparations.hay_income") == 300_000
+    expect replay.json_at("aid_effect") == `{"deaths_avoided":0,"worth_gained":1800000}`
+  })
+}
+
+// Both teams sell all their hay in October, and buy some back. Only the one that had aid can then
+// pay for Saran's trek. Tuya pays with animals, so she buys as much in both.
+test "the replay without aid leaves out what only the sale of aid paid for" {
+  with_server(() => {
+    (warned, unwarned) = (aided_team(prefix: "a"), aided_team(prefix: "b"))
+    for district in [1, 2] { warned.warn(1, district) }
+    for (team, hay_kg, bats_kg, trek_status) in [
+      (warned, 7_000, 6_560, 200),
+      (unwarned, 1_000, 3_680, 409),
+    ] {
+      Team { path, bat, saran, tuya, .. } = team
+      team.advance(1, 1)
+      expect tuya.post("{path}/sales", move(2, "animals", 50)).status() == 200
+      for (herder, bought_kg) in [(bat, bats_kg), (saran, 2_000), (tuya, 8_000)] {
+        expect herder.post("{path}/hay-sales", move(2, "kg", hay_kg)).int_at("assets.hay_kg") == 0
+        expect herder.post("{path}/hay", move(2, "kg", bought_kg)).status() == 200
+      }
+
+      expect team.of_households("assets.cash")[0] == 0
+      expect saran.post("{path}/pasture-requests", move(2, "district", 2)).status() == trek_status
+      expect tuya.post("{path}/pasture-answers", answer(2, 2, 2, true)).status() == trek_status
+    }
+
+    scenarios.kill()
+    scenarios.start([])
+    for team in [warned, unwarned] { team.advance(2, 3) }
+    for number in 1..=3 {
+      expect warned.fay.get("{warned.path}/winters/1/replays/{number}").json_at("without_aid")
+        == unwarned.fay.get("{unwarned.path}/winters/1/households/{number}").body
+    }
+  })
+}
+
 // The two worlds have different seeds, and the test tries every route in both.
 test "before the winter, nothing that a herder is sent depends on the weather" {
   set_time_limit(8m)

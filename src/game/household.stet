@@ -49,6 +49,16 @@ fn Preparations.trek_cost(self) -> Size {
   }
 }
 
+// The part of a household's preparations that it couldn't have made without this autumn's aid: hay
+// that it wouldn't have had to sell, and what it then couldn't have paid for. Each move adds its
+// own part, since that depends on the order of the moves.
+pub data ThanksToAid {
+  hay_sold_kg: Size = 0,
+  hay_bought_kg: Size = 0,
+  hay_cost: Size = 0,
+  has_request: Bool = false,
+}
+
 // `opening` is what the household had at the start of September. Its preparations and this
 // autumn's aid are kept apart from that, so that a replay can leave either out.
 pub type Household {
@@ -56,12 +66,31 @@ pub type Household {
   pub readonly opening: Assets,
   pub readonly preparations: Preparations = Preparations {},
   pub readonly aid_kg: Size = 0,
+  pub readonly thanks_to_aid: ThanksToAid = ThanksToAid {},
 }
+  claim @preparations.hay_income == 300 * @preparations.hay_sold_kg
   // Nobody sells animals or hay, or spends money, that they don't have.
   claim @preparations.animals_sold <= @opening.animals
   claim @preparations.hay_sold_kg <= @opening.hay_kg + @preparations.hay_bought_kg + @aid_kg
   claim @preparations.hay_cost + @preparations.trek_cost()
     <= @opening.cash + @preparations.sale_income + @preparations.hay_income
+  // Nor do they in the replay without aid.
+  claim @thanks_to_aid.hay_bought_kg <= @preparations.hay_bought_kg
+    and @thanks_to_aid.hay_cost <= @preparations.hay_cost
+  claim 0
+    <= @preparations.hay_sold_kg - @thanks_to_aid.hay_sold_kg
+    <= @opening.hay_kg + @preparations.hay_bought_kg - @thanks_to_aid.hay_bought_kg
+  claim @preparations.hay_cost
+      - @thanks_to_aid.hay_cost
+      + (if @thanks_to_aid.has_request { 0 } else { @preparations.trek_cost() })
+    <= @opening.cash
+      + @preparations.sale_income
+      + @preparations.hay_income
+      - 300 * @thanks_to_aid.hay_sold_kg
+  // That replay keeps every move, unless the household got aid and sold more hay than it began
+  // with.
+  claim @thanks_to_aid == ThanksToAid {}
+    or (@aid_kg > 0 and @preparations.hay_sold_kg > @opening.hay_kg)
 
 pub Household is store.Row
 
@@ -69,9 +98,30 @@ pub fn Household.new(home: Int, opening: Assets) -> Household { Household { home
 
 // The same household, with this much aid in all for this autumn.
 pub fn Household.with_aid(self, aid_kg: Size) -> Household {
-  require @preparations.hay_sold_kg <= @opening.hay_kg + @preparations.hay_bought_kg + aid_kg
+  require aid_kg >= @aid_kg
 
   Household { ..self, aid_kg }
+}
+
+// The household as it would be if it had got no aid this autumn, and had made each of its moves as
+// far as it then could.
+pub fn Household.without_aid(self) -> Household {
+  claim result.home == @home and result.opening == @opening and result.aid_kg == 0
+  claim if @aid_kg == 0 or @preparations.hay_sold_kg <= @opening.hay_kg {
+    result.preparations == @preparations
+  }
+
+  hay_sold_kg = @preparations.hay_sold_kg - @thanks_to_aid.hay_sold_kg
+  preparations = Preparations {
+    ..@preparations,
+    hay_bought_kg: @preparations.hay_bought_kg - @thanks_to_aid.hay_bought_kg,
+    hay_cost: @preparations.hay_cost - @thanks_to_aid.hay_cost,
+    hay_sold_kg,
+    hay_income: hay_sold_kg * hay_sale_kg,
+    pasture_request: if @thanks_to_aid.has_request { none } else { @preparations.pasture_request },
+  }
+
+  Household { home: @home, opening: @opening, preparations, thanks_to_aid: ThanksToAid {} }
 }
 
 pub fn Household.has_animals(self) -> Bool { @preparations.animals_sold < @opening.animals }
@@ -127,8 +177,18 @@ pub fn Household.buy_hay(edit self, kg: Amount, prices: Prices) {
     @differs_by(old self, animals: 0, hay_kg: kg, cash: -kg * prices.hay_kg)
   }
 
+  spec unaided = (old self).without_aid()
+  spec unaided_kg = min(kg, unaided.assets().cash / prices.hay_kg)
+  claim if succeeds {
+    @without_aid()
+      .differs_by(unaided, animals: 0, hay_kg: unaided_kg, cash: -unaided_kg * prices.hay_kg)
+  }
+
   // This divides, since the cost of an absurd order would overflow.
   if kg > @assets().cash / prices.hay_kg { fail Refusal.too_little_cash }
+  extra_kg = max(kg - @without_aid().assets().cash / prices.hay_kg, 0)
+  @thanks_to_aid.hay_bought_kg += extra_kg
+  @thanks_to_aid.hay_cost += extra_kg * prices.hay_kg
   @preparations.hay_bought_kg += kg
   @preparations.hay_cost += kg * prices.hay_kg
 }
@@ -140,7 +200,14 @@ pub fn Household.sell_hay(edit self, kg: Amount) {
     @differs_by(old self, animals: 0, hay_kg: -kg, cash: kg * 300)
   }
 
+  spec unaided = (old self).without_aid()
+  spec unaided_kg = min(kg, unaided.assets().hay_kg)
+  claim if succeeds {
+    @without_aid().differs_by(unaided, animals: 0, hay_kg: -unaided_kg, cash: unaided_kg * 300)
+  }
+
   if kg > @assets().hay_kg { fail Refusal.too_little_hay }
+  @thanks_to_aid.hay_sold_kg += max(kg - @without_aid().assets().hay_kg, 0)
   @preparations.hay_sold_kg += kg
   @preparations.hay_income += kg * hay_sale_kg
 }
@@ -150,6 +217,7 @@ pub fn Household.sell(edit self, animals: Amount, prices: Prices) {
   claim if fails { self == old self }
   claim if succeeds {
     @differs_by(old self, animals: -animals, hay_kg: 0, cash: animals * prices.animal)
+      and @thanks_to_aid == old @thanks_to_aid
   }
 
   if animals > @assets().animals { fail Refusal.too_few_animals }
@@ -158,9 +226,16 @@ pub fn Household.sell(edit self, animals: Amount, prices: Prices) {
 }
 
 pub fn Household.ask_for_pasture(edit self, district: Int, prices: Prices) {
+  spec could_pay_unaided = prices.trek <= (old self).without_aid().assets().cash
+  claim if succeeds {
+    @without_aid().preparations.pasture_request
+      == if could_pay_unaided { @preparations.pasture_request } else { none }
+  }
+
   if district == @home { fail Refusal.home_district }
   if @preparations.pasture_request?.status is some(:asked | :granted) { fail Refusal.already_asked }
   if prices.trek > @assets().cash { fail Refusal.too_little_cash }
+  @thanks_to_aid.has_request = prices.trek > @without_aid().assets().cash
   @preparations.pasture_request = PastureRequest {
     district,
     trek_cost: prices.trek,
@@ -170,6 +245,7 @@ pub fn Household.ask_for_pasture(edit self, district: Int, prices: Prices) {
 
 pub fn Household.withdraw_request(edit self) {
   if @preparations.pasture_request is none { fail Refusal.no_request }
+  @thanks_to_aid.has_request = false
   @preparations.pasture_request = none
 }
 

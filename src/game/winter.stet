@@ -90,7 +90,7 @@ fn without_preparations(households: [Household], at: Size) -> List<Household> {
 
 // Each household's outcome if nobody had got this autumn's aid.
 pub fn replay_without_aid(households: [Household], lands: [Land]) -> List<Outcome> {
-  unaided = households.map(household => household.with_aid(0))
+  unaided = households.map(household => household.without_aid())
   List.filled_by(unaided.size, at => outcome_at(unaided, at, lands))
 }
 

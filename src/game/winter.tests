@@ -1,4 +1,5 @@
-import ./household { Assets, first_assets, prices_in }
+import ./calendar { Month }
+import ./household { Amount, Assets, first_assets, prices_in }
 import ./weather { draw, Season }
 
 // These four households live in districts 1, 1, 2 and 2, and district 3 is a reserve.
@@ -184,6 +185,71 @@ test "a year with aid and both of its replays end as the model says" (
     others_moves = moves.filter(((mover, _)) => mover != at)
     expect replay.closing == model_year(aided(prepared(others_moves), aid_kg), seasons)[at]
   }
+}
+
+// Hay is counted in loads of 25 kg, so that most trades can be made.
+type Step =
+  | buy_hay(u8)
+  | sell_hay(u8)
+  | sell_all_hay
+  | spend_all
+  | sell_five
+  | ask
+  | hear(Bool)
+  | withdraw
+
+// Takes a step, and has a twin that gets no aid follow it as far as it can.
+fn take_step(edit household: Household, edit twin: Household, step: Step, month: Month) {
+  (prices, had) = (prices_in(month), household.assets())
+  match step {
+    :buy_hay(_) | :spend_all => {
+      kg = if step is :buy_hay(loads) { 25 * Int(loads) } else { had.cash / prices.hay_kg }
+      household.buy_hay(Amount.of(kg) else return, prices)
+      twin.buy_hay(Amount.of(min(kg, twin.assets().cash / prices.hay_kg)) else return, prices)
+    }
+    :sell_hay(_) | :sell_all_hay => {
+      kg = if step is :sell_hay(loads) { 25 * Int(loads) } else { had.hay_kg }
+      household.sell_hay(Amount.of(kg) else return)
+      twin.sell_hay(Amount.of(min(kg, twin.assets().hay_kg)) else return)
+    }
+    :sell_five => {
+      household.sell(5, prices)
+      twin.sell(5, prices)
+    }
+    :ask => {
+      household.ask_for_pasture(2, prices)
+      twin.withdraw_request() catch _ {}  // A new request replaces one that was refused.
+      twin.ask_for_pasture(2, prices)
+    }
+    :hear(is_granted) => {
+      household.hear_answer(2, is_granted)
+      twin.hear_answer(2, is_granted)
+    }
+    :withdraw => {
+      household.withdraw_request()
+      twin.withdraw_request()
+    }
+  }
+}
+
+test "the replay without aid is the winter of a twin that got none, and tried the same moves" (
+  seed: Int,
+  before_aid: List<(Step, Month)>,
+  aid_kg: u16,
+  after_aid: List<(Step, Month)>,
+) {
+  var households = neighbors(), twins = neighbors()
+  for (step, month) in before_aid {
+    take_step(edit households[0], edit twins[0], step, month) catch _ {}
+  }
+
+  households[0] = households[0].with_aid(aid_kg)
+  for (step, month) in after_aid {
+    take_step(edit households[0], edit twins[0], step, month) catch _ {}
+    expect households[0].without_aid() == twins[0]
+  }
+
+  expect replay_without_aid(households, lands_for(seed)) == resolve(twins, lands_for(seed)).outcomes
 }
 
 // The rest of these tests check that the exercise is worth playing, over many winters.

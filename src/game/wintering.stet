@@ -79,7 +79,8 @@ pub proof fn replay_is_a_winter_on_the_same_lands(
 }
 
 // The replay without aid is the whole winter that would have been played on the same lands, by
-// households that differ only in having had no aid. So if there was none, it's the real winter.
+// households that differ only in having had no aid, and in any moves that selling it allowed. So if
+// there was none, it's the real winter.
 pub proof fn replay_without_aid_lacks_only_the_aid(
   households: [Household],
   unaided: [Household],
@@ -89,7 +90,7 @@ pub proof fn replay_without_aid_lacks_only_the_aid(
   require every at, household in households {
     unaided[at].home == household.home
       and unaided[at].opening == household.opening
-      and unaided[at].preparations == household.preparations
+      and unaided[at].preparations == household.without_aid().preparations
       and unaided[at].aid_kg == 0
   }
 
