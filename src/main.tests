@@ -1064,6 +1064,18 @@ test "a household whose share came to zero is still due aid in the next month" {
   })
 }
 
+test "households in two districts stay due after a share of zero" {
+  with_server(() => {
+    team = aided_team(`{"fund": 1400, "hay_kg": 6000}`)
+    for district in [1, 2] { team.warn(1, district) }
+    team.advance(1, 1)
+    expect team.of_households("aid_kg") == [0, 0, 0] and team.fund().int_at("left") == 1_400
+    expect team.tuya.post("{team.path}/sales", move(2, "animals", 200)).status() == 200
+    team.advance(2, 2)
+    expect team.of_households("aid_kg") == [1, 1, 0] and team.fund().int_at("left") == 150
+  })
+}
+
 test "the replay without preparations keeps the household's aid" {
   with_server(() => {
     team = aided_team()
