@@ -70,9 +70,18 @@ pub fn Viewer.must_facilitate(self) {
 
 // The proof of `State.rules` needs these claims.
 fn advance(edit exercise: Exercise, turn: Int) -> Report? {
-  claim if succeeds { fair_play.gives_aid_fairly(old exercise, exercise) }
+  claim if succeeds {
+    fair_play.keeps_its_setup(old exercise, exercise)
+      and fair_play.ends_turns_in_order(old exercise, exercise, :facilitator)
+      and fair_play.only_adds_own_forecasts(old exercise, exercise, :facilitator)
+      and fair_play.only_moves_own_household(old exercise, exercise, :facilitator)
+      and fair_play.gives_aid_fairly(old exercise, exercise)
+      and (result is none) == (exercise.winters_played == (old exercise).winters_played)
+  }
+
   claim if succeeds and result is some(report) {
-    fair_play.reports_equal_aid(old exercise, exercise, report)
+    fair_play.is_reported(old exercise, exercise, report)
+      and fair_play.reports_equal_aid(old exercise, exercise, report)
       and fair_play.reports_spending(old exercise, exercise, report)
   }
 

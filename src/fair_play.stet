@@ -42,6 +42,7 @@ pub fn only_moves_own_household(was: Exercise, now: Exercise, seat: Seat?) -> Bo
     later = now.households[at]
     later.home == earlier.home
       and later.opening == earlier.opening
+      and (later.thanks_to_aid == earlier.thanks_to_aid or seat == :herder(at + 1))
       and (later.preparations == earlier.preparations
         or (seat == :herder(at + 1)
           and are_own_moves(earlier, later.preparations, prices_in(was.month)))

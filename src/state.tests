@@ -289,6 +289,17 @@ test "aid goes out only as a turn ends, once, and to those that are due" {
   for was in [warned_at(1), aided] { expect not fair_play.gives_aid_fairly(was, in_november) }
 }
 
+test "only its herder changes what a household would have done without aid" {
+  var sold_first = warned_at(1)
+  end_turns(edit sold_first, 1, 1)
+  var bought_first = copy sold_first
+  sold_first.sell_hay(2, 1, 2_000)
+  sold_first.buy_hay(2, 1, 1_000)
+  bought_first.buy_hay(2, 1, 1_000)
+  bought_first.sell_hay(2, 1, 2_000)
+  expect who_may(sold_first, bought_first).all(member => member == "bat")
+}
+
 test "a winter's report has the aid that was due, and that the fund paid for" {
   (ended, report) = play_winter(warned_at(3))
   expect who_may(warned_at(3), ended, report) == ["fay"]

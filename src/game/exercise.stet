@@ -170,7 +170,10 @@ fn Exercise.release_aid(edit self) {
   claim @households.size == (old @households).size
   claim every at, now in @households {
     was = (old @households)[at]
-    now.home == was.home and now.opening == was.opening and now.preparations == was.preparations
+    now.home == was.home
+      and now.opening == was.opening
+      and now.preparations == was.preparations
+      and now.thanks_to_aid == was.thanks_to_aid
   }
 
   aid = @setup.aid else return

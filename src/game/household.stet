@@ -14,6 +14,9 @@ const hay_sale_kg = 300
 // Waiting for clearer signs has a cost: hay gets scarce, buyers pay less for thinner animals, and
 // the trek to another district gets harder.
 pub fn prices_in(month: Month) -> Prices {
+  // Nobody makes money by buying hay and selling it again.
+  claim result.hay_sale_kg == 300 < result.hay_kg
+
   match month {
     :september => Prices { hay_kg: 500, animal: 120_000, trek: 800_000, hay_sale_kg }
     :october => Prices { hay_kg: 625, animal: 100_000, trek: 1_100_000, hay_sale_kg }
@@ -59,6 +62,18 @@ pub data ThanksToAid {
   has_request: Bool = false,
 }
 
+spec fn is_affordable_without_aid(opening: Assets, done: Preparations, extra: ThanksToAid) -> Bool {
+  opaque
+  bought_kg = done.hay_bought_kg - extra.hay_bought_kg
+  sold_kg = done.hay_sold_kg - extra.hay_sold_kg
+  hay_cost = done.hay_cost - extra.hay_cost
+  trek_cost = if extra.has_request { 0 } else { done.trek_cost() }
+  bought_kg >= 0
+    and hay_cost >= 0
+    and 0 <= sold_kg <= opening.hay_kg + bought_kg
+    and hay_cost + trek_cost <= opening.cash + done.sale_income + 300 * sold_kg
+}
+
 // `opening` is what the household had at the start of September. Its preparations and this
 // autumn's aid are kept apart from that, so that a replay can leave either out.
 pub type Household {
@@ -75,18 +90,7 @@ pub type Household {
   claim @preparations.hay_cost + @preparations.trek_cost()
     <= @opening.cash + @preparations.sale_income + @preparations.hay_income
   // Nor do they in the replay without aid.
-  claim @thanks_to_aid.hay_bought_kg <= @preparations.hay_bought_kg
-    and @thanks_to_aid.hay_cost <= @preparations.hay_cost
-  claim 0
-    <= @preparations.hay_sold_kg - @thanks_to_aid.hay_sold_kg
-    <= @opening.hay_kg + @preparations.hay_bought_kg - @thanks_to_aid.hay_bought_kg
-  claim @preparations.hay_cost
-      - @thanks_to_aid.hay_cost
-      + (if @thanks_to_aid.has_request { 0 } else { @preparations.trek_cost() })
-    <= @opening.cash
-      + @preparations.sale_income
-      + @preparations.hay_income
-      - 300 * @thanks_to_aid.hay_sold_kg
+  claim is_affordable_without_aid(@opening, @preparations, @thanks_to_aid)
   // That replay keeps every move, unless the household got aid and sold more hay than it began
   // with.
   claim @thanks_to_aid == ThanksToAid {}
@@ -107,6 +111,8 @@ pub fn Household.with_aid(self, aid_kg: Size) -> Household {
 // far as it then could.
 pub fn Household.without_aid(self) -> Household {
   claim result.home == @home and result.opening == @opening and result.aid_kg == 0
+  claim result.preparations.animals_sold == @preparations.animals_sold
+    and result.preparations.sale_income == @preparations.sale_income
   claim if @aid_kg == 0 or @preparations.hay_sold_kg <= @opening.hay_kg {
     result.preparations == @preparations
   }

@@ -33,6 +33,10 @@ pub fn herd_of(household: Household) -> Herd {
   claim result.weeks.is_empty()
   claim result.first_animals == household.opening.animals - household.preparations.animals_sold
 
+  // Hay that was sold isn't fed too.
+  claim result.hay_kg + household.preparations.hay_sold_kg
+    == household.opening.hay_kg + household.preparations.hay_bought_kg + household.aid_kg
+
   assets = household.assets()
   Herd(assets.animals, assets.hay_kg, if household.camp() == household.home { 80 } else { 70 })
 }

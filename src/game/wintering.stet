@@ -98,6 +98,8 @@ pub proof fn replay_without_aid_lacks_only_the_aid(
       and resolve(unaided, lands) returns winter {
     replay == winter.outcomes
   }
+
+  prove every at, household in households { unaided[at] == household.without_aid() }
 }
 
 // Whether this grazing has the herds of just those households that camped in the district.
