@@ -37,9 +37,12 @@ pub proof fn nearer_scores_better(dzuds: Int, winters: Int, near: Percent, far: 
     error_over(near, dzuds, winters) < error_over(far, dzuds, winters)
   }
 
-  // The error is the square of the gap, plus a part that no forecast can change.
   spec unavoidable = 10_000 * dzuds * (winters - dzuds)
+
+  // The error is the square of the gap, plus a part that no forecast can change.
   prove winters * error_over(near, dzuds, winters) == near_gap * near_gap + unavoidable
+
+  // So the two errors differ only by their squares.
   prove winters * error_over(far, dzuds, winters) == far_gap * far_gap + unavoidable
   squares_keep_order(near_gap, far_gap)
 }
