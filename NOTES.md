@@ -46,7 +46,7 @@
   due any at home, and none that it missed by trekking or by selling its herd.
 - A share of zero isn't that autumn's aid, so the household stays due. One that sells its aid has still
   had it: its `aid_kg` stays, it isn't due again, and the fund gets nothing back.
-- The replay without aid keeps any hay that's left from an earlier autumn's aid.
+- The replay without aid keeps any hay or money that's left from an earlier autumn's aid.
 - A delivery's district is where its households were to winter when it went out. That district decides
   whether it was a false alarm, even if they then wintered elsewhere.
 - The numbers are invented to make the choices hard, and aren't fitted to Mongolian records. There's one

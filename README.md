@@ -1,7 +1,7 @@
 # Before the Hard Winter
 
 An HTTP service for rehearsing dzud warnings. Forecasters read noisy signs and issue probabilities.
-Herders decide whether to buy hay, sell animals or ask for another district's pasture. The service
+Herders decide whether to trade hay, sell animals or ask for another district's pasture. The service
 then plays the winter week by week, and the herds that are left go on into the next one. The
 facilitator gets each forecaster's score, and each household's winter with and without its
 preparations. An exercise may also have a limited fund, from which warnings release hay.
@@ -56,12 +56,16 @@ month, and the prices get worse. Money is in tögrög.
 | | September | October | November |
 |-|-:|-:|-:|
 | Buy a kilogram of hay | 500 | 625 | 800 |
+| Sell a kilogram of hay | 300 | 300 | 300 |
 | Sell an animal | 120,000 | 100,000 | 75,000 |
 | Trek to another district | 800,000 | 1,100,000 | 1,500,000 |
 
 - **A household** starts with 200 animals, 1,000 kg of hay and 2,000,000 in cash. An animal eats about
   10 kg a week for 20 weeks. Hay makes up what the pasture lacks, while it lasts. A hungry herd loses
   condition, and animals die once that's below 40 out of 100.
+- **Hay can be sold** and bought again as often as a herder likes, and the money can be spent at once.
+  Selling more than the household has gets 409 `too_little_hay`. `preparations` has that autumn's
+  `hay_sold_kg` and `hay_income`, and a sale doesn't lower `hay_bought_kg` or `hay_cost`.
 - **A pasture** is shared equally by all the animals on it. Selling helps your neighbors, and a guest
   costs its hosts. A district with no households is a reserve.
 - **A dzud** is a winter with at least six weeks in which the grass that can be reached is 30% of a
@@ -90,6 +94,9 @@ Try 6,000 kg, and a fund of a million for each household and winter. For the dri
 - **Aid isn't a preparation,** so the replay without preparations keeps it. `without_aid` is the
   household's part in a winter in which nobody got that autumn's aid, and `aid_effect` compares the real
   winter with that one.
+- **Aid can be sold,** like any other hay. In `without_aid`, the household then makes each of its moves
+  only as far as it could have. So it may sell less, buy less, or stay at home for want of the trek's
+  cost.
 
 `GET …/aid` shows `fund`, `hay_kg`, `spent`, `left` and two lists:
 - `deliveries`, in order of turn and then district: `winter`, `month`, `district`, `warned_by` (the
@@ -125,6 +132,7 @@ it's safe to retry. An error has a code in `error`, and a `message`.
 | `GET …/forecasts` | players | This autumn's forecasts |
 | `GET …/households/:number` | facilitator, its herder | What it has, and has done this autumn |
 | `POST …/hay` | herders | `turn`, `kg` |
+| `POST …/hay-sales` | herders | `turn`, `kg` |
 | `POST …/sales` | herders | `turn`, `animals` |
 | `POST …/pasture-requests` | herders | `turn`, `district` |
 | `POST …/pasture-withdrawals` | herders | `turn` |
@@ -177,8 +185,11 @@ Proved of the rules of play, in src/game/:
   same aid. A household that did nothing gets exactly its own winter back. One that trekked is replayed
   at home, in that district's weather. That the replays reach the saved report unchanged is only tested.
 - **The replay without aid lacks only the aid (12).** It's the winter that's played, with the same
-  weather and grass, by households that differ only in having had no aid that autumn. That the saved one
-  is made from the real winter's households and weather is only tested.
+  weather and grass, by households that differ only in having had no aid that autumn. They keep all their
+  moves, unless they got aid and sold more hay than they began the autumn with. Then each sale or
+  purchase of hay is cut to the most that they could have made at the time, and a request for pasture is
+  made only if they could have paid for it. That such a request then gets the same answer, and that the
+  saved replay is made from the real winter's households and weather, are only tested.
 - **Each household that's due gets `hay_kg`, or else the most that the fund can buy for them all (11).**
   That ending a turn does this, with the exercise's own `hay_kg`, is only tested, against a plain model.
 - **Herds never eat more than the snow leaves reachable (3).** In each week, the grazing reported for
@@ -187,7 +198,9 @@ Proved of the rules of play, in src/game/:
 - **Every animal is accounted for (4).** Each week's count is the last one less its deaths. From one
   September to the next, a household's animals plus those born equal those sold, those that died and
   those that are left.
-- **No household sells animals or spends money that it doesn't have (5).**
+- **No household sells animals or hay, or spends money, that it doesn't have (5, 13),** even in a replay.
+- **A sale of hay fetches exactly 300 a kilogram (13),** which is less than hay ever costs. A household
+  can sell any that it has, and its herd starts the winter without it.
 - **A district's signs are those of the winter that's then played there.** Its survey of the grass and
   its outlook for cold are within that month's error. How well the snow outlook does is only tested.
 - **A copy has its original's signs, grass and weather (9),** in every district and winter that they
@@ -196,11 +209,11 @@ Proved of the rules of play, in src/game/:
 
 Proved of every write that any route can make, and checked again on each one (src/fair_play.stet and
 src/state.stet):
-- **Nobody else makes my moves (5).** In autumn, only its herder trades for a household, or makes or
+- **Nobody else makes my moves (5, 14).** In autumn, only its herder trades for a household, or makes or
   withdraws its request, and only at that month's prices. Only a host or the facilitator answers a
   request, once. A forecast comes from its own desk, for the current month. The prices themselves are
-  only tested.
-- **What has been played stays played (7).** A trade or a forecast is never changed or taken back, and
+  only tested, apart from what hay fetches.
+- **What has been played stays played (7, 14).** A trade or a forecast is never changed or taken back, and
   the setup and the seed never change. Only the facilitator ends a turn, one at a time. A winter's
   report has the forecasts and preparations as they stood, the next autumn starts from it, and it stays
   as it is until the facilitator deletes the exercise.
@@ -222,6 +235,11 @@ Proved of the coming winter (6, 8), in any month of any year:
   that of an exercise that its facilitator already runs.
 - This says nothing of timing, or of working the seed out from the signs or from past winters.
 
+Checked by the compiler (15), from package.stet, src/main.stet and src/accounts.stet: only `add_clean_up`
+gets the store's operator, which can act for any member. It reaches the store only through the library's
+clean-up of deleted accounts, no code here calls `act_for`, and no other opt-out is allowed. It's proved
+to start just one task, which calls that clean-up once. What the clean-up deletes is only tested.
+
 Checked on every write, but not proved: seats are taken by invitation, only the facilitator unseats
 another player, and a member runs at most 50 exercises.
 
@@ -237,5 +255,6 @@ Only tested:
   list of routes.
 - That no reply shows a seed or says that an exercise is a copy, and that an exercise saved with a
   chosen seed keeps its winters.
+- That an exercise saved before hay could be sold keeps its results, and takes sales.
 - That a move out of turn is refused, and that finished winters don't fill the server's memory.
 - That simultaneous moves and crashes lose or repeat nothing, and the game's balance.
