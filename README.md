@@ -177,19 +177,16 @@ Proved of the rules of play, in src/game/:
   one is proved better only before rounding. Which winters are dzuds, `silent_brier` and the counts of
   warnings are only tested.
 - **A herd gets the weather and grass of the district where it camps (2).** Each week it grazes its
-  share of what can be reached there, or what it needs in that cold, whichever is less. What that does
-  to its hay, condition and deaths is only tested, against a plain model. So are the size of a pasture,
-  the condition after a trek, the births and `worth`.
-- **The replay has the same weather (2).** It's the household's part in a winter with the same weather
-  and grass in every district, in which it did nothing, its neighbors did as before, and everyone had the
-  same aid. A household that did nothing gets exactly its own winter back. One that trekked is replayed
-  at home, in that district's weather. That the replays reach the saved report unchanged is only tested.
-- **The replay without aid lacks only the aid (12).** It's the winter that's played, with the same
-  weather and grass, by households that differ only in having had no aid that autumn. They keep all their
-  moves, unless they got aid and sold more hay than they began the autumn with. Then each sale or
-  purchase of hay is cut to the most that they could have made at the time, and a request for pasture is
-  made only if they could have paid for it. That such a request then gets the same answer, and that the
-  saved replay is made from the real winter's households and weather, are only tested.
+  share of what can be reached there, or what it needs in that cold, whichever is less.
+- **The replay without preparations has the same weather (2),** and the same grass, in every district.
+  In it the household does nothing, its neighbors do as before, and everyone has the same aid. A household
+  that did nothing gets exactly its own winter back. One that trekked is replayed at home, in that
+  district's weather.
+- **The replay without aid lacks only the aid, and what followed from it (12).** It has the same weather
+  and grass. A household keeps all its moves, unless it got aid and sold more hay than it began the autumn
+  with. Then it trades only as much hay as it could have at the time, and asks for pasture only if it
+  could have paid. If it couldn't, the replay shows no request, not even an earlier one that was refused.
+  That such a household's request gets the same answer is only tested.
 - **Each household that's due gets `hay_kg`, or else the most that the fund can buy for them all (11).**
   That ending a turn does this, with the exercise's own `hay_kg`, is only tested, against a plain model.
 - **Herds never eat more than the snow leaves reachable (3).** In each week, the grazing reported for
@@ -200,12 +197,21 @@ Proved of the rules of play, in src/game/:
   those that are left.
 - **No household sells animals or hay, or spends money, that it doesn't have (5, 13),** even in a replay.
 - **A sale of hay fetches exactly 300 a kilogram (13),** which is less than hay ever costs. A household
-  can sell any that it has, and its herd starts the winter without it.
-- **A district's signs are those of the winter that's then played there.** Its survey of the grass and
-  its outlook for cold are within that month's error. How well the snow outlook does is only tested.
+  can sell any that it has, and at once has that much less.
+- **A district's signs are those of the winter that's then played there.** The signs of grass and cold
+  can be wrong only by a set margin, which narrows each month. How well the snow outlook does is only
+  tested.
 - **A copy has its original's signs, grass and weather (9),** in every district and winter that they
   share, whatever else differs in their setups and moves. That the route makes a copy when it's asked
   to, and of the exercise that was named, is only tested.
+
+Those rules share two gaps, which are only tested:
+- **The hay and cash that a household takes through the winter.** The proofs count them in autumn, but
+  not from there to the next September. So tests alone show that sold hay isn't fed or given back, and
+  that spent money stays spent. They also cover the size of a pasture, a herd's condition, how many
+  animals die or are born, and `worth`.
+- **The replays that are saved:** that they're made from the real winter's households and weather, and
+  reach its report unchanged.
 
 Proved of every write that any route can make, and checked again on each one (src/fair_play.stet and
 src/state.stet):
@@ -225,20 +231,21 @@ src/state.stet):
 - Only an exercise's players change it, and only its facilitator invites.
 
 Proved of the coming winter (6, 8), in any month of any year:
-- **Another seed would change no move's result or refusal,** and nothing else that an exercise tells a
-  route, except the seed itself, a copy, the signs and the end of November. The proof covers the methods
-  that src/game/secrecy.stet lists, which today are all the others.
+- **No move's result or refusal depends on the seed,** from which the winters are drawn. A route can
+  learn of the coming winter in just four ways: by reading the seed, making a copy, asking for the signs
+  or ending November. The proof covers all else that it can ask of an exercise today, as listed in
+  src/game/secrecy.stet.
 - **No route gets a saved seed, only the facilitator makes a copy or ends a turn, and a herder never
   gets the signs.** The signs stop at the current month. The compiler checks that no other code asks for
   the seed, a copy or the signs, ends a turn even without saving it, or draws the weather.
 - **Nobody chooses a new exercise's winters.** Its seed was drawn for it at random, out of 2^53, or is
   that of an exercise that its facilitator already runs.
-- This says nothing of timing, or of working the seed out from the signs or from past winters.
+- This says nothing of how long replies take, or of working the seed out from the signs or from past
+  winters. REVIEWS.md has what a search for the seed would cost.
 
-Checked by the compiler (15), from package.stet, src/main.stet and src/accounts.stet: only `add_clean_up`
-gets the store's operator, which can act for any member. It reaches the store only through the library's
-clean-up of deleted accounts, no code here calls `act_for`, and no other opt-out is allowed. It's proved
-to start just one task, which calls that clean-up once. What the clean-up deletes is only tested.
+Checked by the compiler (package.stet, src/main.stet and src/accounts.stet): **only the clean-up after a
+deleted account has the power to act for any member (15).** It can use that power only to run the
+library's clean-up. What that deletes is only tested.
 
 Checked on every write, but not proved: seats are taken by invitation, only the facilitator unseats
 another player, and a member runs at most 50 exercises.
