@@ -47,3 +47,41 @@ I found three small bugs. None of them changes a score, a herd or a sum of money
   on one core. So a chosen seed of up to nine digits falls in seconds. All 2^53 would take a little over
   two years of one core, or a day of a thousand. That's enough for a drill, but perhaps not for winters
   that are reused where the scores matter.
+
+## 2027-01-08, of 7d90b7c (where the review above didn't look)
+I found no new bug. The code hasn't changed, so the three above are still open. Bug 2 goes beyond
+invitations: repeated under one key, `POST /join` gets 409 `taken`, `POST /login` gets a new token, and
+`POST /logout` and `DELETE /me` get 401.
+
+### What I tried, on the built server
+- Upgrades of exercises under way from three earlier builds, directly and one after another, after a stop
+  and after a kill. All 2,484 replies kept their values, apart from the digits that scores have gained.
+  Sessions, invitations and repeats still worked. Older builds refused newer data, and left it whole.
+- 80 flipped bits in the journal and a table. Each stopped the start or got 500, and none gave a wrong
+  answer. Writes that hit a limit on file size got 507, and no saved turn was lost.
+- Six of the largest exercises, with every forecast issued, in 128 MB. 486 reads at once, for all their
+  seats, took under a second. Only a flood of the facilitator's `…/scores`, 80 or more, got any 503.
+- Paging through 100 exercises, with odd cursors and another member's. Cyrillic logins, misspelt and
+  doubled fields, and one key used for another body, route or member.
+- Canceled and used invitations, unseating, a deleted member's name taken again, and a kill just after
+  deleting a large account. README.md's example runs as it's printed.
+- The signs of 210,000 districts' winters. Each sign gets better every month. Snow is the best in October
+  and November, as README.md says, and in September the grass is about as good.
+
+### For the owner to decide
+The first three use the winters of test/seed_7, with Uvs (2 households), Zavkhan (1) and Reserve (none).
+- **The debrief can praise a trek that did harm.** NOTES.md names this gap: the replay leaves out aid
+  that the household missed by trekking. With `"aid": {"fund": 9000000, "hay_kg": 6000}`, as README.md
+  suggests, warn only Uvs in September, and let household 1 into Zavkhan in that turn. It loses 132
+  animals, and its `effect` is 17 deaths avoided and 1,835,000 gained. But in a copy where it does nothing,
+  it gets the aid and loses 127. So the trek really cost it 5 animals and 1,575,000, and no reply says so.
+- **A herder can wait for November's forecast, and still trek at September's price.** Household 1 is let
+  into Reserve in September for 800,000. If it withdraws in November, it gets all of that back, and the
+  debrief shows no request. So it pays to book at once, whether or not there's an early warning.
+- **A host's refusal can be undone by a neighbor who has left.** Household 1 is let into Reserve.
+  Household 3 asks for Uvs, and household 2 refuses. It asks again, and household 1 grants that. Household
+  2 alone bears the cost, the refusal is no longer shown, and the facilitator can't overrule the grant.
+- **One address can fill a 128 MB server in about six seconds.** README.md names this gap. It took 130
+  accounts, well within the limit on sign-ups, and 4,945 unplayed exercises with the longest names. New
+  exercises then got 507, and in another run sign-ups got 503 from 4,550 on. A small drill that was under
+  way carried on, also after a restart. No route lets an operator remove such accounts.
