@@ -1394,6 +1394,64 @@ test "the replay without aid leaves out what only the sale of aid paid for" {
   })
 }
 
+// A team whose fund has this much, and gives 6,000 kg to each household.
+fn team_with_fund(fund: Int) -> Team {
+  aided_team(json.object().put("fund", fund).put("hay_kg", 6_000).finish())
+}
+
+// The household asks for this district, and Fay answers.
+fn Team.ask_fay(self, turn: Int, household: Int, district: Int, granted: Bool) {
+  herder = [@bat, @saran, @tuya][household - 1]
+  expect herder.post("{@path}/pasture-requests", move(turn, "district", district)).status() == 200
+  expect @fay.post("{@path}/pasture-answers", answer(turn, household, district, granted)).status()
+    == 200
+}
+
+test "a granted trek can't be withdrawn, and a waiting request can" {
+  with_server(() => {
+    team = team_with_fund(9_000_000)
+    Team { path, bat, saran, .. } = team
+    withdrawals = "{path}/pasture-withdrawals"
+    team.warn(1, 3)
+    team.ask_fay(1, 1, 3, granted: true)
+    expect saran.post("{path}/pasture-requests", move(1, "district", 2)).status() == 200
+    for turn in 1..=3 {
+      before = bat.get("{path}/households/1")
+      refused = bat.post(withdrawals, at_turn(turn))
+      expect refused.status() == 409 and refused.text_at("error") == "already_granted"
+      expect bat.get("{path}/households/1").body == before.body
+      expect before.int_at("assets.cash") == 1_200_000
+      if turn == 3 {
+        expect saran.post(withdrawals, at_turn(3)).int_at("assets.cash") == 2_000_000
+      }
+
+      team.advance(turn, turn)
+    }
+
+    outcome = bat.get("{path}/winters/1/households/1")
+    expect outcome.int_at("wintered_in") == 3
+    expect outcome.int_at("closing.cash") == 1_200_000 + 200 * 5_000
+  })
+}
+
+test "when a grant races a withdrawal, only one of them stands" {
+  with_server(() => {
+    Team { path, bat, tuya, .. } = new_team()
+    expect bat.post("{path}/pasture-requests", move(1, "district", 2)).status() == 200
+    (granted, withdrawn) = simulate(
+      only: [],
+      () => tasks.all(
+        () => tuya.post("{path}/pasture-answers", answer(1, 1, 2, true)),
+        () => bat.post("{path}/pasture-withdrawals", at_turn(1)),
+      ),
+    )
+
+    household = bat.get("{path}/households/1")
+    shown = (withdrawn.status(), household.int_at("winters_in"), household.int_at("assets.cash"))
+    expect shown == if granted.status() == 200 { (409, 2, 1_200_000) } else { (200, 1, 2_000_000) }
+  })
+}
+
 // The two worlds have different seeds, and the test tries every route in both.
 test "before the winter, nothing that a herder is sent depends on the weather" {
   set_time_limit(8m)
