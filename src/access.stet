@@ -75,6 +75,7 @@ fn advance(edit exercise: Exercise, turn: Int) -> Report? {
       and fair_play.ends_turns_in_order(old exercise, exercise, :facilitator)
       and fair_play.only_adds_own_forecasts(old exercise, exercise, :facilitator)
       and fair_play.only_moves_own_household(old exercise, exercise, :facilitator)
+      and fair_play.keeps_granted_treks(old exercise, exercise)
       and fair_play.gives_aid_fairly(old exercise, exercise)
       and (result is none) == (exercise.winters_played == (old exercise).winters_played)
   }

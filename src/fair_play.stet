@@ -83,6 +83,15 @@ fn is_answer(exercise: Exercise, was: Preparations, now: Preparations, seat: Sea
     and now == Preparations { ..was, pasture_request: PastureRequest { ..asked, status } }
 }
 
+// Whoever writes, a household that has been let in keeps that trek, at its cost, until the winter.
+pub fn keeps_granted_treks(was: Exercise, now: Exercise) -> Bool {
+  if now.winters_played != was.winters_played { return true }
+  now.households.size == was.households.size and every at, earlier in was.households {
+    request = earlier.preparations.pasture_request
+    request?.status != :granted or now.households[at].preparations.pasture_request == request
+  }
+}
+
 // When a winter is played, its report has the forecasts and preparations as they stood, and each
 // household starts the next autumn with just what the report leaves it.
 pub fn is_reported(was: Exercise, now: Exercise, report: Report) -> Bool {

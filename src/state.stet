@@ -231,6 +231,13 @@ pub State is saved_state.Stored {
       tx.keeps_rule("only its herder moves a household, and only its hosts answer it", own_moves)
     proved require kept_own_moves
 
+    treks_stand = exercises.all_changes(before.exercises, (id, was, now) => {
+      if_edited(was, now, private_rows.read_as(id), fair_play.keeps_granted_treks)
+    })
+
+    kept_treks = tx.keeps_rule("a granted trek is final", treks_stand)
+    proved require kept_treks
+
     is_reported = exercises.all_changes(before.exercises, (id, was, now) => {
       if_edited(was, now, private_rows.read_as(id), (earlier, later) => {
         later.winters_played == earlier.winters_played

@@ -222,6 +222,13 @@ test "only its hosts or the facilitator answer a request, and only once" {
   expect who_may(asked, robbed) == []
 }
 
+test "a granted trek is final, and a refused request can be withdrawn or replaced" {
+  asked_again = after_moves(exercise => exercise.ask_for_pasture(1, 1, 2))
+  later = each(drill(), asked_again)
+  expect who_may(answered(true), later) == []
+  expect who_may(answered(false), later) == ["bat"]
+}
+
 test "what a household began the autumn with doesn't change" {
   richer = after_moves(exercise => {
     exercise.sell(1, 1, 100)
