@@ -29,6 +29,7 @@
 13. A household never sells more hay than it has, and gets exactly 300 for each kilogram.
 14. Only its own herder sells a household's hay, and a sale is never taken back.
 15. Only the clean-up after a deleted account has the power to act for any member.
+16. A household that has been let in winters there, and pays for the trek.
 
 ## Other rules
 - A forecast is the probability of a dzud in one district in the coming winter. The weather alone
@@ -55,7 +56,8 @@
 - A forecaster issues at most one forecast a month for a district, and can't take it back.
 - A district counts as warned if the forecaster warned in any month of that autumn.
 - Purchases and sales are final. Animals can't be bought, so a herd that's gone stays gone.
-- A household has one pasture request at a time. It may withdraw it, or ask again after a refusal.
+- A household has one pasture request at a time. It may withdraw one that's waiting or was refused, or
+  ask again after a refusal.
 - A trek costs what it did in the month of asking. The money is set aside then, and comes back if the
   request is refused, withdrawn or still unanswered when winter comes.
 - A herd starts winter in condition 80, or 70 after a trek, and is home again by September.

@@ -68,6 +68,7 @@ month, and the prices get worse. Money is in tögrög.
   `hay_sold_kg` and `hay_income`, and a sale doesn't lower `hay_bought_kg` or `hay_cost`.
 - **A pasture** is shared equally by all the animals on it. Selling helps your neighbors, and a guest
   costs its hosts. A district with no households is a reserve.
+- **A granted trek is final,** even within its turn. Withdrawing it gets 409 `already_granted`.
 - **A dzud** is a winter with at least six weeks in which the grass that can be reached is 30% of a
   full pasture's or less. About 30% of winters are dzuds. Little grass, much snow and cold are its
   signs, and the snow outlook is the best of them.

@@ -262,7 +262,8 @@ test "every move is refused unless it names the current turn, and after the last
           bat.post("{path}/hay-sales", move(turn, "kg", 1)),
           bat.post("{path}/sales", move(turn, "animals", 1)),
           bat.post("{path}/pasture-requests", move(turn, "district", 2)),
-          tuya.post("{path}/pasture-answers", answer(turn, 1, 2, true)),
+          // The answer that counts is a refusal, so that the request can be withdrawn.
+          tuya.post("{path}/pasture-answers", answer(turn, 1, 2, granted: turn != now)),
           bat.post("{path}/pasture-withdrawals", at_turn(turn)),
         ] {
           if now == 7 {
@@ -1624,8 +1625,9 @@ fn set_up_customer(name: Str) -> Customer {
   expect bat.post("{path}/sales", move(4, "animals", 1)).status() == 200
   expect bat.post("{path}/hay", move(4, "kg", 10)).status() == 200
   expect bat.post("{path}/hay-sales", move(4, "kg", 1)).status() == 200
+  expect saran.post("{path}/pasture-requests", move(4, "district", 2)).status() == 200
+  expect tuya.post("{path}/pasture-answers", answer(4, 2, 2, true)).status() == 200
   expect bat.post("{path}/pasture-requests", move(4, "district", 2)).status() == 200
-  expect tuya.post("{path}/pasture-answers", answer(4, 1, 2, true)).status() == 200
   expect bat.post("{path}/pasture-withdrawals", at_turn(4)).status() == 200
   expect bat.post("{path}/pasture-requests", move(4, "district", 2)).status() == 200
   expect fay.delete(team.player_path(3)).status() == 204

@@ -249,8 +249,10 @@ pub fn Household.ask_for_pasture(edit self, district: Int, prices: Prices) {
   }
 }
 
+// A granted trek is final, or it could be booked at September's price and called off in November.
 pub fn Household.withdraw_request(edit self) {
   if @preparations.pasture_request is none { fail Refusal.no_request }
+  if @has_been_let_in() { fail Refusal.already_granted }
   @thanks_to_aid.has_request = false
   @preparations.pasture_request = none
 }
@@ -279,6 +281,8 @@ pub fn Household.stop_waiting(edit self) {
     request.status = :unanswered
   }
 }
+
+pub fn Household.has_been_let_in(self) -> Bool { @preparations.pasture_request?.status == :granted }
 
 // The district whose pasture the household will winter on.
 pub fn Household.camp(self) -> Int {

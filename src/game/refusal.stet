@@ -11,7 +11,8 @@ pub table Refusal   | status: u16 | code: Sentence      | reason: Sentence {
   too_little_hay    | 409         | "too_little_hay"    | "the household doesn't have that much hay"
   no_such_household | 400         | "no_such_household" | "the exercise has no such household"
   home_district     | 400         | "home_district"     | "that's the household's own district"
-  already_asked     | 409         | "already_asked"     | "withdraw the household's other request first"
+  already_asked     | 409         | "already_asked"     | "the household's other request is waiting or was granted"
+  already_granted   | 409         | "already_granted"   | "a granted trek can't be called off"
   no_request        | 409         | "no_request"        | "the household has no such request"
 }
 
