@@ -1453,6 +1453,67 @@ test "when a grant races a withdrawal, only one of them stands" {
   })
 }
 
+test "a herder who has been let in elsewhere answers no requests until the next autumn" {
+  with_server(() => {
+    team = aided_team(none)
+    Team { path, fay, bat, saran, tuya, .. } = team
+    (requests, answers) = ("{path}/pasture-requests", "{path}/pasture-answers")
+    team.ask_fay(1, 1, 3, granted: true)
+    expect tuya.post(requests, move(1, "district", 1)).status() == 200
+    expect saran.post(answers, answer(1, 3, 1, false)).status() == 200
+    expect tuya.post(requests, move(1, "district", 1)).status() == 200
+    for turn in 1..=3 {
+      for granted in [true, false] {
+        refused = bat.post(answers, answer(turn, 3, 1, granted))
+        expect refused.status() == 403 and refused.text_at("error") == "wrong_seat"
+      }
+
+      expect tuya.get(requests).text_at("requests.1.status") == "asked"
+      team.advance(turn, turn)
+    }
+
+    summary = fay.get("{path}/winters/1/replays")
+    expect [0, 1, 2].map(at => summary.int_at("households.{at}.died")) == [0, 143, 0]
+    expect tuya.post(requests, move(4, "district", 1)).status() == 200
+    expect bat.post(answers, answer(4, 3, 1, true)).text_at("requests.0.status") == "granted"
+  })
+}
+
+test "a herder whose own request is waiting still answers, and the answer outlasts their leaving" {
+  with_server(() => {
+    team = new_team()
+    Team { path, fay, bat, tuya, .. } = team
+    answers = "{path}/pasture-answers"
+    expect tuya.post("{path}/pasture-requests", move(1, "district", 3)).status() == 200
+    expect bat.post("{path}/pasture-requests", move(1, "district", 2)).status() == 200
+    expect tuya.post(answers, answer(1, 1, 2, true)).status() == 200
+    expect fay.post(answers, answer(1, 3, 3, true)).status() == 200
+
+    // Khovd has no herders left, and Fay still answers for it.
+    team.ask_fay(1, 2, 2, granted: true)
+    expect team.of_households("winters_in") == [2, 2, 3]
+  })
+}
+
+test "when two herders let each other in at once, only the first answer counts" {
+  with_server(() => {
+    team = new_team()
+    Team { path, bat, tuya, .. } = team
+    expect bat.post("{path}/pasture-requests", move(1, "district", 2)).status() == 200
+    expect tuya.post("{path}/pasture-requests", move(1, "district", 1)).status() == 200
+    statuses = simulate(
+      only: [],
+      () => tasks.all(
+        () => bat.post("{path}/pasture-answers", answer(1, 3, 1, true)).status(),
+        () => tuya.post("{path}/pasture-answers", answer(1, 1, 2, true)).status(),
+      ),
+    )
+
+    expect (statuses, team.of_households("winters_in"))
+      == if statuses.0 == 200 { ((200, 403), [1, 1, 1]) } else { ((403, 200), [2, 1, 2]) }
+  })
+}
+
 // The two worlds have different seeds, and the test tries every route in both.
 test "before the winter, nothing that a herder is sent depends on the weather" {
   set_time_limit(8m)
