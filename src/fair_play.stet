@@ -70,13 +70,15 @@ fn are_own_moves(household: Household, now: Preparations, prices: Prices) -> Boo
         and request.district != household.home))
 }
 
-// Whether all that changed is that a waiting request was answered, by a host or the facilitator.
+// Whether all that changed is that a waiting request was answered, by a host or the facilitator. A
+// host lives in the district, and hasn't been let into another.
 fn is_answer(exercise: Exercise, was: Preparations, now: Preparations, seat: Seat?) -> Bool {
   asked = was.pasture_request else return false
   status = now.pasture_request?.status else return false
   is_host = seat is some(:herder(number))
     and 1 <= number <= exercise.households.size
     and exercise.households[number - 1].home == asked.district
+    and exercise.households[number - 1].preparations.pasture_request?.status != :granted
   (is_host or seat == :facilitator)
     and asked.status is :asked
     and status is :granted | :refused

@@ -222,6 +222,20 @@ test "only its hosts or the facilitator answer a request, and only once" {
   expect who_may(asked, robbed) == []
 }
 
+test "a host answers unless its own request has been granted" {
+  own_answer: Bool? = each(none, false, true)
+  asked = after_moves(exercise => {
+    exercise.ask_for_pasture(1, 3, 1)
+    exercise.ask_for_pasture(1, 1, 2)
+    if own_answer is some(is_granted) { exercise.answer_request(1, 1, 2, is_granted) }
+  })
+
+  var heard = copy asked
+  heard.answer_request(1, 3, 1, each(true, false))
+  expect who_may(asked, heard)
+    == if own_answer == true { ["fay", "saran"] } else { ["fay", "bat", "saran"] }
+}
+
 test "a granted trek is final, and a refused request can be withdrawn or replaced" {
   asked_again = after_moves(exercise => exercise.ask_for_pasture(1, 1, 2))
   later = each(drill(), asked_again)
