@@ -29,7 +29,8 @@
 13. A household never sells more hay than it has, and gets exactly 300 for each kilogram.
 14. Only its own herder sells a household's hay, and a sale is never taken back.
 15. Only the clean-up after a deleted account has the power to act for any member.
-16. A household that has been let in winters there, and pays for the trek.
+16. A household that has been let in winters there, pays for the trek, and has no more say over its home
+    pasture that autumn.
 
 ## Other rules
 - A forecast is the probability of a dzud in one district in the coming winter. The weather alone
@@ -38,8 +39,9 @@
   with no moves during it.
 - A forecaster who keeps silent is scored as if their last forecast still stood, or at the long-run
   rate if they've issued none. So it doesn't pay to skip the hard districts.
-- A request for pasture goes to the herders who live there, and the first to answer decides. The
-  facilitator may answer too, as the district's governor.
+- A request for pasture goes to the herders who live there and haven't been let in elsewhere, and the
+  first to answer decides. That answer stands if they then leave. The facilitator may always answer, as
+  the district's governor.
 - The replay without preparations leaves out that one household's purchases, sales and trek in that
   one autumn. Its earlier winters, all that its neighbors did and everyone's aid stay as they were.
 - A household that trekked stays at home in that replay, in that winter's weather at home, so that the

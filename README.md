@@ -68,7 +68,8 @@ month, and the prices get worse. Money is in tögrög.
   `hay_sold_kg` and `hay_income`, and a sale doesn't lower `hay_bought_kg` or `hay_cost`.
 - **A pasture** is shared equally by all the animals on it. Selling helps your neighbors, and a guest
   costs its hosts. A district with no households is a reserve.
-- **A granted trek is final,** even within its turn. Withdrawing it gets 409 `already_granted`.
+- **A granted trek is final,** even within its turn. Withdrawing it gets 409 `already_granted`. For the
+  rest of that autumn its herder answers no requests, and gets 403 `wrong_seat`.
 - **A dzud** is a winter with at least six weeks in which the grass that can be reached is 30% of a
   full pasture's or less. About 30% of winters are dzuds. Little grass, much snow and cold are its
   signs, and the snow outlook is the best of them.
@@ -138,7 +139,7 @@ it's safe to retry. An error has a code in `error`, and a `message`.
 | `POST …/pasture-requests` | herders | `turn`, `district` |
 | `POST …/pasture-withdrawals` | herders | `turn` |
 | `GET …/pasture-requests` | players | Who has asked, with how many animals |
-| `POST …/pasture-answers` | facilitator, that district's herders | `turn`, `household`, `district`, `granted` |
+| `POST …/pasture-answers` | facilitator, that district's herders who haven't left | `turn`, `household`, `district`, `granted` |
 | `GET …/winters/:winter` | players | Each district's weather, grazing and losses, and the forecasts |
 | `GET …/winters/:winter/households/:number` | facilitator, its herder | Its winter, week by week |
 | `GET …/winters/:winter/replays` | facilitator | What preparing, and any aid, did for each household |

@@ -150,16 +150,18 @@ pub fn Viewer.must_see_household(self, number: Int) {
   }
 }
 
-// A district's herders speak for its pasture. So does the facilitator, who plays its governor.
+// A district's herders speak for its pasture, unless they've been let into another. So does the
+// facilitator, who plays its governor.
 pub fn Viewer.must_speak_for(self, exercise: Exercise, district: Int) {
   may_answer = match @seat {
     :facilitator => true
     :forecaster(_) => false
-    :herder(number) => exercise.household(number)?.home == district
+    :herder(number) =>
+      exercise.household(number) is some(own) and own.home == district and not own.has_been_let_in()
   }
 
   if not may_answer {
-    fail wrong_seat("only that district's herders and the facilitator answer for it")
+    fail wrong_seat("only the facilitator and the herders who stay in a district answer for it")
   }
 }
 
