@@ -1514,6 +1514,29 @@ test "when two herders let each other in at once, only the first answer counts" 
   })
 }
 
+// Bat is refused in September. In November he asks again, with money from selling his aid.
+fn Team.ask_again_with_aid(self, granted: Bool) {
+  @warn(1, 1)
+  @ask_fay(1, 1, 3, granted: false)
+  @advance(1, 2)
+  expect @bat.post("{@path}/hay", move(3, "kg", 2_500)).status() == 200
+  expect @bat.post("{@path}/hay-sales", move(3, "kg", 5_000)).status() == 200
+  @ask_fay(3, 1, 3, granted)
+}
+
+test "the replay without aid keeps a refused request, if only aid paid for the next one" {
+  with_server(() => {
+    team = team_with_fund(9_000_000)
+    team.ask_again_with_aid(granted: true)
+    team.advance(3, 3)
+    replay = team.fay.get("{team.path}/winters/1/replays/1")
+    fields: List<Text> = ["wintered_in", "preparations.hay_sold_kg", "animals.died", "closing.cash"]
+    expect fields.map(field => replay.int_at("without_aid.{field}")) == [1, 3_500, 153, 1_285_000]
+    expect replay.json_at("without_aid.preparations.pasture_request")
+      == `{"district":3,"trek_cost":800000,"status":"refused"}`
+  })
+}
+
 // The two worlds have different seeds, and the test tries every route in both.
 test "before the winter, nothing that a herder is sent depends on the weather" {
   set_time_limit(8m)
