@@ -232,10 +232,13 @@ pub fn Household.sell(edit self, animals: Amount, prices: Prices) {
 }
 
 pub fn Household.ask_for_pasture(edit self, district: Int, prices: Prices) {
-  spec could_pay_unaided = prices.trek <= (old self).without_aid().assets().cash
-  claim if succeeds {
-    @without_aid().preparations.pasture_request
-      == if could_pay_unaided { @preparations.pasture_request } else { none }
+  // Without aid, the household makes the same request if it can pay, and otherwise changes nothing.
+  spec unaided = (old self).without_aid()
+  claim if succeeds and prices.trek <= unaided.assets().cash {
+    @without_aid().preparations
+      == Preparations { ..unaided.preparations, pasture_request: @preparations.pasture_request }
+  } else {
+    @without_aid() == unaided
   }
 
   if district == @home { fail Refusal.home_district }

@@ -218,7 +218,6 @@ fn take_step(edit household: Household, edit twin: Household, step: Step, month:
     }
     :ask => {
       household.ask_for_pasture(2, prices)
-      twin.withdraw_request() catch _ {}  // A new request replaces one that was refused.
       twin.ask_for_pasture(2, prices)
     }
     :hear(is_granted) => {
@@ -250,6 +249,22 @@ test "the replay without aid is the winter of a twin that got none, and tried th
   }
 
   expect replay_without_aid(households, lands_for(seed)) == resolve(twins, lands_for(seed)).outcomes
+}
+
+fn try_every_order(household: Household, twin: Household, steps_left: Int) {
+  expect household.without_aid() == twin
+  if steps_left == 0 { return }
+  steps: List<Step> = [:sell_all_hay, :spend_all, :ask, :hear(true), :hear(false), :withdraw]
+  for step in steps {
+    var next = copy household, next_twin = copy twin
+    take_step(edit next, edit next_twin, step, :november) catch _ {}
+    if next != household { try_every_order(next, next_twin, steps_left - 1) }
+  }
+}
+
+// Drawn steps seldom get as far as a second request that only aid could pay for.
+test "the twin has the same request as the replay without aid, after any ten steps" {
+  try_every_order(Household(1, first_assets).with_aid(6_000), Household(1, first_assets), 10)
 }
 
 // The rest of these tests check that the exercise is worth playing, over many winters.
