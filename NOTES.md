@@ -1,13 +1,7 @@
 # Notes
 
 ## Open questions about the spec
-- **What does the replay without aid do with a household that sold its aid?** The aid is the household's
-  own hay, so it may sell it and spend the money. Without aid it couldn't have, so keeping all of its
-  moves would break rules 5 and 13. Here it tries the same moves, in the same order. A sale is cut to the
-  hay that it would have had then, a purchase to the whole kilograms that it could have paid for, and a
-  request for pasture that it couldn't have paid for isn't made. That's taken to follow from the aid
-  (rule 12), so `aid_effect` includes what the money did. The alternative is that aid can't be sold in the
-  autumn that it's given.
+None.
 
 ## Rules that must always hold
 1. Exaggerating or playing down a forecast never improves the score that I can expect.
@@ -49,6 +43,11 @@
   due any at home, and none that it missed by trekking or by selling its herd.
 - A share of zero isn't that autumn's aid, so the household stays due. One that sells its aid has still
   had it: its `aid_kg` stays, it isn't due again, and the fund gets nothing back.
+- In the replay without aid, a household tries the same moves in the same order. A sale is cut to the hay
+  that it would have had then, and a purchase to the whole kilograms that it could have paid for. So
+  `aid_effect` includes what the money from selling aid did, and can be negative.
+- A request that it couldn't have paid for isn't made in that replay, and leaves any earlier one as it
+  stood. A later withdrawal is still made, and so removes the earlier one.
 - The replay without aid keeps any hay or money that's left from an earlier autumn's aid.
 - A delivery's district is where its households were to winter when it went out. That district decides
   whether it was a false alarm, even if they then wintered elsewhere.

@@ -187,8 +187,8 @@ Proved of the rules of play, in src/game/:
 - **The replay without aid lacks only the aid, and what followed from it (12).** It has the same weather
   and grass. A household keeps all its moves, unless it got aid and sold more hay than it began the autumn
   with. Then it trades only as much hay as it could have at the time, and asks for pasture only if it
-  could have paid. If it couldn't, the replay shows no request, not even an earlier one that was refused.
-  That such a household's request gets the same answer is only tested.
+  could have paid. If it couldn't, any earlier request stays as it stood. That such a household's request
+  gets the same answer, or is withdrawn when the real one is, is only tested.
 - **Each household that's due gets `hay_kg`, or else the most that the fund can buy for them all (11).**
   That ending a turn does this, with the exercise's own `hay_kg`, is only tested, against a plain model.
 - **Herds never eat more than the snow leaves reachable (3).** In each week, the grazing reported for

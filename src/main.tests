@@ -1537,6 +1537,16 @@ test "the replay without aid keeps a refused request, if only aid paid for the n
   })
 }
 
+test "in the replay without aid, a withdrawal removes the refused request too" {
+  with_server(() => {
+    team = team_with_fund(9_000_000)
+    team.ask_again_with_aid(granted: false)
+    expect team.bat.post("{team.path}/pasture-withdrawals", at_turn(3)).status() == 200
+    team.advance(3, 3)
+    expect not team.fay.get("{team.path}/winters/1/replays/1").contains("pasture_request")
+  })
+}
+
 // The two worlds have different seeds, and the test tries every route in both.
 test "before the winter, nothing that a herder is sent depends on the weather" {
   set_time_limit(8m)

@@ -54,12 +54,14 @@ fn Preparations.trek_cost(self) -> Size {
 
 // The part of a household's preparations that it couldn't have made without this autumn's aid: hay
 // that it wouldn't have had to sell, and what it then couldn't have paid for. Each move adds its
-// own part, since that depends on the order of the moves.
+// own part, since that depends on the order of the moves. If it `has_request` only thanks to aid,
+// then `earlier_request` is any refused one that it would still have had.
 pub data ThanksToAid {
   hay_sold_kg: Size = 0,
   hay_bought_kg: Size = 0,
   hay_cost: Size = 0,
   has_request: Bool = false,
+  earlier_request: PastureRequest? = none,
 }
 
 spec fn is_affordable_without_aid(opening: Assets, done: Preparations, extra: ThanksToAid) -> Bool {
@@ -72,6 +74,7 @@ spec fn is_affordable_without_aid(opening: Assets, done: Preparations, extra: Th
     and hay_cost >= 0
     and 0 <= sold_kg <= opening.hay_kg + bought_kg
     and hay_cost + trek_cost <= opening.cash + done.sale_income + 300 * sold_kg
+    and extra.earlier_request?.status is not some(:asked | :granted)
 }
 
 // `opening` is what the household had at the start of September. Its preparations and this
@@ -124,7 +127,11 @@ pub fn Household.without_aid(self) -> Household {
     hay_cost: @preparations.hay_cost - @thanks_to_aid.hay_cost,
     hay_sold_kg,
     hay_income: hay_sold_kg * hay_sale_kg,
-    pasture_request: if @thanks_to_aid.has_request { none } else { @preparations.pasture_request },
+    pasture_request: if @thanks_to_aid.has_request {
+      @thanks_to_aid.earlier_request
+    } else {
+      @preparations.pasture_request
+    },
   }
 
   Household { home: @home, opening: @opening, preparations, thanks_to_aid: ThanksToAid {} }
@@ -244,7 +251,10 @@ pub fn Household.ask_for_pasture(edit self, district: Int, prices: Prices) {
   if district == @home { fail Refusal.home_district }
   if @preparations.pasture_request?.status is some(:asked | :granted) { fail Refusal.already_asked }
   if prices.trek > @assets().cash { fail Refusal.too_little_cash }
-  @thanks_to_aid.has_request = prices.trek > @without_aid().assets().cash
+  needs_aid = prices.trek > @without_aid().assets().cash
+  earlier = @without_aid().preparations.pasture_request
+  @thanks_to_aid.has_request = needs_aid
+  @thanks_to_aid.earlier_request = if needs_aid { earlier } else { none }
   @preparations.pasture_request = PastureRequest {
     district,
     trek_cost: prices.trek,
@@ -257,6 +267,7 @@ pub fn Household.withdraw_request(edit self) {
   if @preparations.pasture_request is none { fail Refusal.no_request }
   if @has_been_let_in() { fail Refusal.already_granted }
   @thanks_to_aid.has_request = false
+  @thanks_to_aid.earlier_request = none
   @preparations.pasture_request = none
 }
 
