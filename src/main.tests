@@ -1547,6 +1547,38 @@ test "in the replay without aid, a withdrawal removes the refused request too" {
   })
 }
 
+// The numbers of the weeks in which this household's winter shows a condition.
+fn weeks_with_condition(outcome: Str) -> List<Int> {
+  json.parse(outcome)
+    .at("weeks")
+    .items()
+    .filter(week => week.at("herd").json().contains("condition"))
+    .map(week => week.at("week").int())
+}
+
+test "a herd has no condition once it has died out, or if it was all sold" {
+  (sold, last_week) = each((199, 6), (200, 0))
+  with_server(() => {
+    team = aided_team(none)
+    Team { path, fay, bat, .. } = team
+    expect bat.post("{path}/sales", move(1, "animals", sold)).status() == 200
+    expect bat.post("{path}/hay-sales", move(1, "kg", 1_000)).status() == 200
+    team.ask_fay(1, 3, 1, granted: true)
+    team.advance(1, 3)
+
+    (lived, replay) =
+      (bat.get("{path}/winters/1/households/1"), fay.get("{path}/winters/1/replays/1"))
+    expect weeks_with_condition(lived.body) == List.filled_by(last_week, at => at + 1)
+    expect replay.json_at("with_preparations") == lived.body
+    expect weeks_with_condition(replay.json_at("without_preparations")).size == 20
+    expect lived.json_at("weeks.6.herd") == `{"grazed_kg":0,"hay_fed_kg":0,"died":0,"animals":0}`
+    if sold == 199 {
+      expect ["condition", "died", "animals"].map(field => lived.int_at("weeks.5.herd.{field}"))
+        == [34, 1, 0]
+    }
+  })
+}
+
 // The two worlds have different seeds, and the test tries every route in both.
 test "before the winter, nothing that a herder is sent depends on the weather" {
   set_time_limit(8m)
