@@ -62,7 +62,8 @@ month, and the prices get worse. Money is in tögrög.
 
 - **A household** starts with 200 animals, 1,000 kg of hay and 2,000,000 in cash. An animal eats about
   10 kg a week for 20 weeks. Hay makes up what the pasture lacks, while it lasts. A hungry herd loses
-  condition, and animals die once that's below 40 out of 100.
+  condition, and animals die once that's below 40 out of 100. A week that a herd begins with no animals
+  shows no `condition`.
 - **Hay can be sold** and bought again as often as a herder likes, and the money can be spent at once.
   Selling more than the household has gets 409 `too_little_hay`. `preparations` has that autumn's
   `hay_sold_kg` and `hay_income`, and a sale doesn't lower `hay_bought_kg` or `hay_cost`.

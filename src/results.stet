@@ -11,7 +11,7 @@ import ./game/herd { HerdWeek }
 import ./game/household { Assets, Preparations }
 import ./game/outcome { Headcount, Outcome }
 import ./game/pasture { PastureWeek }
-import ./game/weather { Week }
+import ./game/weather { Percent, Week }
 import ./game/winter { DistrictWinter, Winter }
 import ./state { database }
 
@@ -70,7 +70,21 @@ fn show_winter(caller: SignedIn<Text>, request: Request, id: Str, winter: Int) -
   })
 }
 
-data HouseholdWeek is Json { week: Int, weather: Week, herd: HerdWeek }
+data HerdView is Json {
+  grazed_kg: Size,
+  hay_fed_kg: Size,
+  condition: Percent?,  // left out if the week began with no animals
+  died: Size,
+  animals: Size,
+}
+
+fn HerdView.of(week: HerdWeek) -> HerdView {
+  HerdWeek { grazed_kg, hay_fed_kg, condition, died, animals } = week
+  shown = if animals + died > 0 { some(condition) } else { none }
+  HerdView { grazed_kg, hay_fed_kg, condition: shown, died, animals }
+}
+
+data HouseholdWeek is Json { week: Int, weather: Week, herd: HerdView }
 
 data OutcomeView is Json {
   wintered_in: Int,
@@ -94,7 +108,7 @@ fn outcome_view(report: Report, outcome: Outcome) -> OutcomeView {
     weeks: List.filled_by(outcome.weeks.size, at => HouseholdWeek {
       week: at + 1,
       weather: weather.weeks[at],
-      herd: outcome.weeks[at],
+      herd: HerdView.of(outcome.weeks[at]),
     }),
   }
 }

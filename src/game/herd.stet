@@ -1,12 +1,12 @@
 // One herd's winter: what it eats, how its condition holds up, and how many die.
-import json { Json }
 import ./weather { Percent }
 
 // Below this condition, animals start to die.
 const starving_condition = 40
 
-// `animals` and `condition` are as the week ends.
-pub data HerdWeek is Json {
+// `animals` and `condition` are as the week ends. `condition` means nothing in a week that began
+// with no animals, so this isn't Json, and results.stet decides what's shown.
+pub data HerdWeek {
   grazed_kg: Size,
   hay_fed_kg: Size,
   condition: Percent,
