@@ -1579,6 +1579,66 @@ test "a herd has no condition once it has died out, or if it was all sold" {
   })
 }
 
+// Bat's aid and deaths in the first winter's replay without preparations, and then their effect.
+fn Team.bats_debrief(self) -> List<Int> {
+  replay = @fay.get("{@path}/winters/1/replays/1")
+  expect @fay.get("{@path}/winters/1/replays").json_at("households.0.effect")
+    == replay.json_at("effect")
+  fields: List<Text> = [
+    "without_preparations.aid_kg", "without_preparations.animals.died", "effect.deaths_avoided",
+    "effect.worth_gained",
+  ]
+  fields.map(field => replay.int_at(field))
+}
+
+test "the debrief counts the aid that a household missed by trekking" {
+  (fund, left, debrief) = each(
+    (9_000_000, 6_000_000, [6_000, 127, -5, -1_575_000]),
+    (3_000_000, 0, [3_000, 140, 8, 440_000]),
+  )
+  with_server(() => {
+    team = team_with_fund(fund)
+    team.warn(1, 1)
+    team.ask_fay(1, 1, 2, granted: true)
+    team.advance(1, 2)
+    expect team.of_households("aid_kg") == [0, 6_000, 0]
+    team.advance(3, 3)
+    lived = team.bat.get("{team.path}/winters/1/households/1")
+    expect lived.int_at("aid_kg") == 0 and lived.int_at("animals.died") == 132
+    expect team.fund().int_at("left") == left
+    expect team.bats_debrief() == debrief
+  })
+}
+
+test "the debrief counts the aid that a household missed by selling its herd" {
+  with_server(() => {
+    team = team_with_fund(9_000_000)
+    team.warn(1, 1)
+    expect team.bat.post("{team.path}/sales", move(1, "animals", 200)).status() == 200
+    team.advance(1, 3)
+    expect team.bats_debrief() == [6_000, 127, 127, 12_885_000]
+  })
+}
+
+test "the debrief leaves out aid that a household only got by trekking, even after a restart" {
+  (is_uvs_warned, sarans_kg, debrief) =
+    each((true, 4_800, [4_800, 133, 133, 24_815_000]), (false, 0, [0, 149, 149, 27_295_000]))
+  with_server(() => {
+    team = team_with_fund(6_000_000)
+    team.warn(1, 3)
+    team.ask_fay(1, 1, 3, granted: true)
+    team.advance(1, 1)
+    if is_uvs_warned { team.warn(2, 1) }
+    team.advance(2, 2)
+    expect team.of_households("aid_kg") == [6_000, sarans_kg, 0]
+    scenarios.kill()
+    scenarios.start([])
+    team.advance(3, 3)
+    expect team.bat.get("{team.path}/winters/1/households/1").int_at("animals.died") == 0
+    expect team.bats_debrief() == debrief
+  })
+}
+
 // The two worlds have different seeds, and the test tries every route in both.
 test "before the winter, nothing that a herder is sent depends on the weather" {
   set_time_limit(8m)
