@@ -1,5 +1,6 @@
 // Plays random exercises beside a plain model of the fund, which calls none of its code.
-import ./exercise { Exercise }
+import ./exercise { Exercise, Report }
+import ./household { Preparations }
 import ./setup { Aid, District, Setup }
 
 type Number = Int where 1 <= it <= 3
@@ -91,5 +92,47 @@ test "aid goes out as the model says" (
 
     expect exercise.households.map(household => household.aid_kg) == model.aid_kg
     expect exercise.fund.left == model.left and exercise.fund.deliveries == model.deliveries
+  }
+}
+
+// Plays an autumn, and returns its winter's report. The `idle` household makes none of its moves.
+fn play_autumn(edit exercise: Exercise, turns: [List<Move>], idle: Int? = none) -> Report {
+  for moves in turns {
+    turn = exercise.turn() else panic("there's a winter to come")
+    for move in moves {
+      if move is :sell_all(number) | :ask(number, _, _) | :withdraw(number) and number == idle {
+        continue
+      }
+
+      make(edit exercise, turn.number, move) catch _ {}
+    }
+
+    if exercise.advance(turn.number) is some(report) { return report }
+  }
+
+  panic("an autumn has three turns")
+}
+
+// None of these moves depends on aid, so the others make the same ones in both autumns. One of the
+// funds is so small that a share is often zero.
+test "a replay has the aid that the household gets in an autumn in which it really does nothing" (
+  seed: u8,
+  fund: u16,
+  hay_kg: AidKg,
+  autumns: [[List<Move>; 3]; 2],
+) {
+  aid = Aid { fund: each(Int(fund) % 4_000, 125 * Int(fund)) + 1, hay_kg }
+  districts = [3, 1, 0].map(households => District { name: "a", households })
+  var exercise = Exercise(Setup { name: "a", winters: 2, forecasters: 3, districts, aid }, seed)
+  for turns in autumns {
+    september = copy exercise
+    winter = play_autumn(edit exercise, turns).winter
+    for at, replay in winter.unprepared {
+      var twin = copy september
+      expect replay.aid_kg == play_autumn(edit twin, turns, idle: at + 1).winter.outcomes[at].aid_kg
+      if winter.outcomes[at].preparations == Preparations {} {
+        expect replay == winter.outcomes[at]
+      }
+    }
   }
 }
