@@ -25,6 +25,8 @@ None.
 15. Only the clean-up after a deleted account has the power to act for any member.
 16. A household that has been let in winters there, pays for the trek, and has no more say over its home
     pasture that autumn.
+17. In the replay without its preparations, a household has just the aid that it would have got by doing
+    nothing. One that did nothing gets exactly its own winter back.
 
 ## Other rules
 - A forecast is the probability of a dzud in one district in the coming winter. The weather alone
@@ -37,10 +39,11 @@ None.
   first to answer decides. That answer stands if they then leave. The facilitator may always answer, as
   the district's governor.
 - The replay without preparations leaves out that one household's purchases, sales and trek in that
-  one autumn. Its earlier winters, all that its neighbors did and everyone's aid stay as they were.
+  one autumn. Its earlier winters stay as they were, and so do its neighbors' moves and aid.
 - A household that trekked stays at home in that replay, in that winter's weather at home, so that the
-  debrief shows what the trek was worth. It has the aid that it really got, even if it wouldn't have been
-  due any at home, and none that it missed by trekking or by selling its herd.
+  debrief shows what the trek was worth.
+- A winter that was finished before rule 17 keeps its replays. In an autumn that had then passed its
+  September, the replay without preparations has the aid that the household really got.
 - A share of zero isn't that autumn's aid, so the household stays due. One that sells its aid has still
   had it: its `aid_kg` stays, it isn't due again, and the fund gets nothing back.
 - In the replay without aid, a household tries the same moves in the same order. A sale is cut to the hay

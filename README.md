@@ -94,9 +94,13 @@ Try 6,000 kg, and a fund of a million for each household and winter. For the dri
 - **Each gets `hay_kg`.** If the fund can't cover that, all who are due get the most whole kilograms
   that it can pay for, which may be none. The hay is then the household's own, wherever it goes. Its
   view and its winter show that autumn's `aid_kg`.
-- **Aid isn't a preparation,** so the replay without preparations keeps it. `without_aid` is the
-  household's part in a winter in which nobody got that autumn's aid, and `aid_effect` compares the real
-  winter with that one.
+- **`without_preparations` has the aid that the household would have got by doing nothing,** which may be
+  more than it really got, or less. It's worked out turn by turn, from the fund as the autumn began and
+  the real warnings. The other households count with the animals and `winters_in` that they really had as
+  each turn ended. In the replayed winter they keep their real moves and aid, even if their shares would
+  have changed, so that replay may have more hay than the fund could have bought.
+- **`without_aid`** is the household's part in a winter in which nobody got that autumn's aid, and
+  `aid_effect` compares the real winter with that one.
 - **Aid can be sold,** like any other hay. In `without_aid`, the household then makes each of its moves
   only as far as it could have. So it may sell less, buy less, or stay at home for want of the trek's
   cost.
@@ -182,9 +186,9 @@ Proved of the rules of play, in src/game/:
 - **A herd gets the weather and grass of the district where it camps (2).** Each week it grazes its
   share of what can be reached there, or what it needs in that cold, whichever is less.
 - **The replay without preparations has the same weather (2),** and the same grass, in every district.
-  In it the household does nothing, its neighbors do as before, and everyone has the same aid. A household
-  that did nothing gets exactly its own winter back. One that trekked is replayed at home, in that
-  district's weather.
+  In it the household does nothing, and its neighbors have the same moves and aid as before. A household
+  that did nothing gets exactly its own winter back, given its own aid. One that trekked is replayed at
+  home, in that district's weather.
 - **The replay without aid lacks only the aid, and what followed from it (12).** It has the same weather
   and grass. A household keeps all its moves, unless it got aid and sold more hay than it began the autumn
   with. Then it trades only as much hay as it could have at the time, and asks for pasture only if it

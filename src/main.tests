@@ -1077,7 +1077,7 @@ test "households in two districts stay due after a share of zero" {
   })
 }
 
-test "the replay without preparations keeps the household's aid" {
+test "the replay without preparations keeps the aid that was due at home" {
   with_server(() => {
     team = aided_team()
     team.play_first_autumn()
@@ -1087,7 +1087,7 @@ test "the replay without preparations keeps the household's aid" {
     expect replays[0].json_at("effect") == `{"deaths_avoided":20,"worth_gained":1100000}`
 
     // Household 3 was only due aid because it trekked.
-    for replay in replays { expect replay.int_at("without_preparations.aid_kg") == 6_000 }
+    expect replays.map(replay => replay.int_at("without_preparations.aid_kg")) == [6_000, 6_000, 0]
     expect team.tuya.get("{team.path}/winters/1/households/3").int_at("aid_kg") == 6_000
   })
 }

@@ -181,6 +181,15 @@ fn Exercise.release_aid(edit self) {
   @fund.release(edit @households, @bulletin, turn, aid.hay_kg, @setup.districts.size)
 }
 
+// Each household's aid in the replay without its preparations. An autumn that the fund can't replay
+// keeps the aid that was really given.
+fn Exercise.idle_aid_kg(self) -> List<Size> {
+  List.filled_by(@households.size, at => {
+    aid = @setup.aid else return 0
+    @fund.aid_if_idle(at, aid.hay_kg) else @households[at].aid_kg
+  })
+}
+
 fn Exercise.play_winter(edit self) -> Report {
   claim @setup == old @setup and @seed == old @seed
   claim @winters_played == old @winters_played + 1 and @month is :september
@@ -227,7 +236,7 @@ fn Exercise.play_winter(edit self) -> Report {
   report = Report {
     number: @winters_played + 1,
     forecasts: @bulletin.forecasts,
-    winter: resolve(@households, lands),
+    winter: resolve(@households, @idle_aid_kg(), lands),
     aid: @setup.aid.map(_ => AidReport {
       deliveries: @fund.deliveries,
       unaided: replay_without_aid(@households, lands),

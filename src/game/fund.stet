@@ -6,6 +6,8 @@ import ./forecasts { Bulletin }
 import ./household { Amount, Household, prices_in }
 import ./setup { AidKg }
 
+part idle_aid
+
 // The aid that went out to one district as one turn ended.
 pub data Delivery is Json {
   winter: Int,
@@ -18,11 +20,22 @@ pub data Delivery is Json {
 }
 
 // An exercise that was set up without aid has an empty fund. `deliveries` are this autumn's, and
-// earlier ones are in their winters' reports, on disk.
-pub type Fund { pub readonly left: Size, pub readonly deliveries: List<Delivery> = [] }
+// earlier ones are in their winters' reports, on disk. `standings` has every household's, for each
+// of this autumn's turns that has ended.
+pub type Fund {
+  pub readonly left: Size,
+  pub readonly deliveries: List<Delivery> = [],
+  standings: List<List<Standing>> = [],
+}
+
 pub Fund is store.Row
 
 pub fn Fund.new(left: Size) -> Fund { Fund { left } }
+
+// Whether the household is due aid, if it has had none this autumn.
+fn qualifies(household: Household, bulletin: Bulletin) -> Bool {
+  household.has_animals() and bulletin.is_warned(household.camp())
+}
 
 fn is_due(household: Household, bulletin: Bulletin) -> Bool {
   claim result
@@ -32,7 +45,7 @@ fn is_due(household: Household, bulletin: Bulletin) -> Bool {
         forecast.warning and forecast.district == household.camp()
       })
 
-  household.has_animals() and household.aid_kg == 0 and bulletin.is_warned(household.camp())
+  household.aid_kg == 0 and qualifies(household, bulletin)
 }
 
 fn due_in(households: [Household], bulletin: Bulletin, district: Int) -> Size {
@@ -156,6 +169,7 @@ pub fn Fund.release(
   claim (old @deliveries).size <= @deliveries.size
     and @deliveries[..(old @deliveries).size] == old @deliveries
 
+  @standings.push(households.map(household => Standing.of(household, bulletin)))
   due_count = households.count(household => is_due(household, bulletin))
   if due_count == 0 { return }
   price = prices_in(turn.month).hay_kg

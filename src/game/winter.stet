@@ -69,22 +69,21 @@ fn outcome_at(households: [Household], at: Size, lands: [Land]) -> Outcome {
   after_summer(households[at], graze_district(households, camp, lands[camp - 1]).herds[at])
 }
 
-// The same households, except that the one at this position has done nothing since September.
-// Aid isn't a preparation, so it keeps what it really got.
-fn without_preparations(households: [Household], at: Size) -> List<Household> {
+// The same households, except that the one at this position has done nothing since September,
+// and has this much aid.
+fn without_preparations(households: [Household], at: Size, aid_kg: Size) -> List<Household> {
   require at < households.size
   claim result.size == households.size
   claim every other, household in result {
     household.home == households[other].home
       and household.opening == households[other].opening
-      and household.aid_kg == households[other].aid_kg
+      and household.aid_kg == if other == at { aid_kg } else { households[other].aid_kg }
       and household.preparations
         == if other == at { Preparations {} } else { households[other].preparations }
   }
 
   var changed = copy households
-  changed[at] =
-    Household(households[at].home, households[at].opening).with_aid(households[at].aid_kg)
+  changed[at] = Household(households[at].home, households[at].opening).with_aid(aid_kg)
   changed
 }
 
@@ -94,7 +93,9 @@ pub fn replay_without_aid(households: [Household], lands: [Land]) -> List<Outcom
   List.filled_by(unaided.size, at => outcome_at(unaided, at, lands))
 }
 
-pub fn resolve(households: [Household], lands: [Land]) -> Winter {
+// `idle_aid_kg` has the aid that each household would have got by doing nothing.
+pub fn resolve(households: [Household], idle_aid_kg: [Size], lands: [Land]) -> Winter {
+  require idle_aid_kg.size == households.size
   claim result.outcomes.size == households.size
   claim every at, household in households {
     accounts_for_every_animal(result.outcomes[at], household)
@@ -109,12 +110,16 @@ pub fn resolve(households: [Household], lands: [Land]) -> Winter {
   claim every at, land in lands { result.districts[at].weather == land.weather }
   claim every at in 0..households.size {
     result.outcomes[at] == outcome_at(households, at, lands)
-      and result.unprepared[at] == outcome_at(without_preparations(households, at), at, lands)
+      and result.unprepared[at]
+        == outcome_at(without_preparations(households, at, idle_aid_kg[at]), at, lands)
   }
 
-  // So luck is never put down to preparing: a household that did nothing gets its own winter back.
+  // So luck is never put down to preparing: a household that did nothing gets its own winter back,
+  // given its own aid.
   claim every at, household in households {
-    if household.preparations == Preparations {} { result.unprepared[at] == result.outcomes[at] }
+    if household.preparations == Preparations {} and idle_aid_kg[at] == household.aid_kg {
+      result.unprepared[at] == result.outcomes[at]
+    }
   }
 
   winter = Winter {
@@ -125,7 +130,7 @@ pub fn resolve(households: [Household], lands: [Land]) -> Winter {
     outcomes: List.filled_by(households.size, at => outcome_at(households, at, lands)),
     unprepared: List.filled_by(
       households.size,
-      at => outcome_at(without_preparations(households, at), at, lands),
+      at => outcome_at(without_preparations(households, at, idle_aid_kg[at]), at, lands),
     ),
   }
 

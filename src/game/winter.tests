@@ -5,6 +5,8 @@ import ./weather { draw, Season }
 // These four households live in districts 1, 1, 2 and 2, and district 3 is a reserve.
 fn neighbors() -> List<Household> { [1, 1, 2, 2].map(home => Household(home, first_assets)) }
 
+const no_aid: List<Size> = [0, 0, 0, 0]
+
 fn lands_for(seed: Int) -> List<Land> {
   seasons = draw(seed, 1, 3)
   List.filled_by(
@@ -56,7 +58,7 @@ test "the households on a pasture eat no more than the snow leaves" (
   seed: Int,
   moves: List<(Position, Move)>,
 ) {
-  winter = resolve(prepared(moves), lands_for(seed))
+  winter = resolve(prepared(moves), no_aid, lands_for(seed))
   for at, district in winter.districts {
     campers = winter.outcomes.filter(outcome => outcome.camp == at + 1)
     for week in 0..20 {
@@ -73,7 +75,7 @@ test "each week's count is the last one less its deaths" (
   seed: Int,
   moves: List<(Position, Move)>,
 ) {
-  for outcome in resolve(prepared(moves), lands_for(seed)).outcomes {
+  for outcome in resolve(prepared(moves), no_aid, lands_for(seed)).outcomes {
     var alive = 200 - outcome.animals.sold
     for week in outcome.weeks {
       alive -= week.died
@@ -87,7 +89,7 @@ test "each week's count is the last one less its deaths" (
 }
 
 test "a household that sells every animal still gets through the year" {
-  outcome = resolve(prepared([(0, :sell(199))]), lands_for(1)).outcomes[0]
+  outcome = resolve(prepared([(0, :sell(199))]), no_aid, lands_for(1)).outcomes[0]
   expect outcome.closing.animals == 0
     and outcome.closing.cash == 26_000_000
     and outcome.closing.hay_kg == 500
@@ -99,8 +101,8 @@ test "a replay is the winter that would have been played without that household'
   at: Position,
 ) {
   others_moves = moves.filter(((mover, _)) => mover != at)
-  expect resolve(prepared(moves), lands_for(seed)).unprepared[at]
-    == resolve(prepared(others_moves), lands_for(seed)).outcomes[at]
+  expect resolve(prepared(moves), no_aid, lands_for(seed)).unprepared[at]
+    == resolve(prepared(others_moves), no_aid, lands_for(seed)).outcomes[at]
 }
 
 // A plain model of a year. It calls none of the game's code, so that a slip there shows up here.
@@ -160,7 +162,7 @@ fn model_year(households: [Household], seasons: [Season]) -> List<Assets> {
 }
 
 test "a year and its replays end as the model says" (seed: Int, moves: List<(Position, Move)>) {
-  (winter, seasons) = (resolve(prepared(moves), lands_for(seed)), draw(seed, 1, 3))
+  (winter, seasons) = (resolve(prepared(moves), no_aid, lands_for(seed)), draw(seed, 1, 3))
   expect winter.outcomes.map(outcome => outcome.closing) == model_year(prepared(moves), seasons)
   for at, replay in winter.unprepared {
     others_moves = moves.filter(((mover, _)) => mover != at)
@@ -176,14 +178,17 @@ test "a year with aid and both of its replays end as the model says" (
   seed: Int,
   moves: List<(Position, Move)>,
   aid_kg: [u16; 4],
+  idle_aid_kg: [u16; 4],
 ) {
   (households, lands, seasons) = (aided(prepared(moves), aid_kg), lands_for(seed), draw(seed, 1, 3))
-  winter = resolve(households, lands)
+  winter = resolve(households, idle_aid_kg.map(kg => Size(kg)), lands)
   expect winter.outcomes.map(outcome => outcome.closing) == model_year(households, seasons)
-  expect replay_without_aid(households, lands) == resolve(prepared(moves), lands).outcomes
+  expect replay_without_aid(households, lands) == resolve(prepared(moves), no_aid, lands).outcomes
   for at, replay in winter.unprepared {
     others_moves = moves.filter(((mover, _)) => mover != at)
-    expect replay.closing == model_year(aided(prepared(others_moves), aid_kg), seasons)[at]
+    var replayed_kg = copy aid_kg
+    replayed_kg[at] = idle_aid_kg[at]
+    expect replay.closing == model_year(aided(prepared(others_moves), replayed_kg), seasons)[at]
   }
 }
 
@@ -248,7 +253,8 @@ test "the replay without aid is the winter of a twin that got none, and tried th
     expect households[0].without_aid() == twins[0]
   }
 
-  expect replay_without_aid(households, lands_for(seed)) == resolve(twins, lands_for(seed)).outcomes
+  expect replay_without_aid(households, lands_for(seed))
+    == resolve(twins, no_aid, lands_for(seed)).outcomes
 }
 
 fn try_every_order(household: Household, twin: Household, steps_left: Int) {

@@ -60,20 +60,24 @@ pub spec fn is_winter_on(winter: Winter, households: [Household], lands: [Land])
 }
 
 // A replay is the household's part in a whole winter on the same lands, in which it stayed at home
-// and did nothing, and its neighbors did the same as before. Everyone has the same aid.
+// and did nothing, and its neighbors did the same as before. They have the same aid, and it has the
+// aid of doing nothing.
 pub proof fn replay_is_a_winter_on_the_same_lands(
   households: [Household],
+  idle_aid_kg: [Size],
   lands: [Land],
   at: Size,
 ) {
-  require at < households.size
-  claim if resolve(households, lands) returns lived
-      and without_preparations(households, at) returns idle
-      and resolve(idle, lands) returns replayed {
+  require at < households.size, idle_aid_kg.size == households.size
+  claim if resolve(households, idle_aid_kg, lands) returns lived
+      and without_preparations(households, at, idle_aid_kg[at]) returns idle
+      and resolve(idle, idle_aid_kg, lands) returns replayed {
     lived.unprepared[at] == replayed.outcomes[at]
       and is_winter_on(replayed, idle, lands)
       and lived.unprepared[at].camp == households[at].home
-      and every i, outcome in lived.outcomes { outcome.aid_kg == replayed.outcomes[i].aid_kg }
+      and every i, outcome in lived.outcomes {
+        replayed.outcomes[i].aid_kg == if i == at { idle_aid_kg[at] } else { outcome.aid_kg }
+      }
       and every i, district in lived.districts { district.weather == replayed.districts[i].weather }
   }
 }
@@ -84,9 +88,10 @@ pub proof fn replay_is_a_winter_on_the_same_lands(
 pub proof fn replay_without_aid_lacks_only_the_aid(
   households: [Household],
   unaided: [Household],
+  idle_aid_kg: [Size],
   lands: [Land],
 ) {
-  require unaided.size == households.size
+  require unaided.size == households.size, idle_aid_kg.size == households.size
   require every at, household in households {
     unaided[at].home == household.home
       and unaided[at].opening == household.opening
@@ -95,7 +100,7 @@ pub proof fn replay_without_aid_lacks_only_the_aid(
   }
 
   claim if replay_without_aid(households, lands) returns replay
-      and resolve(unaided, lands) returns winter {
+      and resolve(unaided, idle_aid_kg, lands) returns winter {
     replay == winter.outcomes
   }
 
