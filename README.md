@@ -189,6 +189,11 @@ Proved of the rules of play, in src/game/:
   In it the household does nothing, and its neighbors have the same moves and aid as before. A household
   that did nothing gets exactly its own winter back, given its own aid. One that trekked is replayed at
   home, in that district's weather.
+- **The aid that's worked out for that replay is what doing nothing would have got (17).** It's what the
+  same fund really gives the household in an autumn in which it makes no move, and the warnings and the
+  others' animals and camps are as they were in each turn. So one that did nothing has its own aid. That
+  the winter is handed this amount is only tested, against autumns that are played again without each
+  household's moves.
 - **The replay without aid lacks only the aid, and what followed from it (12).** It has the same weather
   and grass. A household keeps all its moves, unless it got aid and sold more hay than it began the autumn
   with. Then it trades only as much hay as it could have at the time, and asks for pasture only if it
@@ -226,6 +231,9 @@ src/state.stet):
   withdraws its request, and only at that month's prices. Only a host or the facilitator answers a
   request, once. A forecast comes from its own desk, for the current month. The prices themselves are
   only tested, apart from what hay fetches.
+- **A granted trek is final (16).** The request stays as it is, with its cost, and is in the winter's
+  report. The household's herder answers no more requests that autumn. That the cost is still missing
+  from its cash after the winter is only tested.
 - **What has been played stays played (7, 14).** A trade or a forecast is never changed or taken back, and
   the setup and the seed never change. Only the facilitator ends a turn, one at a time. A winter's
   report has the forecasts and preparations as they stood, the next autumn starts from it, and it stays
@@ -270,5 +278,6 @@ Only tested:
 - That no reply shows a seed or says that an exercise is a copy, and that an exercise saved with a
   chosen seed keeps its winters.
 - That an exercise saved before hay could be sold keeps its results, and takes sales.
+- That a week which a herd begins with no animals shows no condition.
 - That a move out of turn is refused, and that finished winters don't fill the server's memory.
 - That simultaneous moves and crashes lose or repeat nothing, and the game's balance.

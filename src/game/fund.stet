@@ -3,10 +3,10 @@ import json { Json }
 import server/store
 import ./calendar { Month, Turn }
 import ./forecasts { Bulletin }
-import ./household { Amount, Household, prices_in }
+import ./household { Amount, Household, Preparations, prices_in }
 import ./setup { AidKg }
 
-part idle_aid
+part idle_aid, twin_autumns
 
 // The aid that went out to one district as one turn ended.
 pub data Delivery is Json {
@@ -169,7 +169,14 @@ pub fn Fund.release(
   claim (old @deliveries).size <= @deliveries.size
     and @deliveries[..(old @deliveries).size] == old @deliveries
 
-  @standings.push(households.map(household => Standing.of(household, bulletin)))
+  // A replay of this turn, from the standings that are kept, shares the aid out in the same way.
+  claim @standings == old @standings + [standings_of(old households, bulletin)]
+  claim if Ledger.of(old self, old households)
+      .after_turn(turn.month, qualified_in(old households, bulletin), hay_kg) returns replayed {
+    replayed == Ledger.of(self, households)
+  }
+
+  @standings.push(standings_of(households, bulletin))
   due_count = households.count(household => is_due(household, bulletin))
   if due_count == 0 { return }
   price = prices_in(turn.month).hay_kg

@@ -6,11 +6,11 @@ part of fund
 // nothing.
 pub data Standing { qualified: Bool, qualified_if_idle: Bool }
 
-fn Standing.of(household: Household, bulletin: Bulletin) -> Standing {
-  Standing {
+fn standings_of(households: [Household], bulletin: Bulletin) -> List<Standing> {
+  households.map(household => Standing {
     qualified: qualifies(household, bulletin),
     qualified_if_idle: qualifies(Household(household.home, household.opening), bulletin),
-  }
+  })
 }
 
 // Who would have qualified, if the household at position `idle` had done nothing.
