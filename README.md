@@ -278,6 +278,7 @@ Only tested:
 - That no reply shows a seed or says that an exercise is a copy, and that an exercise saved with a
   chosen seed keeps its winters.
 - That an exercise saved before hay could be sold keeps its results, and takes sales.
+- That an exercise saved before treks were final keeps its finished winters' numbers, and plays on.
 - That a week which a herd begins with no animals shows no condition.
 - That a move out of turn is refused, and that finished winters don't fill the server's memory.
 - That simultaneous moves and crashes lose or repeat nothing, and the game's balance.
