@@ -189,17 +189,17 @@ Proved of the rules of play, in src/game/:
   In it the household does nothing, and its neighbors have the same moves and aid as before. A household
   that did nothing gets exactly its own winter back, given its own aid. One that trekked is replayed at
   home, in that district's weather.
-- **The aid that's worked out for that replay is what doing nothing would have got (17).** It's what the
+- **The aid that's worked out for that replay is what doing nothing would have got (2).** It's what the
   same fund really gives the household in an autumn in which it makes no move, and the warnings and the
   others' animals and camps are as they were in each turn. So one that did nothing has its own aid. That
   the winter is handed this amount is only tested, against autumns that are played again without each
   household's moves.
-- **The replay without aid lacks only the aid, and what followed from it (12).** It has the same weather
+- **The replay without aid lacks only the aid, and what followed from it (11).** It has the same weather
   and grass. A household keeps all its moves, unless it got aid and sold more hay than it began the autumn
   with. Then it trades only as much hay as it could have at the time, and asks for pasture only if it
   could have paid. If it couldn't, any earlier request stays as it stood. That such a household's request
   gets the same answer, or is withdrawn when the real one is, is only tested.
-- **Each household that's due gets `hay_kg`, or else the most that the fund can buy for them all (11).**
+- **Each household that's due gets `hay_kg`, or else the most that the fund can buy for them all (10).**
   That ending a turn does this, with the exercise's own `hay_kg`, is only tested, against a plain model.
 - **Herds never eat more than the snow leaves reachable (3).** In each week, the grazing reported for
   the households that camped in a district adds up to what its pasture is reported to have lost. That's
@@ -207,13 +207,13 @@ Proved of the rules of play, in src/game/:
 - **Every animal is accounted for (4).** Each week's count is the last one less its deaths. From one
   September to the next, a household's animals plus those born equal those sold, those that died and
   those that are left.
-- **No household sells animals or hay, or spends money, that it doesn't have (5, 13),** even in a replay.
-- **A sale of hay fetches exactly 300 a kilogram (13),** which is less than hay ever costs. A household
+- **No household sells animals or hay, or spends money, that it doesn't have (5),** even in a replay.
+- **A sale of hay fetches exactly 300 a kilogram (5),** which is less than hay ever costs. A household
   can sell any that it has, and at once has that much less.
 - **A district's signs are those of the winter that's then played there.** The signs of grass and cold
   can be wrong only by a set margin, which narrows each month. How well the snow outlook does is only
   tested.
-- **A copy has its original's signs, grass and weather (9),** in every district and winter that they
+- **A copy has its original's signs, grass and weather (8),** in every district and winter that they
   share, whatever else differs in their setups and moves. That the route makes a copy when it's asked
   to, and of the exercise that was named, is only tested.
 
@@ -227,25 +227,25 @@ Those rules share two gaps, which are only tested:
 
 Proved of every write that any route can make, and checked again on each one (src/fair_play.stet and
 src/state.stet):
-- **Nobody else makes my moves (5, 14).** In autumn, only its herder trades for a household, or makes or
+- **Nobody else makes my moves (5).** In autumn, only its herder trades for a household, or makes or
   withdraws its request, and only at that month's prices. Only a host or the facilitator answers a
   request, once. A forecast comes from its own desk, for the current month. The prices themselves are
   only tested, apart from what hay fetches.
-- **A granted trek is final (16).** The request stays as it is, with its cost, and is in the winter's
+- **A granted trek is final (12).** The request stays as it is, with its cost, and is in the winter's
   report. The household's herder answers no more requests that autumn. That the cost is still missing
   from its cash after the winter is only tested.
-- **What has been played stays played (7, 14).** A trade or a forecast is never changed or taken back, and
+- **What has been played stays played (7).** A trade or a forecast is never changed or taken back, and
   the setup and the seed never change. Only the facilitator ends a turn, one at a time. A winter's
   report has the forecasts and preparations as they stood, the next autumn starts from it, and it stays
   as it is until the facilitator deletes the exercise.
-- **Every tögrög of the fund is accounted for (10).** It changes only as a turn ends, and is never
+- **Every tögrög of the fund is accounted for (9).** It changes only as a turn ends, and is never
   below zero. It falls by just that month's price of the hay that households gained, which is what the
   new deliveries cost in all. No delivery is rewritten.
-- **Aid goes only to households that are due, equally, and at most once an autumn (11).** If one that's
+- **Aid goes only to households that are due, equally, and at most once an autumn (10).** If one that's
   due gets any, they all do. It's never taken back, and the winter's report has it.
 - Only an exercise's players change it, and only its facilitator invites.
 
-Proved of the coming winter (6, 8), in any month of any year:
+Proved of the coming winter (6), in any month of any year:
 - **No move's result or refusal depends on the seed,** from which the winters are drawn. A route can
   learn of the coming winter in just four ways: by reading the seed, making a copy, asking for the signs
   or ending November. The proof covers all else that it can ask of an exercise today, as listed in
@@ -259,7 +259,7 @@ Proved of the coming winter (6, 8), in any month of any year:
   winters. REVIEWS.md has what a search for the seed would cost.
 
 Checked by the compiler (package.stet, src/main.stet and src/accounts.stet): **only the clean-up after a
-deleted account has the power to act for any member (15).** It can use that power only to run the
+deleted account has the power to act for any member (13).** It can use that power only to run the
 library's clean-up. What that deletes is only tested.
 
 Checked on every write, but not proved: seats are taken by invitation, only the facilitator unseats
