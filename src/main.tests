@@ -5,124 +5,13 @@ import server/access_test { Customer }
 import server/request_search
 import server/scenarios { Reply, TestClient, anonymous, as_user, becomes_true, day, wait }
 import server/two_worlds
-import ./game/setup { District }
+import ./scenes/team {
+  accept, aided_team, answer, at_turn, copy_with_aid, create, create_with_seed, forecast, invite,
+  last_seed, move, new_team, seat_team, setup_of, sign_up, Team, team_with_fund, two_winters,
+  usual_aid, with_aid, with_districts, with_server,
+}
 
 with scenarios
-
-fn with_server(scenario: fn()) { scenarios.run(main, scenario) }
-
-fn sign_up(name: Str) -> TestClient {
-  as_user(name).with_login(anonymous().post("/join", "name={name}&password={name}+password", :form))
-}
-
-fn log_in(name: Str) -> TestClient {
-  as_user(name)
-    .with_login(anonymous().post("/login", "name={name}&password={name}+password", :form))
-}
-
-// Fay facilitates, and Oyun has desk 1 of two. Bat and Saran herd households 1 and 2, in Uvs, and
-// Tuya herds household 3, in Khovd. District 3 is a reserve.
-data Team {
-  path: Text,
-  fay: TestClient,
-  oyun: TestClient,
-  bat: TestClient,
-  saran: TestClient,
-  tuya: TestClient,
-}
-
-const two_winters = """
-  \{"name": "Drill", "winters": 2, "forecasters": 2, "districts": [
-    \{"name": "Uvs", "households": 2},
-    \{"name": "Khovd", "households": 1},
-    \{"name": "Reserve", "households": 0}]}
-  """
-
-// Creates an exercise for which the server happens to draw this seed.
-fn create_with_seed(facilitator: TestClient, setup: Str, seed: Int) -> Reply {
-  Random.below.answer_next(seed)
-  created = facilitator.post("/exercises", setup)
-  expect facilitator.get("/exercises/{created.text_at("id")}/signs").json_at("districts.0.signs.0")
-    == json.encode(weather.draw(seed, 1, 1)[0].signs[0])
-  created
-}
-
-fn last_seed() -> Int {
-  Random.below.calls.last()?.result else panic("no seed was drawn")
-}
-
-fn invite(facilitator: TestClient, path: Str, role: Str, number: Int) -> Reply {
-  facilitator.post(
-    "{path}/invitations",
-    json.object().put("role", role).put("number", number).finish(),
-  )
-}
-
-fn accept(client: TestClient, invitation: Reply) -> Reply {
-  client.post("/seats", json.object().put("code", invitation.text_at("code")).finish())
-}
-
-// `prefix` keeps the names of two teams apart.
-fn new_team(prefix: Str = "", setup: Str = two_winters) -> Team {
-  fay = sign_up("{prefix}fay")
-  created = create_with_seed(fay, setup.replace("Drill", "{prefix}Drill"), 7)
-  seat_team(fay, created.text_at("id"), prefix)
-}
-
-fn seat_team(take fay: TestClient, id: Str, prefix: Str) -> Team {
-  path = "/exercises/{id}"
-  seats = [
-    ("oyun", "forecaster", 1),
-    ("bat", "herder", 1),
-    ("saran", "herder", 2),
-    ("tuya", "herder", 3),
-  ]
-  clients = seats.map(((name, role, number)) => {
-    client = sign_up("{prefix}{name}")
-    expect accept(client, invite(fay, path, role, number)).status() == 201
-    client
-  })
-
-  Team { path, fay, oyun: clients[0], bat: clients[1], saran: clients[2], tuya: clients[3] }
-}
-
-// The players are listed in the order of Team's fields.
-fn Team.player_path(self, position: Int) -> Text {
-  "{@path}/players/{@fay.get("{@path}/players").text_at("players.{position}.member")}"
-}
-
-fn at_turn(turn: Int) -> Text { json.object().put("turn", turn).finish() }
-
-// Ends each turn from `first` to `last`.
-fn Team.advance(self, first: Int, last: Int) {
-  for turn in first..=last {
-    expect @fay.post("{@path}/advance", at_turn(turn)).status() == 200
-  }
-}
-
-fn forecast(turn: Int, district: Int, percent: Int, warning: Bool = false) -> Text {
-  json.object()
-    .put("turn", turn)
-    .put("district", district)
-    .put("percent", percent)
-    .put("warning", warning)
-    .finish()
-}
-
-fn move(turn: Int, field: Str, value: Int) -> Text {
-  json.object().put("turn", turn).put(field, value).finish()
-}
-
-fn answer(turn: Int, household: Int, district: Int, granted: Bool) -> Text {
-  json.object()
-    .put("turn", turn)
-    .put("household", household)
-    .put("district", district)
-    .put("granted", granted)
-    .finish()
-}
-
-fn with_districts(districts: Str) -> Text { `{"name":"Drill","districts":[` + districts + "]}" }
 
 const one_district = `{"name":"Uvs","households":31}`
 
@@ -723,21 +612,6 @@ test "each exercise has its own weather, from a seed that's too large to search 
   })
 }
 
-// A setup with a district for each count of households. It's a copy if it has an original.
-fn setup_of(winters: Int, households: [Int], original: Str? = none) -> Text {
-  districts = households.map(count => District { name: "Uvs", households: count })
-  body = json.object().put("name", "Drill").put("winters", winters).put("districts", districts)
-  id = original else return body.finish()
-  body.put("same_winters_as", id).finish()
-}
-
-// Returns the new exercise's id.
-fn create(facilitator: TestClient, setup: Str) -> Text {
-  created = facilitator.post("/exercises", setup)
-  expect created.status() == 201
-  created.text_at("id")
-}
-
 // What a district was shown to have in one year, as JSON. `signs` has an item for each turn.
 data ShownSeason { signs: List<Text>, grass_percent: Text, weeks: List<Text>, was_dzud: Text }
 
@@ -867,43 +741,6 @@ test "a copy that races its original's deletion has its winters, or isn't made" 
       expect copied.status() == 404 and fay.get("/exercises").int_at("exercises.size") == 0
     }
   })
-}
-
-const usual_aid = `{"fund": 15001000, "hay_kg": 6000}`
-
-// `sent` is the JSON of the field `aid`, if there's to be one.
-fn with_aid(setup: Str, sent: Str?) -> Text {
-  setup.replace(`"districts"`, `"aid": ` + (sent else return setup) + `, "districts"`)
-}
-
-fn copy_with_aid(original: Str, sent: Str?) -> Text {
-  copied = `"winters": 3, "same_winters_as": ` + json.quote(original)
-  with_aid(two_winters.replace(`"winters": 2`, copied), sent)
-}
-
-// This team has seed 7's winters. The first is a dzud in Uvs and Khovd, the second nowhere, and the
-// third in Uvs and the reserve.
-fn aided_team(aid: Str? = usual_aid, prefix: Str = "") -> Team {
-  fay = sign_up("{prefix}fay")
-  original = create_with_seed(fay, two_winters, 7).text_at("id")
-  seat_team(fay, create(fay, copy_with_aid(original, aid)), prefix)
-}
-
-// Fay gives a copy of this team's exercise to other players.
-fn Team.copied(self, aid: Str?) -> Team {
-  seat_team(@fay, create(@fay, copy_with_aid(@path.trim_prefix("/exercises/"), aid)), "next")
-}
-
-fn Team.fund(self) -> Reply { @fay.get("{@path}/aid") }
-
-// This field of each household's view.
-fn Team.of_households(self, field: Str) -> List<Int> {
-  List.filled_by(3, at => @fay.get("{@path}/households/{at + 1}").int_at(field))
-}
-
-fn Team.warn(self, turn: Int, district: Int) {
-  expect @oyun.post("{@path}/forecasts", forecast(turn, district, 50, warning: true)).status()
-    == 201
 }
 
 test "aid needs a fund of 1 to 10,000,000,000, and 1 to 50,000 kg of hay" {
@@ -1393,19 +1230,6 @@ test "the replay without aid leaves out what only the sale of aid paid for" {
         == unwarned.fay.get("{unwarned.path}/winters/1/households/{number}").body
     }
   })
-}
-
-// A team whose fund has this much, and gives 6,000 kg to each household.
-fn team_with_fund(fund: Int) -> Team {
-  aided_team(json.object().put("fund", fund).put("hay_kg", 6_000).finish())
-}
-
-// The household asks for this district, and Fay answers.
-fn Team.ask_fay(self, turn: Int, household: Int, district: Int, granted: Bool) {
-  herder = [@bat, @saran, @tuya][household - 1]
-  expect herder.post("{@path}/pasture-requests", move(turn, "district", district)).status() == 200
-  expect @fay.post("{@path}/pasture-answers", answer(turn, household, district, granted)).status()
-    == 200
 }
 
 test "a granted trek can't be withdrawn, and a waiting request can" {
