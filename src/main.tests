@@ -1,36 +1,32 @@
 // These tests run the real server on a simulated network, disk and clock.
-import json
+import json { RawJson }
 import tasks
 import server/access_test { Customer }
 import server/request_search
 import server/scenarios { Reply, TestClient, anonymous, as_user, becomes_true, day, wait }
 import server/two_worlds
 import ./scenes/team {
-  accept, aided_team, answer, at_turn, copy_with_aid, create, create_with_seed, forecast, invite,
-  last_seed, move, new_team, seat_team, setup_of, sign_up, Team, team_with_fund, two_winters,
-  usual_aid, with_aid, with_districts, with_server,
+  accept, aid_of, answer, at_turn, create, create_with_seed, districts_of, forecast, invite,
+  last_seed, move, new_team, seat_team, Setup, sign_up, Team, with_server,
 }
 
 with scenarios
 
-const one_district = `{"name":"Uvs","households":31}`
-
 test "an exercise needs 1 to 21 districts, with 1 to 60 households in all" {
   with_server(() => {
     ann = sign_up("ann")
-    reserve = `{"name":"Reserve","households":0}`
-    expect ann.post("/exercises", with_districts(one_district + ",{reserve}".repeat(20))).status()
-      == 201
+    widest = Setup { districts: districts_of([31]) + districts_of([0; 20]) }
+    expect ann.post("/exercises", widest.body()).status() == 201
     for districts in [
-      "",
-      reserve,
-      "{one_district},{one_district}",
-      one_district + ",{reserve}".repeat(21),
+      districts_of([]),
+      districts_of([0]),
+      districts_of([31, 31]),
+      widest.districts + districts_of([0]),
     ] {
-      expect ann.post("/exercises", with_districts(districts)).status() == 400
+      expect ann.post("/exercises", Setup { districts }.body()).status() == 400
     }
 
-    expect anonymous().post("/exercises", with_districts(one_district)).status() == 401
+    expect anonymous().post("/exercises", Setup {}.body()).status() == 401
   })
 }
 
@@ -38,19 +34,19 @@ test "a member runs at most 50 exercises, including copies" {
   are_copies = each(false, true)
   with_server(() => {
     ann = sign_up("ann")
-    fresh = with_districts(one_district)
-    copied = setup_of(3, [31], original: create(ann, fresh))
+    fresh = Setup { districts: districts_of([31]) }
+    copied = Setup { ..fresh, same_winters_as: create(ann, fresh) }
     for _ in 1..50 {
       _ = create(ann, if are_copies { copied } else { fresh })
     }
 
-    for setup in [fresh, copied] { expect ann.post("/exercises", setup).status() == 409 }
+    for setup in [fresh, copied] { expect ann.post("/exercises", setup.body()).status() == 409 }
   })
 }
 
 test "a seat holds one member, and a member holds one seat" {
   with_server(() => {
-    Team { path, fay, bat, .. } = new_team()
+    Team { path, fay, bat, .. } = new_team(Setup { forecasters: 2 })
     dorj = sign_up("dorj")
     expect dorj.get("{path}/players").status() == 404
     expect invite(bat, path, "forecaster", 2).status() == 403
@@ -74,7 +70,7 @@ test "a seat holds one member, and a member holds one seat" {
 test "when two members use one invitation at once, only one is seated" {
   with_server(() => {
     fay = sign_up("fay")
-    path = "/exercises/{fay.post("/exercises", two_winters).text_at("id")}"
+    path = "/exercises/{create(fay)}"
     (invitation, rivals) = (invite(fay, path, "herder", 1), [sign_up("bat"), sign_up("dorj")])
     statuses =
       simulate(only: [], () => tasks.map_index(2, i => accept(rivals[i], invitation).status()))
@@ -112,7 +108,7 @@ test "a deleted account's exercises and seats all go, even if the server is kill
   with_server(() => {
     (fay, ann) = (sign_up("fay"), sign_up("ann"))
     paths = [(fay, ann), (ann, fay), (ann, fay), (ann, fay)].map(((facilitator, player)) => {
-      path = "/exercises/{create(facilitator, two_winters)}"
+      path = "/exercises/{create(facilitator)}"
       expect accept(player, invite(facilitator, path, "herder", 1)).status() == 201
       path
     })
@@ -127,7 +123,7 @@ test "a deleted account's exercises and seats all go, even if the server is kill
 
 test "the facilitator ends each turn once, until the last winter has been played" {
   with_server(() => {
-    team = new_team()
+    team = new_team(Setup { winters: 2 })
     Team { path, fay, bat, .. } = team
     expect bat.post("{path}/advance", at_turn(1)).status() == 403
     team.advance(1, 4)
@@ -141,7 +137,7 @@ test "the facilitator ends each turn once, until the last winter has been played
 
 test "every move is refused unless it names the current turn, and after the last winter" {
   with_server(() => {
-    team = new_team()
+    team = new_team(Setup { winters: 2 })
     Team { path, oyun, bat, tuya, .. } = team
     for now in 1..=7 {
       for turn in [now - 1, now + 1, now] {
@@ -472,10 +468,9 @@ test "the grazing and deaths that are shown for a district add up from its house
   })
 }
 
-// Seed 7 has dzuds in Uvs and Khovd in its first winter, and none in its second.
 test "the facilitator sees every score, and a forecaster sees their own" {
   with_server(() => {
-    team = new_team()
+    team = new_team(Setup { winters: 2, forecasters: 2 })
     Team { path, fay, oyun, bat, .. } = team
     expect oyun.post("{path}/forecasts", forecast(1, 1, 90, warning: true)).status() == 201
     expect fay.get("{path}/scores").json_at("scores.0.brier") == "null"
@@ -500,7 +495,7 @@ test "the facilitator sees every score, and a forecaster sees their own" {
 // Two teams play the same seed, and Bat prepares in only one of them.
 test "the facilitator's replay is exactly the winter of a team in which that herder did nothing" {
   with_server(() => {
-    (active, idle) = (new_team("a"), new_team("b"))
+    (active, idle) = (new_team(prefix: "a"), new_team(prefix: "b"))
     Team { path, fay, oyun, bat, .. } = active
     expect bat.post("{path}/sales", move(1, "animals", 20)).status() == 200
     expect bat.post("{path}/hay", move(1, "kg", 4_000)).status() == 200
@@ -560,14 +555,14 @@ test "nobody sees the seed" {
   with_server(() => {
     (fay, oyun, bat) = (sign_up("fay"), sign_up("oyun"), sign_up("bat"))
     seed = 8_765_432_101_234_567
-    created = create_with_seed(fay, two_winters, seed)
+    created = create_with_seed(fay, Setup {}, seed)
     id = created.text_at("id")
     path = "/exercises/{id}"
     expect accept(oyun, invite(fay, path, "forecaster", 1)).status() == 201
     expect accept(bat, invite(fay, path, "herder", 1)).status() == 201
     for reply in [
       created,
-      fay.post("/exercises", setup_of(1, [1], original: id)),
+      fay.post("/exercises", Setup { same_winters_as: id }.body()),
       fay.post("{path}/advance", at_turn(1)),
       fay.get("/exercises"),
       fay.get(path),
@@ -599,7 +594,7 @@ test "each exercise has its own weather, from a seed that's too large to search 
     fay = sign_up("fay")
     var seeds = Set<Int>(), winters = Set<List<Text>>()
     for _ in 0..8 {
-      id = create(fay, with_districts(one_district))
+      id = create(fay, Setup { districts: districts_of([31]) })
       seed = last_seed()
       weeks = play_year(fay, id, 1)[0].weeks
       expect weeks == weather.draw(seed, 1, 1)[0].weather.weeks.map(week => json.encode(week))
@@ -640,13 +635,13 @@ fn play_years(facilitator: TestClient, id: Str, winters: Int) -> List<List<Shown
 test "a copy has its original's winters, and none of its seats, moves or results" {
   with_server(() => {
     (fay, bat) = (sign_up("fay"), sign_up("bat"))
-    a = create(fay, setup_of(3, [2, 0]))
+    a = create(fay)
     when_new = fay.get("/exercises/{a}")
     expect accept(bat, invite(fay, "/exercises/{a}", "herder", 1)).status() == 201
     expect bat.post("/exercises/{a}/sales", move(1, "animals", 40)).status() == 200
     winters = play_years(fay, a, 3)
 
-    b = create(fay, setup_of(3, [2, 0], original: a))
+    b = create(fay, Setup { same_winters_as: a })
     path = "/exercises/{b}"
     expect fay.get(path).int_at("turn.number") == 1
     expect fay.get(path).body == when_new.body.replace(a, b)
@@ -664,10 +659,12 @@ test "a copy may have more districts and winters or fewer, however far its origi
   played = each(0, 1, 3)
   with_server(() => {
     fay = sign_up("fay")
-    a = create(fay, setup_of(3, [2, 0]))
+    a = create(fay, Setup { winters: 3, districts: districts_of([2, 0]) })
     var winters = play_years(fay, a, played)
-    larger = play_years(fay, create(fay, setup_of(4, [5, 1, 0], original: a)), 4)
-    smaller = play_years(fay, create(fay, setup_of(2, [60], original: a)), 2)
+    more = Setup { winters: 4, districts: districts_of([5, 1, 0]), same_winters_as: a }
+    fewer = Setup { winters: 2, districts: districts_of([60]), same_winters_as: a }
+    larger = play_years(fay, create(fay, more), 4)
+    smaller = play_years(fay, create(fay, fewer), 2)
     for winter in played + 1..=3 { winters.push(play_year(fay, a, winter)) }
 
     expect larger.all(seasons => seasons.size == 3) and not larger[..3].has(larger[3])
@@ -679,22 +676,22 @@ test "a copy may have more districts and winters or fewer, however far its origi
 test "only its facilitator copies an exercise, and a stranger can't tell that it exists" {
   with_server(() => {
     team = new_team()
-    Team { path, fay, oyun, bat, .. } = team
+    Team { fay, oyun, bat, .. } = team
     dorj = sign_up("dorj")
-    setup = setup_of(3, [2, 0], original: path.trim_prefix("/exercises/"))
+    setup = Setup { same_winters_as: team.id() }.body()
     for player in [oyun, bat] {
       refused = player.post("/exercises", setup)
       expect refused.status() == 403 and refused.text_at("error") == "wrong_seat"
     }
 
-    unknown = dorj.post("/exercises", setup_of(3, [2, 0], original: "nope"))
+    unknown = dorj.post("/exercises", Setup { same_winters_as: "nope" }.body())
     expect unknown.status() == 404 and unknown.text_at("error") == "not_found"
     expect bat.delete(team.player_path(2)).status() == 204
     for refused in [
       dorj.post("/exercises", setup),
       bat.post("/exercises", setup),
-      fay.post("/exercises", setup_of(3, [2, 0], original: "")),
-      fay.post("/exercises", setup_of(3, [2, 0], original: "x".repeat(60_000))),
+      fay.post("/exercises", Setup { same_winters_as: "" }.body()),
+      fay.post("/exercises", Setup { same_winters_as: "x".repeat(60_000) }.body()),
     ] {
       expect refused.status() == 404 and refused.body == unknown.body
     }
@@ -707,8 +704,8 @@ test "only its facilitator copies an exercise, and a stranger can't tell that it
 test "a copy outlasts its original, and passes its winters on" {
   with_server(() => {
     fay = sign_up("fay")
-    a = create(fay, setup_of(3, [2, 0]))
-    b = create(fay, setup_of(3, [2, 0], original: a))
+    a = create(fay)
+    b = create(fay, Setup { same_winters_as: a })
     winters = play_years(fay, a, 3)
     _ = play_years(fay, b, 3)
     pages = [1, 2, 3].map(winter => "/exercises/{b}/winters/{winter}")
@@ -716,20 +713,22 @@ test "a copy outlasts its original, and passes its winters on" {
 
     expect fay.delete("/exercises/{a}").status() == 204
     expect pages.map(page => fay.get(page).body) == reports
-    expect fay.post("/exercises", setup_of(3, [2, 0], original: a)).text_at("error") == "not_found"
-    expect play_years(fay, create(fay, setup_of(3, [2, 0], original: b)), 3) == winters
+    expect fay.post("/exercises", Setup { same_winters_as: a }.body()).text_at("error")
+      == "not_found"
+    expect play_years(fay, create(fay, Setup { same_winters_as: b }), 3) == winters
   })
 }
 
 test "a copy that races its original's deletion has its winters, or isn't made" {
   with_server(() => {
     fay = sign_up("fay")
-    a = create(fay, setup_of(1, [1]))
+    smallest = Setup { winters: 1, districts: districts_of([1]) }
+    a = create(fay, smallest)
     winter = play_year(fay, a, 1)
     (copied, deleted) = simulate(
       only: [],
       () => tasks.all(
-        () => fay.post("/exercises", setup_of(1, [1], original: a)),
+        () => fay.post("/exercises", Setup { ..smallest, same_winters_as: a }.body()),
         () => fay.delete("/exercises/{a}"),
       ),
     )
@@ -746,7 +745,7 @@ test "a copy that races its original's deletion has its winters, or isn't made" 
 test "aid needs a fund of 1 to 10,000,000,000, and 1 to 50,000 kg of hay" {
   with_server(() => {
     fay = sign_up("fay")
-    original = create(fay, two_winters)
+    original = create(fay)
     for sent in [
       `{"fund": 0, "hay_kg": 6000}`,
       `{"fund": 10000000001, "hay_kg": 6000}`,
@@ -758,13 +757,14 @@ test "aid needs a fund of 1 to 10,000,000,000, and 1 to 50,000 kg of hay" {
       `{"hay_kg": 6000}`,
       `{}`,
     ] {
-      expect fay.post("/exercises", copy_with_aid(original, sent)).status() == 400
+      setup = Setup { aid: json.decode<RawJson>(sent), same_winters_as: original }
+      expect fay.post("/exercises", setup.body()).status() == 400
     }
 
     expect fay.get("/exercises").int_at("exercises.size") == 1
     for (fund, hay_kg) in [(1, 1), (10_000_000_000, 50_000)] {
-      sent = json.object().put("fund", fund).put("hay_kg", hay_kg).finish()
-      shown = fay.get("/exercises/{create(fay, copy_with_aid(original, sent))}/aid")
+      setup = Setup { aid: aid_of(fund, hay_kg), same_winters_as: original }
+      shown = fay.get("/exercises/{create(fay, setup)}/aid")
       expect ["fund", "hay_kg", "spent", "left"].map(field => shown.int_at(field))
         == [fund, hay_kg, 0, fund]
     }
@@ -772,9 +772,11 @@ test "aid needs a fund of 1 to 10,000,000,000, and 1 to 50,000 kg of hay" {
 }
 
 test "an exercise without aid has no fund, even if its original has one" {
-  sent: Str? = each(none, "null")
+  sent: RawJson? = each(none, json.decode<RawJson>("null"))
   with_server(() => {
-    team = aided_team().copied(sent)
+    first = new_team(Setup { aid: aid_of(fund: 15_001_000) })
+    copied = create(first.fay, Setup { aid: sent, same_winters_as: first.id() })
+    team = seat_team(first.fay, copied, "next")
     team.warn(1, 1)
     team.advance(1, 2)
     expect team.of_households("assets.hay_kg") == [1_000, 1_000, 1_000]
@@ -878,7 +880,7 @@ fn Team.play_third_autumn(self) {
 
 test "warnings release aid until the fund runs out, and every player sees the same account" {
   with_server(() => {
-    team = aided_team()
+    team = new_team(Setup { forecasters: 2, aid: aid_of(fund: 15_001_000) })
     Team { path, fay, oyun, bat, .. } = team
     team.play_first_autumn()
     team.play_second_autumn()
@@ -893,7 +895,7 @@ test "warnings release aid until the fund runs out, and every player sees the sa
 
 test "a household whose share came to zero is still due aid in the next month" {
   with_server(() => {
-    team = aided_team(`{"fund": 999, "hay_kg": 6000}`)
+    team = new_team(Setup { aid: aid_of(fund: 999) })
     team.warn(1, 1)
     team.advance(1, 1)
     expect team.bat.post("{team.path}/sales", move(2, "animals", 200)).status() == 200
@@ -904,7 +906,7 @@ test "a household whose share came to zero is still due aid in the next month" {
 
 test "households in two districts stay due after a share of zero" {
   with_server(() => {
-    team = aided_team(`{"fund": 1400, "hay_kg": 6000}`)
+    team = new_team(Setup { aid: aid_of(fund: 1_400) })
     for district in [1, 2] { team.warn(1, district) }
     team.advance(1, 1)
     expect team.of_households("aid_kg") == [0, 0, 0] and team.fund().int_at("left") == 1_400
@@ -916,7 +918,7 @@ test "households in two districts stay due after a share of zero" {
 
 test "the replay without preparations keeps the aid that was due at home" {
   with_server(() => {
-    team = aided_team()
+    team = new_team(Setup { forecasters: 2, aid: aid_of(fund: 15_001_000) })
     team.play_first_autumn()
     replays = [1, 2, 3].map(number => team.fay.get("{team.path}/winters/1/replays/{number}"))
     expect replays[0].int_at("with_preparations.animals.died") == 95
@@ -931,7 +933,7 @@ test "the replay without preparations keeps the aid that was due at home" {
 
 test "the facilitator sees what the aid did for each household" {
   with_server(() => {
-    team = aided_team()
+    team = new_team(Setup { forecasters: 2, aid: aid_of(fund: 15_001_000) })
     team.play_first_autumn()
     summary = team.fay.get("{team.path}/winters/1/replays")
     replays = [1, 2, 3].map(number => team.fay.get("{team.path}/winters/1/replays/{number}"))
@@ -951,7 +953,8 @@ test "the facilitator sees what the aid did for each household" {
 // Both teams have hay left from the second autumn's aid, and only one is warned in the third.
 test "the replay without aid is exactly the winter of a team that got none in that autumn" {
   with_server(() => {
-    (warned, unwarned) = (aided_team(prefix: "a"), aided_team(prefix: "b"))
+    setup = Setup { aid: aid_of(fund: 15_001_000) }
+    (warned, unwarned) = (new_team(setup, prefix: "a"), new_team(setup, prefix: "b"))
     for team in [warned, unwarned] {
       Team { path, fay, bat, saran, tuya, .. } = team
       team.advance(1, 3)
@@ -977,9 +980,10 @@ test "the replay without aid is exactly the winter of a team that got none in th
 
 test "a copy's fund is full, and a household with no animals is neither aided nor missed" {
   with_server(() => {
-    first = aided_team()
+    first = new_team(Setup { forecasters: 2, aid: aid_of(fund: 15_001_000) })
     first.play_first_autumn()
-    team = first.copied(usual_aid)
+    copied = create(first.fay, Setup { aid: aid_of(fund: 15_001_000), same_winters_as: first.id() })
+    team = seat_team(first.fay, copied, "next")
     expect team.fund().body
       == `{"fund":15001000,"hay_kg":6000,"spent":0,"left":15001000,"deliveries":[],"winters":[]}`
     expect team.bat.post("{team.path}/sales", move(1, "animals", 200)).status() == 200
@@ -1001,7 +1005,7 @@ test "a copy's fund is full, and a household with no animals is neither aided no
 // The reserve has no dzud in the first winter.
 test "aid that's carried out of a dzud is no false alarm, and a household that left isn't missed" {
   with_server(() => {
-    team = aided_team()
+    team = new_team(Setup { aid: aid_of(fund: 15_001_000) })
     Team { path, fay, bat, tuya, .. } = team
     team.warn(1, 1)
     team.advance(1, 1)
@@ -1020,7 +1024,7 @@ test "aid that's carried out of a dzud is no false alarm, and a household that l
 
 test "the fund, this autumn's aid and the replays outlast a restart" {
   with_server(() => {
-    team = aided_team()
+    team = new_team(Setup { forecasters: 2, aid: aid_of(fund: 15_001_000) })
     team.play_first_autumn()
     team.warn(4, 2)
     team.advance(4, 4)
@@ -1035,7 +1039,7 @@ test "the fund, this autumn's aid and the replays outlast a restart" {
 // This runs many times, with a crash, a power loss or a disk fault at each write in turn.
 test "whatever fails, a warning and a sale that race the winter leave the fund's account whole" {
   with_server(() => {
-    team = aided_team(`{"fund": 4000000, "hay_kg": 6000}`)
+    team = new_team(Setup { aid: aid_of(fund: 4_000_000) })
     Team { path, fay, oyun, bat, .. } = team
     team.advance(1, 2)
     _ = simulate(() => tasks.map_index(3, i => match i {
@@ -1102,7 +1106,7 @@ fn Team.play_hay_sales(self) {
 
 test "a herder sells hay and spends the money, and the replay leaves the sale out" {
   with_server(() => {
-    team = aided_team(none)
+    team = new_team()
     Team { path, fay, .. } = team
     team.play_hay_sales()
     pages = ["replays", "replays/2"].map(page => "{path}/winters/1/{page}")
@@ -1131,7 +1135,7 @@ test "a herder sells hay and spends the money, and the replay leaves the sale ou
 
 test "each autumn starts with no hay sold, and hay that's bought and sold loses the difference" {
   with_server(() => {
-    team = aided_team(none)
+    team = new_team()
     Team { path, fay, saran, .. } = team
     team.play_hay_sales()
     for field in ["hay_sold_kg", "hay_income"] {
@@ -1182,7 +1186,7 @@ test "two sales at once can't sell the same hay" {
 
 test "aid can be sold, isn't given again, and fetches nothing in the replay without it" {
   with_server(() => {
-    team = aided_team()
+    team = new_team(Setup { aid: aid_of(fund: 15_001_000) })
     Team { path, fay, bat, .. } = team
     team.warn(1, 1)
     team.advance(1, 1)
@@ -1203,7 +1207,8 @@ test "aid can be sold, isn't given again, and fetches nothing in the replay with
 // pay for Saran's trek. Tuya pays with animals, so she buys as much in both.
 test "the replay without aid leaves out what only the sale of aid paid for" {
   with_server(() => {
-    (warned, unwarned) = (aided_team(prefix: "a"), aided_team(prefix: "b"))
+    setup = Setup { aid: aid_of(fund: 15_001_000) }
+    (warned, unwarned) = (new_team(setup, prefix: "a"), new_team(setup, prefix: "b"))
     for district in [1, 2] { warned.warn(1, district) }
     for (team, hay_kg, bats_kg, trek_status) in [
       (warned, 7_000, 6_560, 200),
@@ -1234,7 +1239,7 @@ test "the replay without aid leaves out what only the sale of aid paid for" {
 
 test "a granted trek can't be withdrawn, and a waiting request can" {
   with_server(() => {
-    team = team_with_fund(9_000_000)
+    team = new_team(Setup { aid: aid_of(fund: 9_000_000) })
     Team { path, bat, saran, .. } = team
     withdrawals = "{path}/pasture-withdrawals"
     team.warn(1, 3)
@@ -1279,7 +1284,7 @@ test "when a grant races a withdrawal, only one of them stands" {
 
 test "a herder who has been let in elsewhere answers no requests until the next autumn" {
   with_server(() => {
-    team = aided_team(none)
+    team = new_team()
     Team { path, fay, bat, saran, tuya, .. } = team
     (requests, answers) = ("{path}/pasture-requests", "{path}/pasture-answers")
     team.ask_fay(1, 1, 3, granted: true)
@@ -1350,7 +1355,7 @@ fn Team.ask_again_with_aid(self, granted: Bool) {
 
 test "the replay without aid keeps a refused request, if only aid paid for the next one" {
   with_server(() => {
-    team = team_with_fund(9_000_000)
+    team = new_team(Setup { aid: aid_of(fund: 9_000_000) })
     team.ask_again_with_aid(granted: true)
     team.advance(3, 3)
     replay = team.fay.get("{team.path}/winters/1/replays/1")
@@ -1363,7 +1368,7 @@ test "the replay without aid keeps a refused request, if only aid paid for the n
 
 test "in the replay without aid, a withdrawal removes the refused request too" {
   with_server(() => {
-    team = team_with_fund(9_000_000)
+    team = new_team(Setup { aid: aid_of(fund: 9_000_000) })
     team.ask_again_with_aid(granted: false)
     expect team.bat.post("{team.path}/pasture-withdrawals", at_turn(3)).status() == 200
     team.advance(3, 3)
@@ -1383,7 +1388,7 @@ fn weeks_with_condition(outcome: Str) -> List<Int> {
 test "a herd has no condition once it has died out, or if it was all sold" {
   (sold, last_week) = each((199, 6), (200, 0))
   with_server(() => {
-    team = aided_team(none)
+    team = new_team()
     Team { path, fay, bat, .. } = team
     expect bat.post("{path}/sales", move(1, "animals", sold)).status() == 200
     expect bat.post("{path}/hay-sales", move(1, "kg", 1_000)).status() == 200
@@ -1421,7 +1426,7 @@ test "the debrief counts the aid that a household missed by trekking" {
     (3_000_000, 0, [3_000, 140, 8, 440_000]),
   )
   with_server(() => {
-    team = team_with_fund(fund)
+    team = new_team(Setup { aid: aid_of(fund) })
     team.warn(1, 1)
     team.ask_fay(1, 1, 2, granted: true)
     team.advance(1, 2)
@@ -1436,7 +1441,7 @@ test "the debrief counts the aid that a household missed by trekking" {
 
 test "the debrief counts the aid that a household missed by selling its herd" {
   with_server(() => {
-    team = team_with_fund(9_000_000)
+    team = new_team(Setup { aid: aid_of(fund: 9_000_000) })
     team.warn(1, 1)
     expect team.bat.post("{team.path}/sales", move(1, "animals", 200)).status() == 200
     team.advance(1, 3)
@@ -1448,7 +1453,7 @@ test "the debrief leaves out aid that a household only got by trekking, even aft
   (is_uvs_warned, sarans_kg, debrief) =
     each((true, 4_800, [4_800, 133, 133, 24_815_000]), (false, 0, [0, 149, 149, 27_295_000]))
   with_server(() => {
-    team = team_with_fund(6_000_000)
+    team = new_team(Setup { aid: aid_of(fund: 6_000_000) })
     team.warn(1, 3)
     team.ask_fay(1, 1, 3, granted: true)
     team.advance(1, 1)
@@ -1466,13 +1471,14 @@ test "the debrief leaves out aid that a household only got by trekking, even aft
 // The two worlds have different seeds, and the test tries every route in both.
 test "before the winter, nothing that a herder is sent depends on the weather" {
   set_time_limit(8m)
+  setup = Setup { winters: 2, forecasters: 2 }
   two_worlds.run(with_server, worlds => {
     (fay, bat) = (sign_up("fay"), sign_up("bat"))
     created = worlds.secretly_either(
       owner: fay,
       outsiders: [bat, anonymous()],
-      () => create_with_seed(fay, two_winters, 7),
-      () => create_with_seed(fay, two_winters, 8),
+      () => create_with_seed(fay, setup, 7),
+      () => create_with_seed(fay, setup, 8),
     )
 
     path = "/exercises/{created.text_at("id")}"
@@ -1489,7 +1495,7 @@ test "the fund doesn't show whether a warning is a false alarm before its winter
   with_server(() => {
     fay = sign_up("fay")
     sent = seeds.map(seed => {
-      created = create_with_seed(fay, with_aid(two_winters, usual_aid), seed)
+      created = create_with_seed(fay, Setup { aid: aid_of(fund: 15_001_000) }, seed)
       team = seat_team(fay, created.text_at("id"), "team{seed}")
       team.warn(1, 1)
       [1, 2].map(turn => {
@@ -1508,7 +1514,7 @@ test "the fund doesn't show whether a warning is a false alarm before its winter
 // here, which two_worlds notes. The test of the second autumn compares those requests in each
 // month.
 fn expect_alike(role: Str, turn: Int, seeds: (Int, Int)) {
-  setup = with_districts(`{"name":"Uvs","households":1}`)
+  setup = Setup { districts: districts_of([1]) }
   two_worlds.run(with_server, worlds => {
     (fay, player) = (sign_up("fay"), sign_up("player"))
     created = worlds.secretly_either(
@@ -1564,7 +1570,7 @@ test "in the second autumn, nothing that a herder is sent depends on the second 
   with_server(() => {
     (fay, bat) = (sign_up("fay"), sign_up("bat"))
     sent = [7, 8].map(seed => {
-      id = create_with_seed(fay, two_winters, seed).text_at("id")
+      id = create_with_seed(fay, Setup {}, seed).text_at("id")
       path = "/exercises/{id}"
       expect accept(bat, invite(fay, path, "herder", 1)).status() == 201
       expect bat.post("{path}/sales", move(1, "animals", 200)).status() == 200
@@ -1608,7 +1614,8 @@ test "an old session needs the password to delete the account" {
 // The access test below knows a leak by the names in it, and these replies have only numbers.
 test "another team's players can't read signs, households or results" {
   with_server(() => {
-    (ours, theirs) = (new_team("a", with_aid(two_winters, usual_aid)), new_team("b"))
+    ours = new_team(Setup { aid: aid_of(fund: 15_001_000) }, prefix: "a")
+    theirs = new_team(prefix: "b")
     ours.advance(1, 3)
     for page in [
       "signs", "forecasts", "scores", "households/1", "pasture-requests", "winters/1",
@@ -1624,7 +1631,7 @@ test "another team's players can't read signs, households or results" {
 
 // A customer is one team with its own exercise. The next two tests find each route by themselves.
 fn set_up_customer(name: Str) -> Customer {
-  team = new_team(name, with_aid(two_winters, usual_aid))
+  team = new_team(Setup { winters: 2, forecasters: 2, aid: aid_of(fund: 15_001_000) }, prefix: name)
   Team { path, fay, oyun, bat, saran, tuya } = team
   team.advance(1, 3)
   for page in ["winters/1", "winters/1/households/1", "winters/1/replays", "winters/1/replays/1"] {
@@ -1642,7 +1649,7 @@ fn set_up_customer(name: Str) -> Customer {
   expect bat.post("{path}/pasture-requests", move(4, "district", 2)).status() == 200
   expect fay.delete(team.player_path(3)).status() == 204
   expect accept(saran, invite(fay, path, "herder", 2)).status() == 201
-  _ = create(fay, setup_of(1, [1], original: path.trim_prefix("/exercises/")))
+  _ = create(fay, Setup { winters: 1, districts: districts_of([1]), same_winters_as: team.id() })
   Customer {
     people: [fay, oyun, bat, tuya],
     leavers: [(saran, fay.new_request("DELETE", team.player_path(3), ""))],

@@ -1,7 +1,6 @@
 // What the scenes share. A scene runs the real server on a simulated network, disk and clock.
-import json
+import json { Json, RawJson }
 import server/scenarios { Reply, TestClient, anonymous, as_user }
-import ../game/setup { District }
 import ../game/weather
 import ../main
 
@@ -11,46 +10,45 @@ pub fn sign_up(name: Str) -> TestClient {
   as_user(name).with_login(anonymous().post("/join", "name={name}&password={name}+password", :form))
 }
 
-pub const two_winters = """
-  \{"name": "Drill", "winters": 2, "forecasters": 2, "districts": [
-    \{"name": "Uvs", "households": 2},
-    \{"name": "Khovd", "households": 1},
-    \{"name": "Reserve", "households": 0}]}
-  """
-
-pub fn with_districts(districts: Str) -> Text { `{"name":"Drill","districts":[` + districts + "]}" }
-
-// A setup with a district for each count of households. It's a copy if it has an original.
-pub fn setup_of(winters: Int, households: [Int], original: Str? = none) -> Text {
-  districts = households.map(count => District { name: "Uvs", households: count })
-  body = json.object().put("name", "Drill").put("winters", winters).put("districts", districts)
-  id = original else return body.finish()
-  body.put("same_winters_as", id).finish()
+// The body of `POST /exercises`. It has none of the server's limits, so that a scene can break
+// them. A field that's none is left out.
+pub data Setup is Json {
+  name: Text = "Drill",
+  winters: Int? = none,
+  forecasters: Int? = none,
+  districts: List<District> = [
+    District { name: "Uvs", households: 2 },
+    District { name: "Khovd", households: 1 },
+    District { name: "Reserve", households: 0 },
+  ],
+  aid: RawJson? = none,
+  same_winters_as: Text? = none,
 }
 
-pub const usual_aid = `{"fund": 15001000, "hay_kg": 6000}`
+pub data District is Json { name: Text, households: Int }
 
-// `sent` is the JSON of the field `aid`, if there's to be one.
-pub fn with_aid(setup: Str, sent: Str?) -> Text {
-  setup.replace(`"districts"`, `"aid": ` + (sent else return setup) + `, "districts"`)
+pub fn Setup.body(self) -> Text { json.encode(self) }
+
+// A district for each count of households.
+pub fn districts_of(households: [Int]) -> List<District> {
+  households.map(count => District { name: "Uvs", households: count })
 }
 
-pub fn copy_with_aid(original: Str, sent: Str?) -> Text {
-  copied = `"winters": 3, "same_winters_as": ` + json.quote(original)
-  with_aid(two_winters.replace(`"winters": 2`, copied), sent)
+pub fn aid_of(fund: Int, hay_kg: Int = 6_000) -> RawJson {
+  json.object().put("fund", fund).put("hay_kg", hay_kg).finish_raw()
 }
 
 // Returns the new exercise's id.
-pub fn create(facilitator: TestClient, setup: Str) -> Text {
-  created = facilitator.post("/exercises", setup)
+pub fn create(facilitator: TestClient, setup: Setup = Setup {}) -> Text {
+  created = facilitator.post("/exercises", setup.body())
   expect created.status() == 201
   created.text_at("id")
 }
 
 // Creates an exercise for which the server happens to draw this seed.
-pub fn create_with_seed(facilitator: TestClient, setup: Str, seed: Int) -> Reply {
+pub fn create_with_seed(facilitator: TestClient, setup: Setup, seed: Int) -> Reply {
   Random.below.answer_next(seed)
-  created = facilitator.post("/exercises", setup)
+  created = facilitator.post("/exercises", setup.body())
   expect facilitator.get("/exercises/{created.text_at("id")}/signs").json_at("districts.0.signs.0")
     == json.encode(weather.draw(seed, 1, 1)[0].signs[0])
   created
@@ -95,8 +93,8 @@ pub fn answer(turn: Int, household: Int, district: Int, granted: Bool) -> Text {
     .finish()
 }
 
-// Fay facilitates, and Oyun has desk 1 of two. Bat and Saran herd households 1 and 2, in Uvs, and
-// Tuya herds household 3, in Khovd. District 3 is a reserve.
+// Fay facilitates, and Oyun has desk 1. Bat and Saran herd households 1 and 2, in Uvs, and Tuya
+// herds household 3, in Khovd. District 3 is a reserve.
 pub data Team {
   path: Text,
   fay: TestClient,
@@ -106,26 +104,15 @@ pub data Team {
   tuya: TestClient,
 }
 
-// `prefix` keeps the names of two teams apart.
-pub fn new_team(prefix: Str = "", setup: Str = two_winters) -> Team {
+// The team has seed 7's winters. The first is a dzud in Uvs and Khovd, the second nowhere, and the
+// third in Uvs and the reserve. `prefix` keeps the names of two teams apart.
+pub fn new_team(setup: Setup = Setup {}, prefix: Str = "") -> Team {
   fay = sign_up("{prefix}fay")
-  created = create_with_seed(fay, setup.replace("Drill", "{prefix}Drill"), 7)
+  created = create_with_seed(fay, Setup { ..setup, name: "{prefix}{setup.name}" }, 7)
   seat_team(fay, created.text_at("id"), prefix)
 }
 
-// This team has seed 7's winters. The first is a dzud in Uvs and Khovd, the second nowhere, and the
-// third in Uvs and the reserve.
-pub fn aided_team(aid: Str? = usual_aid, prefix: Str = "") -> Team {
-  fay = sign_up("{prefix}fay")
-  original = create_with_seed(fay, two_winters, 7).text_at("id")
-  seat_team(fay, create(fay, copy_with_aid(original, aid)), prefix)
-}
-
-// A team whose fund has this much, and gives 6,000 kg to each household.
-pub fn team_with_fund(fund: Int) -> Team {
-  aided_team(json.object().put("fund", fund).put("hay_kg", 6_000).finish())
-}
-
+// Signs up new players, and seats them in an exercise that Fay already runs.
 pub fn seat_team(take fay: TestClient, id: Str, prefix: Str) -> Team {
   path = "/exercises/{id}"
   seats = [
@@ -143,10 +130,7 @@ pub fn seat_team(take fay: TestClient, id: Str, prefix: Str) -> Team {
   Team { path, fay, oyun: clients[0], bat: clients[1], saran: clients[2], tuya: clients[3] }
 }
 
-// Fay gives a copy of this team's exercise to other players.
-pub fn Team.copied(self, aid: Str?) -> Team {
-  seat_team(@fay, create(@fay, copy_with_aid(@path.trim_prefix("/exercises/"), aid)), "next")
-}
+pub fn Team.id(self) -> Text { @path.trim_prefix("/exercises/") }
 
 // The players are listed in the order of Team's fields.
 pub fn Team.player_path(self, position: Int) -> Text {
