@@ -185,7 +185,7 @@ test "forecasters see the signs so far, and herders see none" {
 test "the signs that are served for a district are those of the winter that's then played there" {
   with_server(() => {
     team = new_team()
-    Team { path, oyun, tuya, .. } = team
+    Team { path, oyun, .. } = team
     for winter in 1..=2 {
       seasons = weather.draw(7, winter, 3)
       for month in 1..=3 {
@@ -197,11 +197,7 @@ test "the signs that are served for a district are those of the winter that's th
 
         // Tuya leaves Khovd for the reserve, and her weeks have to show its weather.
         turn = 3 * (winter - 1) + month
-        if month == 1 {
-          expect tuya.post("{path}/pasture-requests", move(turn, "district", 3)).status() == 200
-          expect team.fay.post("{path}/pasture-answers", answer(turn, 3, 3, true)).status() == 200
-        }
-
+        if month == 1 { team.ask_fay(turn, household: 3, district: 3, granted: true) }
         team.advance(turn, turn)
       }
 
@@ -310,7 +306,7 @@ test "a trek costs what it did in the month of asking" {
     team = new_team()
     Team { path, bat, tuya, .. } = team
     team.advance(1, 1)
-    expect bat.post("{path}/pasture-requests", move(2, "district", 2)).status() == 200
+    team.ask(2, household: 1, district: 2)
     team.advance(2, 2)
     expect tuya.post("{path}/pasture-answers", answer(3, 1, 2, true)).status() == 200
     expect bat.get("{path}/households/1").int_at("assets.cash") == 900_000
@@ -369,14 +365,15 @@ test "a household moves only if the district that it asks lets it in" {
 
 test "the cost of a trek is set aside, and comes back after a refusal or a withdrawal" {
   with_server(() => {
-    Team { path, fay, bat, .. } = new_team()
+    team = new_team()
+    Team { path, fay, bat, .. } = team
     requests = "{path}/pasture-requests"
     expect bat.post(requests, move(1, "district", 3)).int_at("assets.cash") == 1_200_000
     expect bat.post("{path}/hay", move(1, "kg", 2_401)).text_at("error") == "too_little_cash"
     expect fay.post("{path}/pasture-answers", answer(1, 1, 3, false)).status() == 200
     expect bat.get("{path}/households/1").int_at("assets.cash") == 2_000_000
 
-    expect bat.post(requests, move(1, "district", 2)).status() == 200
+    team.ask(1, household: 1, district: 2)
     expect bat.post("{path}/pasture-withdrawals", at_turn(1)).int_at("assets.cash") == 2_000_000
     expect bat.post("{path}/pasture-withdrawals", at_turn(1)).text_at("error") == "no_request"
     expect bat.post("{path}/hay", move(1, "kg", 2_401)).status() == 200
@@ -420,10 +417,7 @@ test "a guest winters with its hosts, and a household that got no answer stays h
   with_server(() => {
     team = new_team()
     Team { path, bat, saran, tuya, .. } = team
-    for herder in [bat, saran] {
-      expect herder.post("{path}/pasture-requests", move(1, "district", 2)).status() == 200
-    }
-
+    for household in [1, 2] { team.ask(1, household, district: 2) }
     expect tuya.post("{path}/pasture-answers", answer(1, 1, 2, true)).status() == 200
     team.advance(1, 3)
     expect tuya.get("{path}/winters/1").int_at("districts.1.animals") == 400
@@ -443,7 +437,7 @@ test "the grazing and deaths that are shown for a district add up from its house
     team = new_team()
     Team { path, fay, bat, saran, tuya, .. } = team
     expect saran.post("{path}/sales", move(1, "animals", 7)).status() == 200
-    expect bat.post("{path}/pasture-requests", move(1, "district", 2)).status() == 200
+    team.ask(1, household: 1, district: 2)
     expect tuya.post("{path}/pasture-answers", answer(1, 1, 2, true)).status() == 200
     team.advance(1, 3)
 
@@ -499,8 +493,7 @@ test "the facilitator's replay is exactly the winter of a team in which that her
     Team { path, fay, oyun, bat, .. } = active
     expect bat.post("{path}/sales", move(1, "animals", 20)).status() == 200
     expect bat.post("{path}/hay", move(1, "kg", 4_000)).status() == 200
-    expect bat.post("{path}/pasture-requests", move(1, "district", 3)).status() == 200
-    expect fay.post("{path}/pasture-answers", answer(1, 1, 3, true)).status() == 200
+    active.ask_fay(1, household: 1, district: 3, granted: true)
     for team in [active, idle] {
       expect team.saran.post("{team.path}/sales", move(1, "animals", 10)).status() == 200
       team.advance(1, 3)
@@ -797,7 +790,7 @@ test "an exercise without aid has no fund, even if its original has one" {
 
 // The three autumns below follow one another. Dorj has desk 2.
 fn Team.play_first_autumn(self) {
-  Team { path, fay, oyun, bat, saran, tuya } = self
+  Team { path, fay, oyun, bat, .. } = self
   dorj = sign_up("dorj")
   expect accept(dorj, invite(fay, path, "forecaster", 2)).status() == 201
 
@@ -819,14 +812,11 @@ fn Team.play_first_autumn(self) {
 
   // A household is due a reserve's aid once it has been let in, unless it has had aid already.
   expect dorj.post("{path}/forecasts", forecast(2, 3, 50, warning: true)).status() == 201
-  expect tuya.post("{path}/pasture-requests", move(2, "district", 3)).status() == 200
+  @ask(2, household: 3, district: 3)
   @advance(2, 2)
   expect @fund().int_at("left") == 9_001_000 and @fund().int_at("deliveries.size") == 1
-  expect saran.post("{path}/pasture-requests", move(3, "district", 3)).status() == 200
-  for guest in [2, 3] {
-    expect fay.post("{path}/pasture-answers", answer(3, guest, 3, true)).status() == 200
-  }
-
+  @ask_fay(3, household: 2, district: 3, granted: true)
+  expect fay.post("{path}/pasture-answers", answer(3, 3, 3, true)).status() == 200
   @advance(3, 3)
   expect @fund().int_at("left") == 4_201_000 and @fund().int_at("deliveries.size") == 2
   expect @fund().json_at("deliveries.1")
@@ -956,15 +946,14 @@ test "the replay without aid is exactly the winter of a team that got none in th
     setup = Setup { aid: aid_of(fund: 15_001_000) }
     (warned, unwarned) = (new_team(setup, prefix: "a"), new_team(setup, prefix: "b"))
     for team in [warned, unwarned] {
-      Team { path, fay, bat, saran, tuya, .. } = team
+      Team { path, bat, saran, .. } = team
       team.advance(1, 3)
       team.warn(4, 1)
       team.advance(4, 6)
       expect bat.post("{path}/sales", move(7, "animals", 5)).status() == 200
       expect saran.post("{path}/hay", move(7, "kg", 100)).status() == 200
-      expect saran.post("{path}/pasture-requests", move(7, "district", 2)).status() == 200
-      expect tuya.post("{path}/pasture-requests", move(7, "district", 1)).status() == 200
-      expect fay.post("{path}/pasture-answers", answer(7, 3, 1, true)).status() == 200
+      team.ask(7, household: 2, district: 2)
+      team.ask_fay(7, household: 3, district: 1, granted: true)
     }
 
     warned.warn(7, 1)
@@ -1006,14 +995,9 @@ test "a copy's fund is full, and a household with no animals is neither aided no
 test "aid that's carried out of a dzud is no false alarm, and a household that left isn't missed" {
   with_server(() => {
     team = new_team(Setup { aid: aid_of(fund: 15_001_000) })
-    Team { path, fay, bat, tuya, .. } = team
     team.warn(1, 1)
     team.advance(1, 1)
-    for (herder, number) in [(bat, 1), (tuya, 3)] {
-      expect herder.post("{path}/pasture-requests", move(2, "district", 3)).status() == 200
-      expect fay.post("{path}/pasture-answers", answer(2, number, 3, true)).status() == 200
-    }
-
+    for household in [1, 3] { team.ask_fay(2, household, district: 3, granted: true) }
     expect team.of_households("assets.hay_kg") == [7_000, 7_000, 1_000]
     team.advance(2, 3)
     expect team.fund().int_at("winters.0.spent") == 6_000_000
@@ -1073,7 +1057,7 @@ fn hay_account(household: Reply) -> List<Int> {
 
 // Plays the first autumn, in which each household sells hay.
 fn Team.play_hay_sales(self) {
-  Team { path, fay, bat, saran, tuya, .. } = self
+  Team { path, bat, saran, tuya, .. } = self
   (hay, hay_sales) = ("{path}/hay", "{path}/hay-sales")
   expect bat.post(hay, move(1, "kg", 4_000)).status() == 200
   @advance(1, 1)
@@ -1094,12 +1078,11 @@ fn Team.play_hay_sales(self) {
     == [0, 2_300_000, 0, 0, 1_000, 300_000]
   expect saran.post(hay_sales, move(3, "kg", 1)).text_at("error") == "too_little_hay"
 
-  (requests, reserve) = ("{path}/pasture-requests", move(3, "district", 3))
   expect tuya.post(hay, move(3, "kg", 1_000)).status() == 200
-  expect tuya.post(requests, reserve).text_at("error") == "too_little_cash"
+  expect tuya.post("{path}/pasture-requests", move(3, "district", 3)).text_at("error")
+    == "too_little_cash"
   expect tuya.post(hay_sales, move(3, "kg", 1_000)).status() == 200
-  expect tuya.post(requests, reserve).status() == 200
-  expect fay.post("{path}/pasture-answers", answer(3, 3, 3, true)).status() == 200
+  @ask_fay(3, household: 3, district: 3, granted: true)
   expect hay_account(tuya.get("{path}/households/3")) == [1_000, 0, 1_000, 800_000, 1_000, 300_000]
   @advance(3, 3)
 }
@@ -1243,8 +1226,8 @@ test "a granted trek can't be withdrawn, and a waiting request can" {
     Team { path, bat, saran, .. } = team
     withdrawals = "{path}/pasture-withdrawals"
     team.warn(1, 3)
-    team.ask_fay(1, 1, 3, granted: true)
-    expect saran.post("{path}/pasture-requests", move(1, "district", 2)).status() == 200
+    team.ask_fay(1, household: 1, district: 3, granted: true)
+    team.ask(1, household: 2, district: 2)
     for turn in 1..=3 {
       before = bat.get("{path}/households/1")
       refused = bat.post(withdrawals, at_turn(turn))
@@ -1266,8 +1249,9 @@ test "a granted trek can't be withdrawn, and a waiting request can" {
 
 test "when a grant races a withdrawal, only one of them stands" {
   with_server(() => {
-    Team { path, bat, tuya, .. } = new_team()
-    expect bat.post("{path}/pasture-requests", move(1, "district", 2)).status() == 200
+    team = new_team()
+    Team { path, bat, tuya, .. } = team
+    team.ask(1, household: 1, district: 2)
     (granted, withdrawn) = simulate(
       only: [],
       () => tasks.all(
@@ -1287,10 +1271,10 @@ test "a herder who has been let in elsewhere answers no requests until the next 
     team = new_team()
     Team { path, fay, bat, saran, tuya, .. } = team
     (requests, answers) = ("{path}/pasture-requests", "{path}/pasture-answers")
-    team.ask_fay(1, 1, 3, granted: true)
-    expect tuya.post(requests, move(1, "district", 1)).status() == 200
+    team.ask_fay(1, household: 1, district: 3, granted: true)
+    team.ask(1, household: 3, district: 1)
     expect saran.post(answers, answer(1, 3, 1, false)).status() == 200
-    expect tuya.post(requests, move(1, "district", 1)).status() == 200
+    team.ask(1, household: 3, district: 1)
     for turn in 1..=3 {
       for granted in [true, false] {
         refused = bat.post(answers, answer(turn, 3, 1, granted))
@@ -1303,7 +1287,7 @@ test "a herder who has been let in elsewhere answers no requests until the next 
 
     summary = fay.get("{path}/winters/1/replays")
     expect [0, 1, 2].map(at => summary.int_at("households.{at}.died")) == [0, 143, 0]
-    expect tuya.post(requests, move(4, "district", 1)).status() == 200
+    team.ask(4, household: 3, district: 1)
     expect bat.post(answers, answer(4, 3, 1, true)).text_at("requests.0.status") == "granted"
   })
 }
@@ -1311,15 +1295,15 @@ test "a herder who has been let in elsewhere answers no requests until the next 
 test "a herder whose own request is waiting still answers, and the answer outlasts their leaving" {
   with_server(() => {
     team = new_team()
-    Team { path, fay, bat, tuya, .. } = team
+    Team { path, fay, tuya, .. } = team
     answers = "{path}/pasture-answers"
-    expect tuya.post("{path}/pasture-requests", move(1, "district", 3)).status() == 200
-    expect bat.post("{path}/pasture-requests", move(1, "district", 2)).status() == 200
+    team.ask(1, household: 3, district: 3)
+    team.ask(1, household: 1, district: 2)
     expect tuya.post(answers, answer(1, 1, 2, true)).status() == 200
     expect fay.post(answers, answer(1, 3, 3, true)).status() == 200
 
     // Khovd has no herders left, and Fay still answers for it.
-    team.ask_fay(1, 2, 2, granted: true)
+    team.ask_fay(1, household: 2, district: 2, granted: true)
     expect team.of_households("winters_in") == [2, 2, 3]
   })
 }
@@ -1328,8 +1312,8 @@ test "when two herders let each other in at once, only the first answer counts" 
   with_server(() => {
     team = new_team()
     Team { path, bat, tuya, .. } = team
-    expect bat.post("{path}/pasture-requests", move(1, "district", 2)).status() == 200
-    expect tuya.post("{path}/pasture-requests", move(1, "district", 1)).status() == 200
+    team.ask(1, household: 1, district: 2)
+    team.ask(1, household: 3, district: 1)
     statuses = simulate(
       only: [],
       () => tasks.all(
@@ -1346,11 +1330,11 @@ test "when two herders let each other in at once, only the first answer counts" 
 // Bat is refused in September. In November he asks again, with money from selling his aid.
 fn Team.ask_again_with_aid(self, granted: Bool) {
   @warn(1, 1)
-  @ask_fay(1, 1, 3, granted: false)
+  @ask_fay(1, household: 1, district: 3, granted: false)
   @advance(1, 2)
   expect @bat.post("{@path}/hay", move(3, "kg", 2_500)).status() == 200
   expect @bat.post("{@path}/hay-sales", move(3, "kg", 5_000)).status() == 200
-  @ask_fay(3, 1, 3, granted)
+  @ask_fay(3, household: 1, district: 3, granted)
 }
 
 test "the replay without aid keeps a refused request, if only aid paid for the next one" {
@@ -1392,7 +1376,7 @@ test "a herd has no condition once it has died out, or if it was all sold" {
     Team { path, fay, bat, .. } = team
     expect bat.post("{path}/sales", move(1, "animals", sold)).status() == 200
     expect bat.post("{path}/hay-sales", move(1, "kg", 1_000)).status() == 200
-    team.ask_fay(1, 3, 1, granted: true)
+    team.ask_fay(1, household: 3, district: 1, granted: true)
     team.advance(1, 3)
 
     (lived, replay) =
@@ -1428,7 +1412,7 @@ test "the debrief counts the aid that a household missed by trekking" {
   with_server(() => {
     team = new_team(Setup { aid: aid_of(fund) })
     team.warn(1, 1)
-    team.ask_fay(1, 1, 2, granted: true)
+    team.ask_fay(1, household: 1, district: 2, granted: true)
     team.advance(1, 2)
     expect team.of_households("aid_kg") == [0, 6_000, 0]
     team.advance(3, 3)
@@ -1455,7 +1439,7 @@ test "the debrief leaves out aid that a household only got by trekking, even aft
   with_server(() => {
     team = new_team(Setup { aid: aid_of(fund: 6_000_000) })
     team.warn(1, 3)
-    team.ask_fay(1, 1, 3, granted: true)
+    team.ask_fay(1, household: 1, district: 3, granted: true)
     team.advance(1, 1)
     if is_uvs_warned { team.warn(2, 1) }
     team.advance(2, 2)
@@ -1642,11 +1626,11 @@ fn set_up_customer(name: Str) -> Customer {
   expect bat.post("{path}/sales", move(4, "animals", 1)).status() == 200
   expect bat.post("{path}/hay", move(4, "kg", 10)).status() == 200
   expect bat.post("{path}/hay-sales", move(4, "kg", 1)).status() == 200
-  expect saran.post("{path}/pasture-requests", move(4, "district", 2)).status() == 200
+  team.ask(4, household: 2, district: 2)
   expect tuya.post("{path}/pasture-answers", answer(4, 2, 2, true)).status() == 200
-  expect bat.post("{path}/pasture-requests", move(4, "district", 2)).status() == 200
+  team.ask(4, household: 1, district: 2)
   expect bat.post("{path}/pasture-withdrawals", at_turn(4)).status() == 200
-  expect bat.post("{path}/pasture-requests", move(4, "district", 2)).status() == 200
+  team.ask(4, household: 1, district: 2)
   expect fay.delete(team.player_path(3)).status() == 204
   expect accept(saran, invite(fay, path, "herder", 2)).status() == 201
   _ = create(fay, Setup { winters: 1, districts: districts_of([1]), same_winters_as: team.id() })

@@ -149,10 +149,15 @@ pub fn Team.warn(self, turn: Int, district: Int) {
     == 201
 }
 
-// The household asks for this district, and Fay answers.
-pub fn Team.ask_fay(self, turn: Int, household: Int, district: Int, granted: Bool) {
+// The household asks for this district's pasture.
+pub fn Team.ask(self, turn: Int, household: Int, district: Int) {
   herder = [@bat, @saran, @tuya][household - 1]
   expect herder.post("{@path}/pasture-requests", move(turn, "district", district)).status() == 200
+}
+
+// The household asks, and Fay answers.
+pub fn Team.ask_fay(self, turn: Int, household: Int, district: Int, granted: Bool) {
+  @ask(turn, household, district)
   expect @fay.post("{@path}/pasture-answers", answer(turn, household, district, granted)).status()
     == 200
 }
