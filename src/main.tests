@@ -770,7 +770,7 @@ test "an exercise without aid has no fund, even if its original has one" {
     first = new_team(Setup { aid: aid_of(fund: 15_001_000) })
     copied = create(first.fay, Setup { aid: sent, same_winters_as: first.id() })
     team = seat_team(first.fay, copied, "next")
-    team.warn(1, 1)
+    team.warn(1, district: 1)
     team.advance(1, 2)
     expect team.of_households("assets.hay_kg") == [1_000, 1_000, 1_000]
     team.advance(3, 3)
@@ -788,93 +788,102 @@ test "an exercise without aid has no fund, even if its original has one" {
   })
 }
 
-// The three autumns below follow one another. Dorj has desk 2.
-fn Team.play_first_autumn(self) {
-  Team { path, fay, oyun, bat, .. } = self
-  dorj = sign_up("dorj")
-  expect accept(dorj, invite(fay, path, "forecaster", 2)).status() == 201
+test "as a turn ends, a warning sends aid to the households that are to winter there" {
+  with_server(() => {
+    team = new_team(Setup { forecasters: 2, aid: aid_of(fund: 15_001_000) })
+    Team { path, fay, oyun, bat, .. } = team
+    dorj = sign_up("dorj")
+    expect accept(dorj, invite(fay, path, "forecaster", 2)).status() == 201
 
-  // Only the warning counts, and it sends nothing until the turn ends.
-  expect oyun.post("{path}/forecasts", forecast(1, 1, 5, warning: true)).status() == 201
-  expect dorj.post("{path}/forecasts", forecast(1, 1, 90, warning: true)).status() == 201
-  expect oyun.post("{path}/forecasts", forecast(1, 2, 100)).status() == 201
-  expect bat.post("{path}/hay", move(1, "kg", 4_000)).int_at("aid_kg") == 0
-  expect @fund().int_at("spent") == 0
-  @advance(1, 1)
-  expect @of_households("aid_kg") == [6_000, 6_000, 0]
-  expect @of_households("assets.hay_kg") == [11_000, 7_000, 1_000]
-  expect @of_households("assets.cash") == [0, 2_000_000, 2_000_000]
-  expect @of_households("preparations.hay_bought_kg") == [4_000, 0, 0]
-  expect @fund().int_at("left") == 9_001_000 and @fund().json_at("winters") == "[]"
-  expect @fund().json_at("deliveries")
-    == `[{"winter":1,"month":"september","district":1,"warned_by":[1,2],`
-      + `"households":2,"kg_each":6000,"cost":6000000}]`
+    // Only the warning counts, and it sends nothing until the turn ends.
+    expect oyun.post("{path}/forecasts", forecast(1, 1, 5, warning: true)).status() == 201
+    expect dorj.post("{path}/forecasts", forecast(1, 1, 90, warning: true)).status() == 201
+    expect oyun.post("{path}/forecasts", forecast(1, 2, 100)).status() == 201
+    expect bat.post("{path}/hay", move(1, "kg", 4_000)).int_at("aid_kg") == 0
+    expect team.fund().int_at("spent") == 0
+    team.advance(1, 1)
+    expect team.of_households("aid_kg") == [6_000, 6_000, 0]
+    expect team.of_households("assets.hay_kg") == [11_000, 7_000, 1_000]
+    expect team.of_households("assets.cash") == [0, 2_000_000, 2_000_000]
+    expect team.of_households("preparations.hay_bought_kg") == [4_000, 0, 0]
+    expect team.fund().int_at("left") == 9_001_000 and team.fund().json_at("winters") == "[]"
+    expect team.fund().json_at("deliveries")
+      == `[{"winter":1,"month":"september","district":1,"warned_by":[1,2],`
+        + `"households":2,"kg_each":6000,"cost":6000000}]`
 
-  // A household is due a reserve's aid once it has been let in, unless it has had aid already.
-  expect dorj.post("{path}/forecasts", forecast(2, 3, 50, warning: true)).status() == 201
-  @ask(2, household: 3, district: 3)
-  @advance(2, 2)
-  expect @fund().int_at("left") == 9_001_000 and @fund().int_at("deliveries.size") == 1
-  @ask_fay(3, household: 2, district: 3, granted: true)
-  expect fay.post("{path}/pasture-answers", answer(3, 3, 3, true)).status() == 200
-  @advance(3, 3)
-  expect @fund().int_at("left") == 4_201_000 and @fund().int_at("deliveries.size") == 2
-  expect @fund().json_at("deliveries.1")
-    == `{"winter":1,"month":"november","district":3,"warned_by":[2],`
-      + `"households":1,"kg_each":6000,"cost":4800000}`
-  expect @of_households("aid_kg") == [0, 0, 0]
-  expect @of_households("assets.hay_kg")[1..] == [3_196, 3_196]
-  expect @fund().json_at("winters")
-    == `[{"winter":1,"spent":10800000,"spent_on_false_alarms":4800000,`
-      + `"households_missed":0,"deaths_avoided":30}]`
+    // A household is due a reserve's aid once it has been let in, unless it has had aid already.
+    expect dorj.post("{path}/forecasts", forecast(2, 3, 50, warning: true)).status() == 201
+    team.ask(2, household: 3, district: 3)
+    team.advance(2, 2)
+    expect team.fund().int_at("left") == 9_001_000 and team.fund().int_at("deliveries.size") == 1
+    team.ask_fay(3, household: 2, district: 3, granted: true)
+    expect fay.post("{path}/pasture-answers", answer(3, 3, 3, true)).status() == 200
+    team.advance(3, 3)
+    expect team.fund().int_at("left") == 4_201_000 and team.fund().int_at("deliveries.size") == 2
+    expect team.fund().json_at("deliveries.1")
+      == `{"winter":1,"month":"november","district":3,"warned_by":[2],`
+        + `"households":1,"kg_each":6000,"cost":4800000}`
+    expect team.of_households("aid_kg") == [0, 0, 0]
+    expect team.of_households("assets.hay_kg")[1..] == [3_196, 3_196]
+    expect team.fund().json_at("winters")
+      == `[{"winter":1,"spent":10800000,"spent_on_false_alarms":4800000,`
+        + `"households_missed":0,"deaths_avoided":30}]`
+  })
 }
 
-// The fund can't cover 6,000 kg each.
-fn Team.play_second_autumn(self) {
-  @advance(4, 4)
-  expect @fund().int_at("left") == 4_201_000
-  for district in [2, 1] { @warn(5, district) }
-  @advance(5, 5)
-  expect @of_households("aid_kg") == [2_240, 2_240, 2_240]
-  @advance(6, 6)
-  expect @fund().int_at("left") == 1_000 and @fund().int_at("deliveries.size") == 4
-  expect @fund().json_at("deliveries.2")
-    == `{"winter":2,"month":"october","district":1,"warned_by":[1],`
-      + `"households":2,"kg_each":2240,"cost":2800000}`
-  expect @fund().json_at("deliveries.3")
-    == `{"winter":2,"month":"october","district":2,"warned_by":[1],`
-      + `"households":1,"kg_each":2240,"cost":1400000}`
-  expect @fund().json_at("winters.1")
-    == `{"winter":2,"spent":4200000,"spent_on_false_alarms":4200000,`
-      + `"households_missed":0,"deaths_avoided":0}`
-}
-
-// The fund can't cover a kilogram each.
-fn Team.play_third_autumn(self) {
-  for district in [1, 2] { @warn(7, district) }
-  for turn in 7..=9 {
-    @advance(turn, turn)
-    expect @of_households("aid_kg") == [0, 0, 0]
-    expect ["spent", "left", "deliveries.size"].map(field => @fund().int_at(field))
-      == [15_000_000, 1_000, 4]
-  }
-
-  expect @fund().json_at("winters.2")
-    == `{"winter":3,"spent":0,"spent_on_false_alarms":0,"households_missed":2,"deaths_avoided":0}`
-  replays = [1, 2, 3].map(number => @fay.get("{@path}/winters/3/replays/{number}"))
-  expect replays[..2].map(replay => replay.int_at("with_preparations.animals.died")) == [71, 146]
-  for replay in replays {
-    expect replay.json_at("without_aid") == replay.json_at("with_preparations")
-  }
+// Uvs had aid in September, when Bat also bought hay. Saran and Tuya then wintered in the reserve,
+// for which Tuya had aid in November. The fund has 4,201,000 left.
+fn team_after_an_aided_winter() -> Team {
+  team = new_team(Setup { aid: aid_of(fund: 15_001_000) })
+  team.warn(1, district: 1)
+  expect team.bat.post("{team.path}/hay", move(1, "kg", 4_000)).status() == 200
+  team.advance(1, 2)
+  team.warn(3, district: 3)
+  for household in [2, 3] { team.ask_fay(3, household, district: 3, granted: true) }
+  team.advance(3, 3)
+  team
 }
 
 test "warnings release aid until the fund runs out, and every player sees the same account" {
   with_server(() => {
-    team = new_team(Setup { forecasters: 2, aid: aid_of(fund: 15_001_000) })
+    team = team_after_an_aided_winter()
     Team { path, fay, oyun, bat, .. } = team
-    team.play_first_autumn()
-    team.play_second_autumn()
-    team.play_third_autumn()
+
+    // In the second autumn, the fund can't cover 6,000 kg each.
+    team.advance(4, 4)
+    expect team.fund().int_at("left") == 4_201_000
+    for district in [2, 1] { team.warn(5, district) }
+    team.advance(5, 5)
+    expect team.of_households("aid_kg") == [2_240, 2_240, 2_240]
+    team.advance(6, 6)
+    expect team.fund().int_at("left") == 1_000 and team.fund().int_at("deliveries.size") == 4
+    expect team.fund().json_at("deliveries.2")
+      == `{"winter":2,"month":"october","district":1,"warned_by":[1],`
+        + `"households":2,"kg_each":2240,"cost":2800000}`
+    expect team.fund().json_at("deliveries.3")
+      == `{"winter":2,"month":"october","district":2,"warned_by":[1],`
+        + `"households":1,"kg_each":2240,"cost":1400000}`
+    expect team.fund().json_at("winters.1")
+      == `{"winter":2,"spent":4200000,"spent_on_false_alarms":4200000,`
+        + `"households_missed":0,"deaths_avoided":0}`
+
+    // In the third, it can't cover a kilogram each.
+    for district in [1, 2] { team.warn(7, district) }
+    for turn in 7..=9 {
+      team.advance(turn, turn)
+      expect team.of_households("aid_kg") == [0, 0, 0]
+      expect ["spent", "left", "deliveries.size"].map(field => team.fund().int_at(field))
+        == [15_000_000, 1_000, 4]
+    }
+
+    expect team.fund().json_at("winters.2")
+      == `{"winter":3,"spent":0,"spent_on_false_alarms":0,"households_missed":2,"deaths_avoided":0}`
+    replays = [1, 2, 3].map(number => fay.get("{path}/winters/3/replays/{number}"))
+    expect replays[..2].map(replay => replay.int_at("with_preparations.animals.died")) == [71, 146]
+    for replay in replays {
+      expect replay.json_at("without_aid") == replay.json_at("with_preparations")
+    }
+
     expect fay.get("{path}/scores").int_at("scores.0.dzuds_warned") == 2
 
     for player in [oyun, bat] { expect player.get("{path}/aid").body == team.fund().body }
@@ -886,7 +895,7 @@ test "warnings release aid until the fund runs out, and every player sees the sa
 test "a household whose share came to zero is still due aid in the next month" {
   with_server(() => {
     team = new_team(Setup { aid: aid_of(fund: 999) })
-    team.warn(1, 1)
+    team.warn(1, district: 1)
     team.advance(1, 1)
     expect team.bat.post("{team.path}/sales", move(2, "animals", 200)).status() == 200
     team.advance(2, 2)
@@ -908,8 +917,7 @@ test "households in two districts stay due after a share of zero" {
 
 test "the replay without preparations keeps the aid that was due at home" {
   with_server(() => {
-    team = new_team(Setup { forecasters: 2, aid: aid_of(fund: 15_001_000) })
-    team.play_first_autumn()
+    team = team_after_an_aided_winter()
     replays = [1, 2, 3].map(number => team.fay.get("{team.path}/winters/1/replays/{number}"))
     expect replays[0].int_at("with_preparations.animals.died") == 95
     expect replays[0].int_at("without_preparations.animals.died") == 115
@@ -923,8 +931,7 @@ test "the replay without preparations keeps the aid that was due at home" {
 
 test "the facilitator sees what the aid did for each household" {
   with_server(() => {
-    team = new_team(Setup { forecasters: 2, aid: aid_of(fund: 15_001_000) })
-    team.play_first_autumn()
+    team = team_after_an_aided_winter()
     summary = team.fay.get("{team.path}/winters/1/replays")
     replays = [1, 2, 3].map(number => team.fay.get("{team.path}/winters/1/replays/{number}"))
     expect replays[0].int_at("without_aid.animals.died") == 125
@@ -948,7 +955,7 @@ test "the replay without aid is exactly the winter of a team that got none in th
     for team in [warned, unwarned] {
       Team { path, bat, saran, .. } = team
       team.advance(1, 3)
-      team.warn(4, 1)
+      team.warn(4, district: 1)
       team.advance(4, 6)
       expect bat.post("{path}/sales", move(7, "animals", 5)).status() == 200
       expect saran.post("{path}/hay", move(7, "kg", 100)).status() == 200
@@ -956,7 +963,7 @@ test "the replay without aid is exactly the winter of a team that got none in th
       team.ask_fay(7, household: 3, district: 1, granted: true)
     }
 
-    warned.warn(7, 1)
+    warned.warn(7, district: 1)
     for team in [warned, unwarned] { team.advance(7, 9) }
     for number in 1..=3 {
       replay = warned.fay.get("{warned.path}/winters/3/replays/{number}")
@@ -969,14 +976,13 @@ test "the replay without aid is exactly the winter of a team that got none in th
 
 test "a copy's fund is full, and a household with no animals is neither aided nor missed" {
   with_server(() => {
-    first = new_team(Setup { forecasters: 2, aid: aid_of(fund: 15_001_000) })
-    first.play_first_autumn()
+    first = team_after_an_aided_winter()
     copied = create(first.fay, Setup { aid: aid_of(fund: 15_001_000), same_winters_as: first.id() })
     team = seat_team(first.fay, copied, "next")
     expect team.fund().body
       == `{"fund":15001000,"hay_kg":6000,"spent":0,"left":15001000,"deliveries":[],"winters":[]}`
     expect team.bat.post("{team.path}/sales", move(1, "animals", 200)).status() == 200
-    team.warn(1, 1)
+    team.warn(1, district: 1)
     team.advance(1, 1)
     expect team.of_households("aid_kg") == [0, 6_000, 0]
     team.advance(2, 3)
@@ -995,7 +1001,7 @@ test "a copy's fund is full, and a household with no animals is neither aided no
 test "aid that's carried out of a dzud is no false alarm, and a household that left isn't missed" {
   with_server(() => {
     team = new_team(Setup { aid: aid_of(fund: 15_001_000) })
-    team.warn(1, 1)
+    team.warn(1, district: 1)
     team.advance(1, 1)
     for household in [1, 3] { team.ask_fay(2, household, district: 3, granted: true) }
     expect team.of_households("assets.hay_kg") == [7_000, 7_000, 1_000]
@@ -1008,9 +1014,8 @@ test "aid that's carried out of a dzud is no false alarm, and a household that l
 
 test "the fund, this autumn's aid and the replays outlast a restart" {
   with_server(() => {
-    team = new_team(Setup { forecasters: 2, aid: aid_of(fund: 15_001_000) })
-    team.play_first_autumn()
-    team.warn(4, 2)
+    team = team_after_an_aided_winter()
+    team.warn(4, district: 2)
     team.advance(4, 4)
     pages = ["aid", "households/2", "households/3", "winters/1/replays", "winters/1/replays/1"]
     shown = pages.map(page => team.fay.get("{team.path}/{page}").body)
@@ -1055,43 +1060,57 @@ fn hay_account(household: Reply) -> List<Int> {
   fields.map(field => household.int_at(field))
 }
 
-// Plays the first autumn, in which each household sells hay.
-fn Team.play_hay_sales(self) {
-  Team { path, bat, saran, tuya, .. } = self
-  (hay, hay_sales) = ("{path}/hay", "{path}/hay-sales")
-  expect bat.post(hay, move(1, "kg", 4_000)).status() == 200
-  @advance(1, 1)
-  expect bat.post(hay_sales, move(2, "kg", 1_500)).status() == 200
-  sold = bat.post(hay_sales, move(2, "kg", 500))
-  expect hay_account(sold) == [3_000, 600_000, 4_000, 2_000_000, 2_000, 600_000]
-  expect sold.body == bat.get("{path}/households/1").body
-  @advance(2, 2)
-  expect bat.post(hay, move(3, "kg", 750)).int_at("assets.cash") == 0
-
-  for kg in [1_001, Int.max_value()] {
-    refused = saran.post(hay_sales, move(3, "kg", kg))
-    expect refused.status() == 409 and refused.text_at("error") == "too_little_hay"
-  }
-
-  expect hay_account(saran.get("{path}/households/2")) == [1_000, 2_000_000, 0, 0, 0, 0]
-  expect hay_account(saran.post(hay_sales, move(3, "kg", 1_000)))
-    == [0, 2_300_000, 0, 0, 1_000, 300_000]
-  expect saran.post(hay_sales, move(3, "kg", 1)).text_at("error") == "too_little_hay"
-
-  expect tuya.post(hay, move(3, "kg", 1_000)).status() == 200
-  expect tuya.post("{path}/pasture-requests", move(3, "district", 3)).text_at("error")
-    == "too_little_cash"
-  expect tuya.post(hay_sales, move(3, "kg", 1_000)).status() == 200
-  @ask_fay(3, household: 3, district: 3, granted: true)
-  expect hay_account(tuya.get("{path}/households/3")) == [1_000, 0, 1_000, 800_000, 1_000, 300_000]
-  @advance(3, 3)
-}
-
-test "a herder sells hay and spends the money, and the replay leaves the sale out" {
+test "a herder sells any hay that they have, and can spend the money at once" {
   with_server(() => {
     team = new_team()
+    Team { path, bat, saran, tuya, .. } = team
+    (hay, hay_sales) = ("{path}/hay", "{path}/hay-sales")
+    expect bat.post(hay, move(1, "kg", 4_000)).status() == 200
+    team.advance(1, 1)
+    expect bat.post(hay_sales, move(2, "kg", 1_500)).status() == 200
+    sold = bat.post(hay_sales, move(2, "kg", 500))
+    expect hay_account(sold) == [3_000, 600_000, 4_000, 2_000_000, 2_000, 600_000]
+    expect sold.body == bat.get("{path}/households/1").body
+    team.advance(2, 2)
+    expect bat.post(hay, move(3, "kg", 750)).int_at("assets.cash") == 0
+
+    for kg in [1_001, Int.max_value()] {
+      refused = saran.post(hay_sales, move(3, "kg", kg))
+      expect refused.status() == 409 and refused.text_at("error") == "too_little_hay"
+    }
+
+    expect hay_account(saran.get("{path}/households/2")) == [1_000, 2_000_000, 0, 0, 0, 0]
+    expect hay_account(saran.post(hay_sales, move(3, "kg", 1_000)))
+      == [0, 2_300_000, 0, 0, 1_000, 300_000]
+    expect saran.post(hay_sales, move(3, "kg", 1)).text_at("error") == "too_little_hay"
+
+    expect tuya.post(hay, move(3, "kg", 1_000)).status() == 200
+    expect tuya.post("{path}/pasture-requests", move(3, "district", 3)).text_at("error")
+      == "too_little_cash"
+    expect tuya.post(hay_sales, move(3, "kg", 1_000)).status() == 200
+    team.ask_fay(3, household: 3, district: 3, granted: true)
+    expect hay_account(tuya.get("{path}/households/3"))
+      == [1_000, 0, 1_000, 800_000, 1_000, 300_000]
+  })
+}
+
+// In Uvs, Bat bought hay, sold some and bought again, and Saran sold all of hers.
+fn team_after_a_winter_with_hay_sales() -> Team {
+  team = new_team()
+  Team { path, bat, saran, .. } = team
+  expect bat.post("{path}/hay", move(1, "kg", 4_000)).status() == 200
+  team.advance(1, 2)
+  expect bat.post("{path}/hay-sales", move(3, "kg", 2_000)).status() == 200
+  expect bat.post("{path}/hay", move(3, "kg", 750)).status() == 200
+  expect saran.post("{path}/hay-sales", move(3, "kg", 1_000)).status() == 200
+  team.advance(3, 3)
+  team
+}
+
+test "hay that was sold isn't fed, and the replay leaves the sale out" {
+  with_server(() => {
+    team = team_after_a_winter_with_hay_sales()
     Team { path, fay, .. } = team
-    team.play_hay_sales()
     pages = ["replays", "replays/2"].map(page => "{path}/winters/1/{page}")
     (summary, replay) = (fay.get(pages[0]), fay.get(pages[1]))
     for (winter, sold_kg, fed_kg, died) in [
@@ -1118,9 +1137,8 @@ test "a herder sells hay and spends the money, and the replay leaves the sale ou
 
 test "each autumn starts with no hay sold, and hay that's bought and sold loses the difference" {
   with_server(() => {
-    team = new_team()
+    team = team_after_a_winter_with_hay_sales()
     Team { path, fay, saran, .. } = team
-    team.play_hay_sales()
     for field in ["hay_sold_kg", "hay_income"] {
       expect team.of_households("preparations.{field}") == [0, 0, 0]
     }
@@ -1171,7 +1189,7 @@ test "aid can be sold, isn't given again, and fetches nothing in the replay with
   with_server(() => {
     team = new_team(Setup { aid: aid_of(fund: 15_001_000) })
     Team { path, fay, bat, .. } = team
-    team.warn(1, 1)
+    team.warn(1, district: 1)
     team.advance(1, 1)
     expect bat.post("{path}/hay-sales", move(2, "kg", 7_001)).text_at("error") == "too_little_hay"
     expect bat.post("{path}/hay-sales", move(2, "kg", 7_000)).int_at("assets.cash") == 4_100_000
@@ -1225,7 +1243,7 @@ test "a granted trek can't be withdrawn, and a waiting request can" {
     team = new_team(Setup { aid: aid_of(fund: 9_000_000) })
     Team { path, bat, saran, .. } = team
     withdrawals = "{path}/pasture-withdrawals"
-    team.warn(1, 3)
+    team.warn(1, district: 3)
     team.ask_fay(1, household: 1, district: 3, granted: true)
     team.ask(1, household: 2, district: 2)
     for turn in 1..=3 {
@@ -1329,7 +1347,7 @@ test "when two herders let each other in at once, only the first answer counts" 
 
 // Bat is refused in September. In November he asks again, with money from selling his aid.
 fn Team.ask_again_with_aid(self, granted: Bool) {
-  @warn(1, 1)
+  @warn(1, district: 1)
   @ask_fay(1, household: 1, district: 3, granted: false)
   @advance(1, 2)
   expect @bat.post("{@path}/hay", move(3, "kg", 2_500)).status() == 200
@@ -1411,7 +1429,7 @@ test "the debrief counts the aid that a household missed by trekking" {
   )
   with_server(() => {
     team = new_team(Setup { aid: aid_of(fund) })
-    team.warn(1, 1)
+    team.warn(1, district: 1)
     team.ask_fay(1, household: 1, district: 2, granted: true)
     team.advance(1, 2)
     expect team.of_households("aid_kg") == [0, 6_000, 0]
@@ -1426,7 +1444,7 @@ test "the debrief counts the aid that a household missed by trekking" {
 test "the debrief counts the aid that a household missed by selling its herd" {
   with_server(() => {
     team = new_team(Setup { aid: aid_of(fund: 9_000_000) })
-    team.warn(1, 1)
+    team.warn(1, district: 1)
     expect team.bat.post("{team.path}/sales", move(1, "animals", 200)).status() == 200
     team.advance(1, 3)
     expect team.bats_debrief() == [6_000, 127, 127, 12_885_000]
@@ -1438,10 +1456,10 @@ test "the debrief leaves out aid that a household only got by trekking, even aft
     each((true, 4_800, [4_800, 133, 133, 24_815_000]), (false, 0, [0, 149, 149, 27_295_000]))
   with_server(() => {
     team = new_team(Setup { aid: aid_of(fund: 6_000_000) })
-    team.warn(1, 3)
+    team.warn(1, district: 3)
     team.ask_fay(1, household: 1, district: 3, granted: true)
     team.advance(1, 1)
-    if is_uvs_warned { team.warn(2, 1) }
+    if is_uvs_warned { team.warn(2, district: 1) }
     team.advance(2, 2)
     expect team.of_households("aid_kg") == [6_000, sarans_kg, 0]
     scenarios.kill()
@@ -1481,7 +1499,7 @@ test "the fund doesn't show whether a warning is a false alarm before its winter
     sent = seeds.map(seed => {
       created = create_with_seed(fay, Setup { aid: aid_of(fund: 15_001_000) }, seed)
       team = seat_team(fay, created.text_at("id"), "team{seed}")
-      team.warn(1, 1)
+      team.warn(1, district: 1)
       [1, 2].map(turn => {
         team.advance(turn, turn)
         ["aid", "households/1"].map(page => team.bat.get("{team.path}/{page}").body)
