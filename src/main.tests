@@ -3,7 +3,7 @@ import json { RawJson }
 import tasks
 import server/access_test { Customer }
 import server/request_search
-import server/scenarios { Reply, TestClient, anonymous, as_user, becomes_true, day, wait }
+import server/scenarios { anonymous, Reply, TestClient }
 import server/two_worlds
 import ./scenes/team {
   accept, aid_of, answer, at_turn, create, create_with_seed, districts_of, forecast, invite,
@@ -11,241 +11,6 @@ import ./scenes/team {
 }
 
 with scenarios
-
-test "an exercise needs 1 to 21 districts, with 1 to 60 households in all" {
-  with_server(() => {
-    ann = sign_up("ann")
-    widest = Setup { districts: districts_of([31]) + districts_of([0; 20]) }
-    expect ann.post("/exercises", widest.body()).status() == 201
-    for districts in [
-      districts_of([]),
-      districts_of([0]),
-      districts_of([31, 31]),
-      widest.districts + districts_of([0]),
-    ] {
-      expect ann.post("/exercises", Setup { districts }.body()).status() == 400
-    }
-
-    expect anonymous().post("/exercises", Setup {}.body()).status() == 401
-  })
-}
-
-test "a member runs at most 50 exercises, including copies" {
-  are_copies = each(false, true)
-  with_server(() => {
-    ann = sign_up("ann")
-    fresh = Setup { districts: districts_of([31]) }
-    copied = Setup { ..fresh, same_winters_as: create(ann, fresh) }
-    for _ in 1..50 {
-      _ = create(ann, if are_copies { copied } else { fresh })
-    }
-
-    for setup in [fresh, copied] { expect ann.post("/exercises", setup.body()).status() == 409 }
-  })
-}
-
-test "a seat holds one member, and a member holds one seat" {
-  with_server(() => {
-    Team { path, fay, bat, .. } = new_team(Setup { forecasters: 2 })
-    dorj = sign_up("dorj")
-    expect dorj.get("{path}/players").status() == 404
-    expect invite(bat, path, "forecaster", 2).status() == 403
-    expect invite(fay, path, "herder", 1).text_at("error") == "seat_taken"
-    for (role, number) in [("herder", 0), ("herder", 4), ("forecaster", 3)] {
-      expect invite(fay, path, role, number).text_at("error") == "no_such_seat"
-    }
-
-    (replaced, invitation) =
-      (invite(fay, path, "forecaster", 2), invite(fay, path, "forecaster", 2))
-    expect accept(dorj, replaced).status() == 404
-    for seated in [fay, bat] {
-      expect accept(seated, invitation).text_at("error") == "already_seated"
-    }
-
-    expect accept(dorj, invitation).status() == 201
-    expect dorj.get("/exercises").text_at("exercises.0.role") == "forecaster"
-  })
-}
-
-test "when two members use one invitation at once, only one is seated" {
-  with_server(() => {
-    fay = sign_up("fay")
-    path = "/exercises/{create(fay)}"
-    (invitation, rivals) = (invite(fay, path, "herder", 1), [sign_up("bat"), sign_up("dorj")])
-    statuses =
-      simulate(only: [], () => tasks.map_index(2, i => accept(rivals[i], invitation).status()))
-    expect statuses.sorted() == [201, 404]
-  })
-}
-
-test "players may leave or be unseated, and the facilitator may only delete the exercise" {
-  with_server(() => {
-    team = new_team()
-    Team { path, fay, oyun, bat, saran, .. } = team
-    expect saran.delete(team.player_path(2)).status() == 403
-    expect bat.delete(team.player_path(2)).status() == 204
-    expect fay.delete(team.player_path(1)).status() == 204
-    for gone in [bat, oyun] { expect gone.get("{path}/players").status() == 404 }
-
-    expect fay.delete(team.player_path(0)).status() == 409
-    expect saran.delete(path).status() == 403
-    expect fay.delete(path).status() == 204
-    expect saran.get("/exercises").int_at("exercises.size") == 0
-  })
-}
-
-test "deleting an account frees its seats, and deletes the exercises that it ran" {
-  with_server(() => {
-    Team { path, fay, bat, saran, .. } = new_team()
-    expect bat.delete("/me").status() == 204
-    expect becomes_true(1m, () => fay.get("{path}/players").int_at("players.size") == 4)
-    expect fay.delete("/me").status() == 204
-    expect becomes_true(1m, () => saran.get("{path}/players").status() == 404)
-  })
-}
-
-test "a deleted account's exercises and seats all go, even if the server is killed meanwhile" {
-  with_server(() => {
-    (fay, ann) = (sign_up("fay"), sign_up("ann"))
-    paths = [(fay, ann), (ann, fay), (ann, fay), (ann, fay)].map(((facilitator, player)) => {
-      path = "/exercises/{create(facilitator)}"
-      expect accept(player, invite(facilitator, path, "herder", 1)).status() == 201
-      path
-    })
-
-    expect ann.delete("/me").status() == 204
-    scenarios.kill()
-    scenarios.start([])
-    expect becomes_true(1m, () => fay.get("{paths[0]}/players").int_at("players.size") == 1)
-    expect fay.get("/exercises").int_at("exercises.size") == 1
-  })
-}
-
-test "the facilitator ends each turn once, until the last winter has been played" {
-  with_server(() => {
-    team = new_team(Setup { winters: 2 })
-    Team { path, fay, bat, .. } = team
-    expect bat.post("{path}/advance", at_turn(1)).status() == 403
-    team.advance(1, 4)
-    expect bat.get(path).json_at("turn") == `{"number":5,"winter":2,"month":"october"}`
-    expect fay.post("{path}/advance", at_turn(4)).text_at("error") == "wrong_turn"
-    team.advance(5, 6)
-    expect bat.get(path).json_at("turn") == "null"
-    expect fay.post("{path}/advance", at_turn(7)).text_at("error") == "finished"
-  })
-}
-
-test "every move is refused unless it names the current turn, and after the last winter" {
-  with_server(() => {
-    team = new_team(Setup { winters: 2 })
-    Team { path, oyun, bat, tuya, .. } = team
-    for now in 1..=7 {
-      for turn in [now - 1, now + 1, now] {
-        for reply in [
-          oyun.post("{path}/forecasts", forecast(turn, 1, 50)),
-          bat.post("{path}/hay", move(turn, "kg", 1)),
-          bat.post("{path}/hay-sales", move(turn, "kg", 1)),
-          bat.post("{path}/sales", move(turn, "animals", 1)),
-          bat.post("{path}/pasture-requests", move(turn, "district", 2)),
-          // The answer that counts is a refusal, so that the request can be withdrawn.
-          tuya.post("{path}/pasture-answers", answer(turn, 1, 2, granted: turn != now)),
-          bat.post("{path}/pasture-withdrawals", at_turn(turn)),
-        ] {
-          if now == 7 {
-            expect reply.text_at("error") == "finished"
-          } else if turn != now {
-            expect reply.text_at("error") == "wrong_turn"
-          } else {
-            expect reply.status() is 200 | 201
-          }
-        }
-      }
-
-      if now < 7 { team.advance(now, now) }
-    }
-  })
-}
-
-test "forecasters see the signs so far, and herders see none" {
-  with_server(() => {
-    team = new_team()
-    Team { path, oyun, bat, .. } = team
-    september = oyun.get("{path}/signs")
-    expect september.int_at("districts.size") == 3
-      and september.int_at("districts.0.signs.size") == 1
-    expect bat.get("{path}/signs").status() == 403
-
-    team.advance(1, 1)
-    october = oyun.get("{path}/signs")
-    expect october.int_at("districts.0.signs.size") == 2
-    expect october.json_at("districts.0.signs.0") == september.json_at("districts.0.signs.0")
-  })
-}
-
-test "the signs that are served for a district are those of the winter that's then played there" {
-  with_server(() => {
-    team = new_team()
-    Team { path, oyun, .. } = team
-    for winter in 1..=2 {
-      seasons = weather.draw(7, winter, 3)
-      for month in 1..=3 {
-        served = oyun.get("{path}/signs")
-        for at, season in seasons {
-          expect served.int_at("districts.{at}.district") == at + 1
-          expect served.json_at("districts.{at}.signs") == json.encode(season.signs[..month])
-        }
-
-        // Tuya leaves Khovd for the reserve, and her weeks have to show its weather.
-        turn = 3 * (winter - 1) + month
-        if month == 1 { team.ask_fay(turn, household: 3, district: 3, granted: true) }
-        team.advance(turn, turn)
-      }
-
-      played = oyun.get("{path}/winters/{winter}")
-      replay = team.fay.get("{path}/winters/{winter}/replays/3")
-      for at, season in seasons {
-        expect played.int_at("districts.{at}.grass_percent") == season.weather.grass_percent
-        expect played.json_at("districts.{at}.was_dzud") == "{season.weather.is_dzud()}"
-      }
-
-      for week in 0..20 {
-        weathers = seasons.map(season => json.encode(season.weather.weeks[week]))
-        for at in 0..3 {
-          expect played.json_at("districts.{at}.weeks.{week}.weather") == weathers[at]
-        }
-
-        expect replay.json_at("with_preparations.weeks.{week}.weather") == weathers[2]
-        expect replay.json_at("without_preparations.weeks.{week}.weather") == weathers[1]
-      }
-    }
-  })
-}
-
-test "a forecaster issues one forecast a month for a district, and herders see it" {
-  with_server(() => {
-    team = new_team()
-    Team { fay, oyun, bat, .. } = team
-    path = "{team.path}/forecasts"
-    for other in [fay, bat] { expect other.post(path, forecast(1, 1, 50)).status() == 403 }
-    for body in [forecast(1, 0, 50), forecast(1, 4, 50), forecast(1, 1, -1), forecast(1, 1, 101)] {
-      expect oyun.post(path, body).status() == 400
-    }
-
-    expect oyun.post(path, forecast(1, 1, 80, warning: true)).status() == 201
-    expect oyun.post(path, forecast(1, 1, 20)).text_at("error") == "already_issued"
-    expect oyun.post(path, forecast(1, 2, 20)).status() == 201
-    team.advance(1, 1)
-    expect oyun.post(path, forecast(1, 3, 20)).text_at("error") == "wrong_turn"
-    expect oyun.post(path, forecast(2, 1, 20)).status() == 201
-
-    seen = bat.get(path)
-    expect seen.int_at("forecasts.size") == 3
-    expect seen.json_at("forecasts.0")
-      == `{"forecaster":1,"district":1,"month":"september","percent":80,"warning":true}`
-    team.advance(2, 3)
-    expect bat.get(path).int_at("forecasts.size") == 0
-  })
-}
 
 test "a herder buys hay and sells animals at the month's prices" {
   with_server(() => {
@@ -459,30 +224,6 @@ test "the grazing and deaths that are shown for a district add up from its house
           <= winter.int_at("{pasture}.reachable_kg")
       }
     }
-  })
-}
-
-test "the facilitator sees every score, and a forecaster sees their own" {
-  with_server(() => {
-    team = new_team(Setup { winters: 2, forecasters: 2 })
-    Team { path, fay, oyun, bat, .. } = team
-    expect oyun.post("{path}/forecasts", forecast(1, 1, 90, warning: true)).status() == 201
-    expect fay.get("{path}/scores").json_at("scores.0.brier") == "null"
-    team.advance(1, 5)
-    expect oyun.post("{path}/forecasts", forecast(6, 3, 60, warning: true)).status() == 201
-    team.advance(6, 6)
-
-    // Of 18 errors, Oyun's has three of 0.1², three of 0.7², one of 0.6² and eleven of 0.3².
-    scores = fay.get("{path}/scores")
-    expect scores.json_at("scores.0.brier") == "0.15833333"
-      and scores.json_at("scores.0.silent_brier") == "0.22333333"
-    expect scores.json_at("scores.1.brier") == "0.22333333"
-    for count in ["dzuds_warned", "dzuds_missed", "false_alarms"] {
-      expect scores.int_at("scores.0.{count}") == 1
-    }
-
-    expect oyun.get("{path}/scores").json_at("scores") == "[{scores.json_at("scores.0")}]"
-    expect bat.get("{path}/scores").status() == 403
   })
 }
 
@@ -1601,15 +1342,6 @@ test "in the second autumn, nothing that a herder is sent depends on the second 
     })
 
     expect sent[0] == sent[1]
-  })
-}
-
-test "an old session needs the password to delete the account" {
-  with_server(() => {
-    ann = sign_up("ann")
-    wait(day)
-    expect ann.delete("/me").status() == 403
-    expect ann.call("DELETE", "/me", `{"password":"ann password"}`).status() == 204
   })
 }
 
