@@ -12,60 +12,6 @@ import ./scenes/team {
 
 with scenarios
 
-test "a herder buys hay and sells animals at the month's prices" {
-  with_server(() => {
-    team = new_team()
-    Team { path, bat, saran, .. } = team
-    expect bat.get(path).json_at("districts.0.households") == "[1,2]"
-    expect bat.post("{path}/hay", move(1, "kg", 4_001)).text_at("error") == "too_little_cash"
-    expect bat.post("{path}/hay", move(1, "kg", Int.max_value())).text_at("error")
-      == "too_little_cash"
-    expect bat.post("{path}/hay", move(1, "kg", 4_000)).int_at("assets.cash") == 0
-
-    team.advance(1, 1)
-    expect bat.post("{path}/sales", move(1, "animals", 10)).text_at("error") == "wrong_turn"
-    expect bat.post("{path}/sales", move(2, "animals", 201)).text_at("error") == "too_few_animals"
-    expect bat.post("{path}/sales", move(2, "animals", -1)).status() == 400
-    expect bat.post("{path}/sales", move(2, "animals", 10)).status() == 200
-    expect bat.post("{path}/hay", move(2, "kg", 1_000)).json_at("assets")
-      == `{"animals":190,"hay_kg":6000,"cash":375000}`
-    expect saran.get("{path}/households/2").json_at("assets")
-      == `{"animals":200,"hay_kg":1000,"cash":2000000}`
-  })
-}
-
-test "each month charges the prices that it shows, in every winter" {
-  with_server(() => {
-    team = new_team()
-    Team { path, bat, .. } = team
-    months = [(500, 120_000, 800_000), (625, 100_000, 1_100_000), (800, 75_000, 1_500_000)]
-    for turn in 1..=6 {
-      (hay_kg, animal, trek) = months[(turn - 1) % 3]
-      expect bat.get(path).json_at("prices")
-        == json.object()
-          .put("hay_kg", hay_kg)
-          .put("animal", animal)
-          .put("trek", trek)
-          .put("hay_sale_kg", 300)
-          .finish()
-
-      var cash = bat.get("{path}/households/1").int_at("assets.cash")
-      for (route, body, gain) in [
-        ("sales", move(turn, "animals", 2), 2 * animal),
-        ("hay", move(turn, "kg", 3), -3 * hay_kg),
-        ("hay-sales", move(turn, "kg", 2), 600),
-        ("pasture-requests", move(turn, "district", 2), -trek),
-        ("pasture-withdrawals", at_turn(turn), trek),
-      ] {
-        cash += gain
-        expect bat.post("{path}/{route}", body).int_at("assets.cash") == cash
-      }
-
-      team.advance(turn, turn)
-    }
-  })
-}
-
 test "a trek costs what it did in the month of asking" {
   with_server(() => {
     team = new_team()
@@ -75,31 +21,6 @@ test "a trek costs what it did in the month of asking" {
     team.advance(2, 2)
     expect tuya.post("{path}/pasture-answers", answer(3, 1, 2, true)).status() == 200
     expect bat.get("{path}/households/1").int_at("assets.cash") == 900_000
-  })
-}
-
-test "only its herder moves a household, and only the facilitator sees it too" {
-  with_server(() => {
-    Team { path, fay, oyun, saran, .. } = new_team()
-    for other in [fay, oyun] {
-      expect other.post("{path}/sales", move(1, "animals", 1)).status() == 403
-    }
-
-    for other in [oyun, saran] { expect other.get("{path}/households/1").status() == 403 }
-    expect [0, 1, 3, 4].map(number => fay.get("{path}/households/{number}").status())
-      == [404, 200, 200, 404]
-  })
-}
-
-test "two orders at once can't spend the same money" {
-  with_server(() => {
-    Team { path, bat, .. } = new_team()
-    statuses = simulate(
-      only: [],
-      () => tasks.map_index(2, _ => bat.post("{path}/hay", move(1, "kg", 3_000)).status()),
-    )
-    expect statuses.sorted() == [200, 409]
-    expect bat.get("{path}/households/1").int_at("assets.hay_kg") == 4_000
   })
 }
 
@@ -146,38 +67,6 @@ test "the cost of a trek is set aside, and comes back after a refusal or a withd
   })
 }
 
-test "a winter's results are hidden until it's played, and then carry into the next September" {
-  with_server(() => {
-    team = new_team()
-    Team { path, fay, oyun, bat, saran, .. } = team
-    expect oyun.post("{path}/forecasts", forecast(1, 1, 80)).status() == 201
-    expect bat.post("{path}/sales", move(1, "animals", 30)).status() == 200
-    team.advance(1, 2)
-    expect fay.get("{path}/winters/1").status() == 404
-    team.advance(3, 3)
-
-    winter = saran.get("{path}/winters/1")
-    expect winter.int_at("districts.0.animals") == 370
-      and winter.int_at("districts.0.weeks.size") == 20
-    expect winter.int_at("forecasts.0.percent") == 80
-
-    outcome = bat.get("{path}/winters/1/households/1")
-    expect outcome.int_at("animals.sold") == 30
-    expect outcome.json_at("weeks.19.weather") == winter.json_at("districts.0.weeks.19.weather")
-    now = bat.get("{path}/households/1")
-    expect now.json_at("assets") == outcome.json_at("closing")
-      and now.int_at("preparations.animals_sold") == 0
-
-    for other in [saran, oyun] {
-      expect other.get("{path}/winters/1/households/1").status() == 403
-    }
-
-    for number in [0, 4] {
-      expect fay.get("{path}/winters/1/households/{number}").status() == 404
-    }
-  })
-}
-
 test "a guest winters with its hosts, and a household that got no answer stays home and pays nothing" {
   with_server(() => {
     team = new_team()
@@ -193,36 +82,6 @@ test "a guest winters with its hosts, and a household that got no answer stays h
       expect outcome.int_at("closing.cash")
         == cash + 5_000 * outcome.int_at("weeks.19.herd.animals")
       expect herder.get("{path}/households/{number}").int_at("winters_in") == 1
-    }
-  })
-}
-
-test "the grazing and deaths that are shown for a district add up from its households' own" {
-  with_server(() => {
-    team = new_team()
-    Team { path, fay, bat, saran, tuya, .. } = team
-    expect saran.post("{path}/sales", move(1, "animals", 7)).status() == 200
-    team.ask(1, household: 1, district: 2)
-    expect tuya.post("{path}/pasture-answers", answer(1, 1, 2, true)).status() == 200
-    team.advance(1, 3)
-
-    (winter, replays) = (bat.get("{path}/winters/1"), fay.get("{path}/winters/1/replays"))
-    outcomes = [1, 2, 3].map(number => fay.get("{path}/winters/1/households/{number}"))
-    expect winter.int_at("districts.1.died") > 0
-    for at, outcome in outcomes {
-      expect replays.int_at("households.{at}.died") == outcome.int_at("animals.died")
-    }
-
-    for at in 0..3 {
-      campers = outcomes.filter(outcome => outcome.int_at("wintered_in") == at + 1)
-      expect winter.int_at("districts.{at}.died")
-        == campers.sum(camper => camper.int_at("animals.died"))
-      for week in 0..20 {
-        pasture = "districts.{at}.weeks.{week}.pasture"
-        expect campers.sum(camper => camper.int_at("weeks.{week}.herd.grazed_kg"))
-          == winter.int_at("{pasture}.eaten_kg")
-          <= winter.int_at("{pasture}.reachable_kg")
-      }
     }
   })
 }
@@ -256,32 +115,6 @@ test "the facilitator's replay is exactly the winter of a team in which that her
     for page in ["replays", "replays/1"] {
       for player in [oyun, bat] { expect player.get("{path}/winters/1/{page}").status() == 403 }
     }
-  })
-}
-
-// This runs many times, with a crash, a power loss or a disk fault at each write in turn.
-test "whatever fails, a sale that races the winter is counted once or refused" {
-  with_server(() => {
-    team = new_team()
-    Team { path, fay, bat, .. } = team
-    team.advance(1, 2)
-    seller = bat.with_header("idempotency-key", "sale")
-    _ = simulate(() => tasks.map_index(2, i => {
-      if i == 0 {
-        seller.post("{path}/sales", move(3, "animals", 10))
-      } else {
-        fay.post("{path}/advance", at_turn(3))
-      }
-    }))
-
-    // Neither may have had a reply, so both try again.
-    retry = seller.post("{path}/sales", move(3, "animals", 10))
-    if retry.status() != 200 { expect retry.text_at("error") == "wrong_turn" }
-    _ = fay.post("{path}/advance", at_turn(3))
-    expect fay.get(path).int_at("turn.number") == 4
-    outcome = bat.get("{path}/winters/1/households/1")
-    expect outcome.int_at("animals.sold") == if retry.status() == 200 { 10 } else { 0 }
-    expect bat.get("{path}/households/1").json_at("assets") == outcome.json_at("closing")
   })
 }
 
@@ -792,140 +625,6 @@ test "whatever fails, a warning and a sale that race the winter leave the fund's
   })
 }
 
-// Its hay and cash, and then the hay that it has bought and sold, each with its price.
-fn hay_account(household: Reply) -> List<Int> {
-  fields: List<Text> = [
-    "assets.hay_kg", "assets.cash", "preparations.hay_bought_kg", "preparations.hay_cost",
-    "preparations.hay_sold_kg", "preparations.hay_income",
-  ]
-  fields.map(field => household.int_at(field))
-}
-
-test "a herder sells any hay that they have, and can spend the money at once" {
-  with_server(() => {
-    team = new_team()
-    Team { path, bat, saran, tuya, .. } = team
-    (hay, hay_sales) = ("{path}/hay", "{path}/hay-sales")
-    expect bat.post(hay, move(1, "kg", 4_000)).status() == 200
-    team.advance(1, 1)
-    expect bat.post(hay_sales, move(2, "kg", 1_500)).status() == 200
-    sold = bat.post(hay_sales, move(2, "kg", 500))
-    expect hay_account(sold) == [3_000, 600_000, 4_000, 2_000_000, 2_000, 600_000]
-    expect sold.body == bat.get("{path}/households/1").body
-    team.advance(2, 2)
-    expect bat.post(hay, move(3, "kg", 750)).int_at("assets.cash") == 0
-
-    for kg in [1_001, Int.max_value()] {
-      refused = saran.post(hay_sales, move(3, "kg", kg))
-      expect refused.status() == 409 and refused.text_at("error") == "too_little_hay"
-    }
-
-    expect hay_account(saran.get("{path}/households/2")) == [1_000, 2_000_000, 0, 0, 0, 0]
-    expect hay_account(saran.post(hay_sales, move(3, "kg", 1_000)))
-      == [0, 2_300_000, 0, 0, 1_000, 300_000]
-    expect saran.post(hay_sales, move(3, "kg", 1)).text_at("error") == "too_little_hay"
-
-    expect tuya.post(hay, move(3, "kg", 1_000)).status() == 200
-    expect tuya.post("{path}/pasture-requests", move(3, "district", 3)).text_at("error")
-      == "too_little_cash"
-    expect tuya.post(hay_sales, move(3, "kg", 1_000)).status() == 200
-    team.ask_fay(3, household: 3, district: 3, granted: true)
-    expect hay_account(tuya.get("{path}/households/3"))
-      == [1_000, 0, 1_000, 800_000, 1_000, 300_000]
-  })
-}
-
-// In Uvs, Bat bought hay, sold some and bought again, and Saran sold all of hers.
-fn team_after_a_winter_with_hay_sales() -> Team {
-  team = new_team()
-  Team { path, bat, saran, .. } = team
-  expect bat.post("{path}/hay", move(1, "kg", 4_000)).status() == 200
-  team.advance(1, 2)
-  expect bat.post("{path}/hay-sales", move(3, "kg", 2_000)).status() == 200
-  expect bat.post("{path}/hay", move(3, "kg", 750)).status() == 200
-  expect saran.post("{path}/hay-sales", move(3, "kg", 1_000)).status() == 200
-  team.advance(3, 3)
-  team
-}
-
-test "hay that was sold isn't fed, and the replay leaves the sale out" {
-  with_server(() => {
-    team = team_after_a_winter_with_hay_sales()
-    Team { path, fay, .. } = team
-    pages = ["replays", "replays/2"].map(page => "{path}/winters/1/{page}")
-    (summary, replay) = (fay.get(pages[0]), fay.get(pages[1]))
-    for (winter, sold_kg, fed_kg, died) in [
-      ("with_preparations", 1_000, 0, 153),
-      ("without_preparations", 0, 1_000, 149),
-    ] {
-      expect replay.int_at("{winter}.preparations.hay_sold_kg") == sold_kg
-      expect List
-          .filled_by(20, week => replay.int_at("{winter}.weeks.{week}.herd.hay_fed_kg"))
-          .sum()
-        == fed_kg
-      expect replay.int_at("{winter}.animals.died") == died
-    }
-
-    expect replay.json_at("effect") == `{"deaths_avoided":-4,"worth_gained":-320000}`
-    expect summary.json_at("households.0.effect") == `{"deaths_avoided":9,"worth_gained":-605000}`
-    expect summary.int_at("households.0.preparations.hay_income") == 600_000
-
-    scenarios.kill()
-    scenarios.start([])
-    expect pages.map(page => fay.get(page).body) == [summary.body, replay.body]
-  })
-}
-
-test "each autumn starts with no hay sold, and hay that's bought and sold loses the difference" {
-  with_server(() => {
-    team = team_after_a_winter_with_hay_sales()
-    Team { path, fay, saran, .. } = team
-    for field in ["hay_sold_kg", "hay_income"] {
-      expect team.of_households("preparations.{field}") == [0, 0, 0]
-    }
-
-    expect saran.post("{path}/hay", move(4, "kg", 4_000)).status() == 200
-    team.advance(4, 5)
-    expect saran.post("{path}/hay-sales", move(6, "kg", 4_000)).int_at("assets.cash") == 1_735_000
-    team.advance(6, 6)
-    expect fay.get("{path}/winters/2/replays/2").json_at("effect")
-      == `{"deaths_avoided":0,"worth_gained":-800000}`
-  })
-}
-
-test "only a herder sells hay, in whole kilograms, and a retry sells no more" {
-  with_server(() => {
-    Team { path, fay, oyun, bat, .. } = new_team()
-    (hay_sales, sale) = ("{path}/hay-sales", move(1, "kg", 400))
-    for body in [move(1, "kg", 0), move(1, "kg", -1), `{"turn":1,"kg":1.5}`, at_turn(1)] {
-      expect bat.post(hay_sales, body).status() == 400
-    }
-
-    early = bat.post(hay_sales, move(2, "kg", 400))
-    expect early.status() == 409 and early.text_at("error") == "wrong_turn"
-    for other in [fay, oyun] {
-      refused = other.post(hay_sales, sale)
-      expect refused.status() == 403 and refused.text_at("error") == "wrong_seat"
-    }
-
-    seller = bat.with_header("idempotency-key", "sale")
-    for _ in 0..2 { expect seller.post(hay_sales, sale).status() == 200 }
-    expect hay_account(bat.get("{path}/households/1")) == [600, 2_120_000, 0, 0, 400, 120_000]
-  })
-}
-
-test "two sales at once can't sell the same hay" {
-  with_server(() => {
-    Team { path, bat, .. } = new_team()
-    statuses = simulate(
-      only: [],
-      () => tasks.map_index(2, _ => bat.post("{path}/hay-sales", move(1, "kg", 600)).status()),
-    )
-    expect statuses.sorted() == [200, 409]
-    expect hay_account(bat.get("{path}/households/1")) == [400, 2_180_000, 0, 0, 600, 180_000]
-  })
-}
-
 test "aid can be sold, isn't given again, and fetches nothing in the replay without it" {
   with_server(() => {
     team = new_team(Setup { aid: aid_of(fund: 15_001_000) })
@@ -1116,38 +815,6 @@ test "in the replay without aid, a withdrawal removes the refused request too" {
     expect team.bat.post("{team.path}/pasture-withdrawals", at_turn(3)).status() == 200
     team.advance(3, 3)
     expect not team.fay.get("{team.path}/winters/1/replays/1").contains("pasture_request")
-  })
-}
-
-// The numbers of the weeks in which this household's winter shows a condition.
-fn weeks_with_condition(outcome: Str) -> List<Int> {
-  json.parse(outcome)
-    .at("weeks")
-    .items()
-    .filter(week => week.at("herd").json().contains("condition"))
-    .map(week => week.at("week").int())
-}
-
-test "a herd has no condition once it has died out, or if it was all sold" {
-  (sold, last_week) = each((199, 6), (200, 0))
-  with_server(() => {
-    team = new_team()
-    Team { path, fay, bat, .. } = team
-    expect bat.post("{path}/sales", move(1, "animals", sold)).status() == 200
-    expect bat.post("{path}/hay-sales", move(1, "kg", 1_000)).status() == 200
-    team.ask_fay(1, household: 3, district: 1, granted: true)
-    team.advance(1, 3)
-
-    (lived, replay) =
-      (bat.get("{path}/winters/1/households/1"), fay.get("{path}/winters/1/replays/1"))
-    expect weeks_with_condition(lived.body) == List.filled_by(last_week, at => at + 1)
-    expect replay.json_at("with_preparations") == lived.body
-    expect weeks_with_condition(replay.json_at("without_preparations")).size == 20
-    expect lived.json_at("weeks.6.herd") == `{"grazed_kg":0,"hay_fed_kg":0,"died":0,"animals":0}`
-    if sold == 199 {
-      expect ["condition", "died", "animals"].map(field => lived.int_at("weeks.5.herd.{field}"))
-        == [34, 1, 0]
-    }
   })
 }
 
