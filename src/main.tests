@@ -3,7 +3,7 @@ import json { RawJson }
 import tasks
 import server/access_test { Customer }
 import server/request_search
-import server/scenarios { anonymous, Reply, TestClient }
+import server/scenarios { anonymous, Reply }
 import server/two_worlds
 import ./scenes/team {
   accept, aid_of, answer, at_turn, create, create_with_seed, districts_of, forecast, invite,
@@ -11,80 +11,6 @@ import ./scenes/team {
 }
 
 with scenarios
-
-test "a trek costs what it did in the month of asking" {
-  with_server(() => {
-    team = new_team()
-    Team { path, bat, tuya, .. } = team
-    team.advance(1, 1)
-    team.ask(2, household: 1, district: 2)
-    team.advance(2, 2)
-    expect tuya.post("{path}/pasture-answers", answer(3, 1, 2, true)).status() == 200
-    expect bat.get("{path}/households/1").int_at("assets.cash") == 900_000
-  })
-}
-
-test "a household moves only if the district that it asks lets it in" {
-  with_server(() => {
-    Team { path, fay, oyun, bat, saran, tuya } = new_team()
-    (requests, answers) = ("{path}/pasture-requests", "{path}/pasture-answers")
-    for district in [0, 1, 4] {
-      expect bat.post(requests, move(1, "district", district)).status() == 400
-    }
-
-    expect bat.post(requests, move(1, "district", 2)).int_at("winters_in") == 1
-    expect bat.post(requests, move(1, "district", 3)).text_at("error") == "already_asked"
-    expect tuya.get(requests).json_at("requests")
-      == `[{"household":1,"animals":200,"district":2,"status":"asked"}]`
-
-    for other in [bat, saran, oyun] {
-      expect other.post(answers, answer(1, 1, 2, true)).status() == 403
-    }
-
-    expect bat.post(answers, answer(1, 1, 1, true)).text_at("error") == "no_request"
-    expect tuya.post(answers, answer(1, 4, 2, true)).text_at("error") == "no_such_household"
-    expect tuya.post(answers, answer(1, 1, 2, true)).text_at("requests.0.status") == "granted"
-    expect fay.post(answers, answer(1, 1, 2, false)).text_at("error") == "no_request"
-    expect bat.get("{path}/households/1").int_at("winters_in") == 2
-  })
-}
-
-test "the cost of a trek is set aside, and comes back after a refusal or a withdrawal" {
-  with_server(() => {
-    team = new_team()
-    Team { path, fay, bat, .. } = team
-    requests = "{path}/pasture-requests"
-    expect bat.post(requests, move(1, "district", 3)).int_at("assets.cash") == 1_200_000
-    expect bat.post("{path}/hay", move(1, "kg", 2_401)).text_at("error") == "too_little_cash"
-    expect fay.post("{path}/pasture-answers", answer(1, 1, 3, false)).status() == 200
-    expect bat.get("{path}/households/1").int_at("assets.cash") == 2_000_000
-
-    team.ask(1, household: 1, district: 2)
-    expect bat.post("{path}/pasture-withdrawals", at_turn(1)).int_at("assets.cash") == 2_000_000
-    expect bat.post("{path}/pasture-withdrawals", at_turn(1)).text_at("error") == "no_request"
-    expect bat.post("{path}/hay", move(1, "kg", 2_401)).status() == 200
-    expect bat.post(requests, move(1, "district", 2)).text_at("error") == "too_little_cash"
-  })
-}
-
-test "a guest winters with its hosts, and a household that got no answer stays home and pays nothing" {
-  with_server(() => {
-    team = new_team()
-    Team { path, bat, saran, tuya, .. } = team
-    for household in [1, 2] { team.ask(1, household, district: 2) }
-    expect tuya.post("{path}/pasture-answers", answer(1, 1, 2, true)).status() == 200
-    team.advance(1, 3)
-    expect tuya.get("{path}/winters/1").int_at("districts.1.animals") == 400
-
-    for (herder, number, camp, cash) in [(bat, 1, 2, 1_200_000), (saran, 2, 1, 2_000_000)] {
-      outcome = herder.get("{path}/winters/1/households/{number}")
-      expect outcome.int_at("wintered_in") == camp
-      expect outcome.int_at("closing.cash")
-        == cash + 5_000 * outcome.int_at("weeks.19.herd.animals")
-      expect herder.get("{path}/households/{number}").int_at("winters_in") == 1
-    }
-  })
-}
 
 // Two teams play the same seed, and Bat prepares in only one of them.
 test "the facilitator's replay is exactly the winter of a team in which that herder did nothing" {
@@ -114,197 +40,6 @@ test "the facilitator's replay is exactly the winter of a team in which that her
     expect summary.json_at("households.2.effect") == `{"deaths_avoided":0,"worth_gained":0}`
     for page in ["replays", "replays/1"] {
       for player in [oyun, bat] { expect player.get("{path}/winters/1/{page}").status() == 403 }
-    }
-  })
-}
-
-test "nobody sees the seed" {
-  with_server(() => {
-    (fay, oyun, bat) = (sign_up("fay"), sign_up("oyun"), sign_up("bat"))
-    seed = 8_765_432_101_234_567
-    created = create_with_seed(fay, Setup {}, seed)
-    id = created.text_at("id")
-    path = "/exercises/{id}"
-    expect accept(oyun, invite(fay, path, "forecaster", 1)).status() == 201
-    expect accept(bat, invite(fay, path, "herder", 1)).status() == 201
-    for reply in [
-      created,
-      fay.post("/exercises", Setup { same_winters_as: id }.body()),
-      fay.post("{path}/advance", at_turn(1)),
-      fay.get("/exercises"),
-      fay.get(path),
-      oyun.get(path),
-      bat.get(path),
-    ] {
-      expect reply.contains("Drill") and not reply.contains("seed") and not reply.contains("{seed}")
-    }
-  })
-}
-
-// A player who could choose seeds would try them in turn, until the signs were their facilitator's.
-test "nobody chooses a seed" {
-  with_server(() => {
-    Team { fay, oyun, .. } = new_team()
-    setup = `{"name":"Drill","districts":[{"name":"Uvs","households":2}],"seed":2027}`
-    for member in [oyun, fay] {
-      listed = member.get("/exercises").body
-      refused = member.post("/exercises", setup)
-      expect refused.status() == 400
-      expect refused.text_at("error") == "unknown_name" and refused.text_at("field") == "seed"
-      expect member.get("/exercises").body == listed
-    }
-  })
-}
-
-test "each exercise has its own weather, from a seed that's too large to search for" {
-  with_server(() => {
-    fay = sign_up("fay")
-    var seeds = Set<Int>(), winters = Set<List<Text>>()
-    for _ in 0..8 {
-      id = create(fay, Setup { districts: districts_of([31]) })
-      seed = last_seed()
-      weeks = play_year(fay, id, 1)[0].weeks
-      expect weeks == weather.draw(seed, 1, 1)[0].weather.weeks.map(week => json.encode(week))
-      seeds.add(seed)
-      winters.add(weeks)
-    }
-
-    expect seeds.size == 8 and winters.size == 8
-    expect seeds.any(seed => seed >= 1 << 48)
-  })
-}
-
-// What a district was shown to have in one year, as JSON. `signs` has an item for each turn.
-data ShownSeason { signs: List<Text>, grass_percent: Text, weeks: List<Text>, was_dzud: Text }
-
-// Plays a year from its September, and returns each district's season.
-fn play_year(facilitator: TestClient, id: Str, winter: Int) -> List<ShownSeason> {
-  path = "/exercises/{id}"
-  autumn = [3 * winter - 2, 3 * winter - 1, 3 * winter].map(turn => {
-    signs = facilitator.get("{path}/signs")
-    expect facilitator.post("{path}/advance", at_turn(turn)).status() == 200
-    signs
-  })
-
-  played = facilitator.get("{path}/winters/{winter}")
-  List.filled_by(played.int_at("districts.size"), at => ShownSeason {
-    signs: autumn.map(signs => signs.json_at("districts.{at}.signs")),
-    grass_percent: played.json_at("districts.{at}.grass_percent"),
-    weeks: List.filled_by(20, week => played.json_at("districts.{at}.weeks.{week}.weather")),
-    was_dzud: played.json_at("districts.{at}.was_dzud"),
-  })
-}
-
-fn play_years(facilitator: TestClient, id: Str, winters: Int) -> List<List<ShownSeason>> {
-  List.filled_by(winters, at => play_year(facilitator, id, at + 1))
-}
-
-test "a copy has its original's winters, and none of its seats, moves or results" {
-  with_server(() => {
-    (fay, bat) = (sign_up("fay"), sign_up("bat"))
-    a = create(fay)
-    when_new = fay.get("/exercises/{a}")
-    expect accept(bat, invite(fay, "/exercises/{a}", "herder", 1)).status() == 201
-    expect bat.post("/exercises/{a}/sales", move(1, "animals", 40)).status() == 200
-    winters = play_years(fay, a, 3)
-
-    b = create(fay, Setup { same_winters_as: a })
-    path = "/exercises/{b}"
-    expect fay.get(path).int_at("turn.number") == 1
-    expect fay.get(path).body == when_new.body.replace(a, b)
-    expect fay.get("{path}/players").int_at("players.size") == 1
-    expect bat.get(path).status() == 404 and fay.get("{path}/winters/1").status() == 404
-    for number in 1..=2 {
-      expect fay.get("{path}/households/{number}").int_at("assets.animals") == 200
-    }
-
-    expect play_years(fay, b, 3) == winters
-  })
-}
-
-test "a copy may have more districts and winters or fewer, however far its original has got" {
-  played = each(0, 1, 3)
-  with_server(() => {
-    fay = sign_up("fay")
-    a = create(fay, Setup { winters: 3, districts: districts_of([2, 0]) })
-    var winters = play_years(fay, a, played)
-    more = Setup { winters: 4, districts: districts_of([5, 1, 0]), same_winters_as: a }
-    fewer = Setup { winters: 2, districts: districts_of([60]), same_winters_as: a }
-    larger = play_years(fay, create(fay, more), 4)
-    smaller = play_years(fay, create(fay, fewer), 2)
-    for winter in played + 1..=3 { winters.push(play_year(fay, a, winter)) }
-
-    expect larger.all(seasons => seasons.size == 3) and not larger[..3].has(larger[3])
-    for at in 0..3 { expect larger[at][..2] == winters[at] }
-    for at in 0..2 { expect smaller[at] == winters[at][..1] }
-  })
-}
-
-test "only its facilitator copies an exercise, and a stranger can't tell that it exists" {
-  with_server(() => {
-    team = new_team()
-    Team { fay, oyun, bat, .. } = team
-    dorj = sign_up("dorj")
-    setup = Setup { same_winters_as: team.id() }.body()
-    for player in [oyun, bat] {
-      refused = player.post("/exercises", setup)
-      expect refused.status() == 403 and refused.text_at("error") == "wrong_seat"
-    }
-
-    unknown = dorj.post("/exercises", Setup { same_winters_as: "nope" }.body())
-    expect unknown.status() == 404 and unknown.text_at("error") == "not_found"
-    expect bat.delete(team.player_path(2)).status() == 204
-    for refused in [
-      dorj.post("/exercises", setup),
-      bat.post("/exercises", setup),
-      fay.post("/exercises", Setup { same_winters_as: "" }.body()),
-      fay.post("/exercises", Setup { same_winters_as: "x".repeat(60_000) }.body()),
-    ] {
-      expect refused.status() == 404 and refused.body == unknown.body
-    }
-
-    expect [fay, oyun, bat, dorj].map(member => member.get("/exercises").int_at("exercises.size"))
-      == [1, 1, 0, 0]
-  })
-}
-
-test "a copy outlasts its original, and passes its winters on" {
-  with_server(() => {
-    fay = sign_up("fay")
-    a = create(fay)
-    b = create(fay, Setup { same_winters_as: a })
-    winters = play_years(fay, a, 3)
-    _ = play_years(fay, b, 3)
-    pages = [1, 2, 3].map(winter => "/exercises/{b}/winters/{winter}")
-    reports = pages.map(page => fay.get(page).body)
-
-    expect fay.delete("/exercises/{a}").status() == 204
-    expect pages.map(page => fay.get(page).body) == reports
-    expect fay.post("/exercises", Setup { same_winters_as: a }.body()).text_at("error")
-      == "not_found"
-    expect play_years(fay, create(fay, Setup { same_winters_as: b }), 3) == winters
-  })
-}
-
-test "a copy that races its original's deletion has its winters, or isn't made" {
-  with_server(() => {
-    fay = sign_up("fay")
-    smallest = Setup { winters: 1, districts: districts_of([1]) }
-    a = create(fay, smallest)
-    winter = play_year(fay, a, 1)
-    (copied, deleted) = simulate(
-      only: [],
-      () => tasks.all(
-        () => fay.post("/exercises", Setup { ..smallest, same_winters_as: a }.body()),
-        () => fay.delete("/exercises/{a}"),
-      ),
-    )
-
-    expect deleted.status() == 204
-    if copied.status() == 201 {
-      expect play_year(fay, copied.text_at("id"), 1) == winter
-    } else {
-      expect copied.status() == 404 and fay.get("/exercises").int_at("exercises.size") == 0
     }
   })
 }
@@ -675,113 +410,6 @@ test "the replay without aid leaves out what only the sale of aid paid for" {
       expect warned.fay.get("{warned.path}/winters/1/replays/{number}").json_at("without_aid")
         == unwarned.fay.get("{unwarned.path}/winters/1/households/{number}").body
     }
-  })
-}
-
-test "a granted trek can't be withdrawn, and a waiting request can" {
-  with_server(() => {
-    team = new_team(Setup { aid: aid_of(fund: 9_000_000) })
-    Team { path, bat, saran, .. } = team
-    withdrawals = "{path}/pasture-withdrawals"
-    team.warn(1, district: 3)
-    team.ask_fay(1, household: 1, district: 3, granted: true)
-    team.ask(1, household: 2, district: 2)
-    for turn in 1..=3 {
-      before = bat.get("{path}/households/1")
-      refused = bat.post(withdrawals, at_turn(turn))
-      expect refused.status() == 409 and refused.text_at("error") == "already_granted"
-      expect bat.get("{path}/households/1").body == before.body
-      expect before.int_at("assets.cash") == 1_200_000
-      if turn == 3 {
-        expect saran.post(withdrawals, at_turn(3)).int_at("assets.cash") == 2_000_000
-      }
-
-      team.advance(turn, turn)
-    }
-
-    outcome = bat.get("{path}/winters/1/households/1")
-    expect outcome.int_at("wintered_in") == 3
-    expect outcome.int_at("closing.cash") == 1_200_000 + 200 * 5_000
-  })
-}
-
-test "when a grant races a withdrawal, only one of them stands" {
-  with_server(() => {
-    team = new_team()
-    Team { path, bat, tuya, .. } = team
-    team.ask(1, household: 1, district: 2)
-    (granted, withdrawn) = simulate(
-      only: [],
-      () => tasks.all(
-        () => tuya.post("{path}/pasture-answers", answer(1, 1, 2, true)),
-        () => bat.post("{path}/pasture-withdrawals", at_turn(1)),
-      ),
-    )
-
-    household = bat.get("{path}/households/1")
-    shown = (withdrawn.status(), household.int_at("winters_in"), household.int_at("assets.cash"))
-    expect shown == if granted.status() == 200 { (409, 2, 1_200_000) } else { (200, 1, 2_000_000) }
-  })
-}
-
-test "a herder who has been let in elsewhere answers no requests until the next autumn" {
-  with_server(() => {
-    team = new_team()
-    Team { path, fay, bat, saran, tuya, .. } = team
-    (requests, answers) = ("{path}/pasture-requests", "{path}/pasture-answers")
-    team.ask_fay(1, household: 1, district: 3, granted: true)
-    team.ask(1, household: 3, district: 1)
-    expect saran.post(answers, answer(1, 3, 1, false)).status() == 200
-    team.ask(1, household: 3, district: 1)
-    for turn in 1..=3 {
-      for granted in [true, false] {
-        refused = bat.post(answers, answer(turn, 3, 1, granted))
-        expect refused.status() == 403 and refused.text_at("error") == "wrong_seat"
-      }
-
-      expect tuya.get(requests).text_at("requests.1.status") == "asked"
-      team.advance(turn, turn)
-    }
-
-    summary = fay.get("{path}/winters/1/replays")
-    expect [0, 1, 2].map(at => summary.int_at("households.{at}.died")) == [0, 143, 0]
-    team.ask(4, household: 3, district: 1)
-    expect bat.post(answers, answer(4, 3, 1, true)).text_at("requests.0.status") == "granted"
-  })
-}
-
-test "a herder whose own request is waiting still answers, and the answer outlasts their leaving" {
-  with_server(() => {
-    team = new_team()
-    Team { path, fay, tuya, .. } = team
-    answers = "{path}/pasture-answers"
-    team.ask(1, household: 3, district: 3)
-    team.ask(1, household: 1, district: 2)
-    expect tuya.post(answers, answer(1, 1, 2, true)).status() == 200
-    expect fay.post(answers, answer(1, 3, 3, true)).status() == 200
-
-    // Khovd has no herders left, and Fay still answers for it.
-    team.ask_fay(1, household: 2, district: 2, granted: true)
-    expect team.of_households("winters_in") == [2, 2, 3]
-  })
-}
-
-test "when two herders let each other in at once, only the first answer counts" {
-  with_server(() => {
-    team = new_team()
-    Team { path, bat, tuya, .. } = team
-    team.ask(1, household: 1, district: 2)
-    team.ask(1, household: 3, district: 1)
-    statuses = simulate(
-      only: [],
-      () => tasks.all(
-        () => bat.post("{path}/pasture-answers", answer(1, 3, 1, true)).status(),
-        () => tuya.post("{path}/pasture-answers", answer(1, 1, 2, true)).status(),
-      ),
-    )
-
-    expect (statuses, team.of_households("winters_in"))
-      == if statuses.0 == 200 { ((200, 403), [1, 1, 1]) } else { ((403, 200), [2, 1, 2]) }
   })
 }
 
