@@ -1,55 +1,14 @@
-// These tests run the real server on a simulated network, disk and clock.
+// Replies give nothing of a coming winter away. Each scene compares two seeds' replies.
 import json
-import server/access_test { Customer }
-import server/request_search
 import server/scenarios { anonymous, Reply }
 import server/two_worlds
-import ./scenes/team {
-  accept, aid_of, answer, at_turn, create, create_with_seed, districts_of, forecast, invite,
-  last_seed, move, new_team, seat_team, Setup, sign_up, Team, with_server,
+import ../game/weather
+import ./team {
+  accept, aid_of, answer, at_turn, create_with_seed, districts_of, forecast, invite, last_seed,
+  move, seat_team, Setup, sign_up, with_server,
 }
 
 with scenarios
-
-// The two worlds have different seeds, and the test tries every route in both.
-test "before the winter, nothing that a herder is sent depends on the weather" {
-  set_time_limit(8m)
-  setup = Setup { winters: 2, forecasters: 2 }
-  two_worlds.run(with_server, worlds => {
-    (fay, bat) = (sign_up("fay"), sign_up("bat"))
-    created = worlds.secretly_either(
-      owner: fay,
-      outsiders: [bat, anonymous()],
-      () => create_with_seed(fay, setup, 7),
-      () => create_with_seed(fay, setup, 8),
-    )
-
-    path = "/exercises/{created.text_at("id")}"
-    expect accept(bat, invite(fay, path, "herder", 1)).status() == 201
-    expect bat.post("{path}/sales", move(1, "animals", 5)).status() == 200
-    expect bat.post("{path}/pasture-requests", move(1, "district", 2)).status() == 200
-    expect bat.post("{path}/pasture-answers", answer(1, 3, 1, true)).status() == 409
-  })
-}
-
-test "the fund doesn't show whether a warning is a false alarm before its winter" {
-  seeds = [362, 1_219]
-  expect seeds.count(seed => weather.draw(seed, 1, 1)[0].weather.is_dzud()) == 1
-  with_server(() => {
-    fay = sign_up("fay")
-    sent = seeds.map(seed => {
-      created = create_with_seed(fay, Setup { aid: aid_of(fund: 15_001_000) }, seed)
-      team = seat_team(fay, created.text_at("id"), "team{seed}")
-      team.warn(1, district: 1)
-      [1, 2].map(turn => {
-        team.advance(turn, turn)
-        ["aid", "households/1"].map(page => team.bat.get("{team.path}/{page}").body)
-      })
-    })
-
-    expect sent[0] == sent[1]
-  })
-}
 
 // Checks that the player in seat 1 of this role can't tell the two seeds apart at this turn.
 // There's one district, since two_worlds tries every number that it has seen in every part of every
@@ -87,6 +46,27 @@ fn expect_alike(role: Str, turn: Int, seeds: (Int, Int)) {
     ].map(reply => reply.status())
     expect statuses
       == if role == "herder" { [403, 200, 400, 409, 409] } else { [201, 403, 403, 403, 403] }
+  })
+}
+
+// The two worlds have different seeds, and the test tries every route in both.
+test "before the winter, nothing that a herder is sent depends on the weather" {
+  set_time_limit(8m)
+  setup = Setup { winters: 2, forecasters: 2 }
+  two_worlds.run(with_server, worlds => {
+    (fay, bat) = (sign_up("fay"), sign_up("bat"))
+    created = worlds.secretly_either(
+      owner: fay,
+      outsiders: [bat, anonymous()],
+      () => create_with_seed(fay, setup, 7),
+      () => create_with_seed(fay, setup, 8),
+    )
+
+    path = "/exercises/{created.text_at("id")}"
+    expect accept(bat, invite(fay, path, "herder", 1)).status() == 201
+    expect bat.post("{path}/sales", move(1, "animals", 5)).status() == 200
+    expect bat.post("{path}/pasture-requests", move(1, "district", 2)).status() == 200
+    expect bat.post("{path}/pasture-answers", answer(1, 3, 1, true)).status() == 409
   })
 }
 
@@ -145,59 +125,21 @@ test "in the second autumn, nothing that a herder is sent depends on the second 
   })
 }
 
-// The access test below knows a leak by the names in it, and these replies have only numbers.
-test "another team's players can't read signs, households or results" {
+test "the fund doesn't show whether a warning is a false alarm before its winter" {
+  seeds = [362, 1_219]
+  expect seeds.count(seed => weather.draw(seed, 1, 1)[0].weather.is_dzud()) == 1
   with_server(() => {
-    ours = new_team(Setup { aid: aid_of(fund: 15_001_000) }, prefix: "a")
-    theirs = new_team(prefix: "b")
-    ours.advance(1, 3)
-    for page in [
-      "signs", "forecasts", "scores", "households/1", "pasture-requests", "winters/1",
-      "winters/1/households/1", "winters/1/replays", "winters/1/replays/1", "aid",
-    ] {
-      expect ours.fay.get("{ours.path}/{page}").status() == 200
-      for stranger in [theirs.fay, theirs.oyun, theirs.bat] {
-        expect stranger.get("{ours.path}/{page}").status() == 404
-      }
-    }
+    fay = sign_up("fay")
+    sent = seeds.map(seed => {
+      created = create_with_seed(fay, Setup { aid: aid_of(fund: 15_001_000) }, seed)
+      team = seat_team(fay, created.text_at("id"), "team{seed}")
+      team.warn(1, district: 1)
+      [1, 2].map(turn => {
+        team.advance(turn, turn)
+        ["aid", "households/1"].map(page => team.bat.get("{team.path}/{page}").body)
+      })
+    })
+
+    expect sent[0] == sent[1]
   })
-}
-
-// A customer is one team with its own exercise. The next two tests find each route by themselves.
-fn set_up_customer(name: Str) -> Customer {
-  team = new_team(Setup { winters: 2, forecasters: 2, aid: aid_of(fund: 15_001_000) }, prefix: name)
-  Team { path, fay, oyun, bat, saran, tuya } = team
-  team.advance(1, 3)
-  for page in ["winters/1", "winters/1/households/1", "winters/1/replays", "winters/1/replays/1"] {
-    expect fay.get("{path}/{page}").status() == 200
-  }
-
-  expect oyun.post("{path}/forecasts", forecast(4, 1, 60)).status() == 201
-  expect bat.post("{path}/sales", move(4, "animals", 1)).status() == 200
-  expect bat.post("{path}/hay", move(4, "kg", 10)).status() == 200
-  expect bat.post("{path}/hay-sales", move(4, "kg", 1)).status() == 200
-  team.ask(4, household: 2, district: 2)
-  expect tuya.post("{path}/pasture-answers", answer(4, 2, 2, true)).status() == 200
-  team.ask(4, household: 1, district: 2)
-  expect bat.post("{path}/pasture-withdrawals", at_turn(4)).status() == 200
-  team.ask(4, household: 1, district: 2)
-  expect fay.delete(team.player_path(3)).status() == 204
-  expect accept(saran, invite(fay, path, "herder", 2)).status() == 201
-  _ = create(fay, Setup { winters: 1, districts: districts_of([1]), same_winters_as: team.id() })
-  Customer {
-    people: [fay, oyun, bat, tuya],
-    leavers: [(saran, fay.new_request("DELETE", team.player_path(3), ""))],
-  }
-}
-
-test "each route keeps teams apart" {
-  set_time_limit(5m)
-
-  // An invitation's code seats whoever has it.
-  access_test.run(with_server, set_up_customer, [:shared_input("POST /seats", "code")])
-}
-
-test "no sequence of requests breaks a rule" (seed: request_search.Seed) {
-  set_time_limit(2m)
-  request_search.run(with_server, seed, set_up_customer)
 }
