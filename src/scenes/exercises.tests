@@ -1,7 +1,7 @@
 // Setting up exercises, and ending their turns.
 import server/scenarios { anonymous }
 import ./team {
-  answer, at_turn, create, districts_of, forecast, move, new_team, Setup, sign_up, Team,
+  answer, at_turn, create, District, districts_of, forecast, move, new_team, Setup, sign_up, Team,
   with_server,
 }
 
@@ -25,6 +25,18 @@ test "an exercise needs 1 to 21 districts, with 1 to 60 households in all" {
   })
 }
 
+test "an exercise's or a district's name has at most 200 bytes, and isn't blank" {
+  with_server(() => {
+    ann = sign_up("ann")
+    longest = "ө".repeat(100)
+    for (name, status) in [(longest, 201), (longest + "a", 400), ("", 400), ("   ", 400)] {
+      for setup in [Setup { name }, Setup { districts: [District { name, households: 1 }] }] {
+        expect ann.post("/exercises", setup.body()).status() == status
+      }
+    }
+  })
+}
+
 test "a member runs at most 50 exercises, including copies" {
   are_copies = each(false, true)
   with_server(() => {
@@ -36,6 +48,34 @@ test "a member runs at most 50 exercises, including copies" {
     }
 
     for setup in [fresh, copied] { expect ann.post("/exercises", setup.body()).status() == 409 }
+  })
+}
+
+test "a member's exercises are listed in pages of 1 to 200" {
+  with_server(() => {
+    ann = sign_up("ann")
+    ids = List.filled_by(3, _ => create(ann))
+    first = ann.get("/exercises?limit=2")
+    last = ann.get("/exercises?limit=2&from={first.text_at("next")}")
+    expect first.int_at("exercises.size") == 2 and last.int_at("exercises.size") == 1
+    expect ids.all(id => first.contains(id) != last.contains(id))
+    expect not last.body.contains(`"next"`)
+    expect [0, 1, 200, 201].map(limit => ann.get("/exercises?limit={limit}").status())
+      == [400, 200, 200, 400]
+  })
+}
+
+test "an exercise has three winters and one desk by default, and no signs once it's finished" {
+  with_server(() => {
+    team = new_team()
+    Team { path, oyun, .. } = team
+    team.advance(1, 9)
+    fields: List<Text> = ["winters", "forecasters", "winters_played", "prices"]
+    expect fields.map(field => oyun.get(path).json_at(field)) == ["3", "1", "3", "null"]
+    refused = oyun.get("{path}/signs")
+    expect refused.status() == 409 and refused.text_at("error") == "finished"
+    expect [0, 1, 3, 4].map(winter => oyun.get("{path}/winters/{winter}").status())
+      == [404, 200, 200, 404]
   })
 }
 

@@ -113,6 +113,26 @@ test "the replay without aid leaves out what only the sale of aid paid for" {
   })
 }
 
+test "aid is shown as a loss, if its sale paid for a trek that wasn't needed" {
+  with_server(() => {
+    team = new_team(Setup { aid: aid_of(fund: 9_000_000) })
+    Team { path, fay, bat, .. } = team
+    team.advance(1, 3)
+    team.warn(4, district: 1)
+    team.advance(4, 5)
+    expect bat.post("{path}/hay", move(6, "kg", 2_500)).status() == 200
+    expect bat.post("{path}/hay-sales", move(6, "kg", 5_000)).status() == 200
+    team.ask_fay(6, household: 1, district: 3, granted: true)
+    team.advance(6, 6)
+
+    replay = fay.get("{path}/winters/2/replays/1")
+    expect replay.json_at("aid_effect") == `{"deaths_avoided":0,"worth_gained":-200000}`
+    fields: List<Text> = ["wintered_in", "preparations.hay_bought_kg", "preparations.hay_sold_kg"]
+    expect fields.map(field => replay.int_at("without_aid.{field}")) == [1, 2_500, 2_500]
+    expect not replay.json_at("without_aid").contains("pasture_request")
+  })
+}
+
 test "the replay without aid keeps a refused request, if only aid paid for the next one" {
   with_server(() => {
     team = new_team(Setup { aid: aid_of(fund: 9_000_000) })

@@ -1,7 +1,9 @@
 // Taking and leaving seats.
 import tasks
 import server/scenarios
-import ./team { accept, create, invite, new_team, Setup, sign_up, Team, with_server }
+import ./team {
+  accept, create, forecast, invite, move, new_team, Setup, sign_up, Team, with_server,
+}
 
 with scenarios
 
@@ -52,5 +54,31 @@ test "players may leave or be unseated, and the facilitator may only delete the 
     expect saran.delete(path).status() == 403
     expect fay.delete(path).status() == 204
     expect saran.get("/exercises").int_at("exercises.size") == 0
+  })
+}
+
+test "whoever takes a seat next has its household, or its forecasts and score" {
+  with_server(() => {
+    team = new_team()
+    Team { path, fay, oyun, bat, .. } = team
+    expect bat.post("{path}/sales", move(1, "animals", 40)).status() == 200
+    expect oyun.post("{path}/forecasts", forecast(1, 1, 90, warning: true)).status() == 201
+    for player in [team.player_path(1), team.player_path(2)] {
+      expect fay.delete(player).status() == 204
+    }
+
+    (dorj, ann) = (sign_up("dorj"), sign_up("ann"))
+    expect accept(dorj, invite(fay, path, "herder", 1)).status() == 201
+    expect dorj.get("{path}/households/1").json_at("assets")
+      == `{"animals":160,"hay_kg":1000,"cash":6800000}`
+    expect accept(ann, invite(fay, path, "forecaster", 1)).status() == 201
+    refused = ann.post("{path}/forecasts", forecast(1, 1, 20))
+    expect refused.status() == 409 and refused.text_at("error") == "already_issued"
+
+    team.advance(1, 3)
+    scores = ann.get("{path}/scores")
+    fields: List<Text> = ["brier", "silent_brier", "dzuds_warned", "dzuds_missed", "false_alarms"]
+    expect fields.map(field => scores.json_at("scores.0.{field}"))
+      == ["0.19666667", "0.35666667", "1", "1", "0"]
   })
 }

@@ -79,6 +79,17 @@ test "a guest winters with its hosts, and a household that got no answer stays h
   })
 }
 
+test "a request that's still waiting when winter comes is reported as unanswered" {
+  with_server(() => {
+    team = new_team()
+    team.ask(1, household: 1, district: 2)
+    team.advance(1, 9)
+    outcome = team.bat.get("{team.path}/winters/1/households/1")
+    expect outcome.json_at("preparations.pasture_request")
+      == `{"district":2,"trek_cost":800000,"status":"unanswered"}`
+  })
+}
+
 test "a granted trek can't be withdrawn, and a waiting request can" {
   with_server(() => {
     team = new_team(Setup { aid: aid_of(fund: 9_000_000) })
