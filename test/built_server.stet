@@ -1,5 +1,6 @@
 // What the scripts share, to start the built server and play on it.
 import exec
+import io
 import json { Json }
 import settings
 import web
@@ -37,6 +38,14 @@ pub fn start(take variables: List<exec.EnvVar> = []) -> exec.Child {
   :started(server) = exec.start(program, options) else panic("the server didn't start")
   if Exec.stream(server, :output)?.next() is none { panic("the server didn't start") }
   server
+}
+
+// Starts the server on a data folder that an earlier build saved, as `embed` lists its files.
+pub fn start_on(saved_files: [(Str, [u8])]) -> exec.Child {
+  folder: Path = "data"
+  io.make_folders("{folder}/store")
+  for (name, bytes) in saved_files { io.save(folder.inside(name) else panic("a bad name"), bytes) }
+  start()
 }
 
 pub fn sign_up(name: Str) -> web.Client { signed_in("join", name) }

@@ -1,18 +1,17 @@
 // An exercise that was saved when seeds could be chosen keeps its winters, and can be copied. It
 // has no fund.
 //
-// That build wrote seed_7/store, where Fay has played the first of two winters with seed 7. The
-// JSON files beside it are its replies for both winters, when it played on from there.
+// The build of commit 9a5cce4 saved the store, in which Fay has played the first of two winters
+// with seed 7. The JSON files are its replies for both winters, when it played on from there.
 import error
 import exec
-import io
 import json
 import web
-import ./built_server { District, end_turn, exercise_ids, Identified, log_in, start }
+import ./built_server { District, end_turn, exercise_ids, Identified, log_in, start_on }
 
-const saved_files = embed "seed_7/store/"
-const first_winter: [u8] = embed "seed_7/winter1.json"
-const second_winter: [u8] = embed "seed_7/winter2.json"
+const saved_files = embed "before_secret_seeds/store/"
+const first_winter: [u8] = embed "before_secret_seeds/winter1.json"
+const second_winter: [u8] = embed "before_secret_seeds/winter2.json"
 
 fn check_both_winters(facilitator: web.Client, id: Str, first_turn: Int) {
   for turn in first_turn..=6 { end_turn(facilitator, id, turn) }
@@ -42,11 +41,7 @@ fn check_no_aid(facilitator: web.Client, id: Str) {
 }
 
 fn main() {
-  folder: Path = "data"
-  io.make_folders("{folder}/store")
-  for (name, bytes) in saved_files { io.save(folder.inside(name) else panic("a bad name"), bytes) }
-
-  server = start()
+  server = start_on(saved_files)
   fay = log_in("fay")
   [id] = exercise_ids(fay) else panic("the saved exercise is missing")
   districts: List<District> = [

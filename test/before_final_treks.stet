@@ -1,17 +1,16 @@
 // Exercises that were saved when a trek could be called off follow today's rules, and their
 // finished winters keep their numbers.
 //
-// That build wrote before_final_treks/store, with two exercises that are named for the month of
+// The build of commit d613bdf saved the store, with two exercises that are named for the month of
 // their second autumn.
-// - September: in the first winter, Bat left Uvs and missed its aid. replay.json is that build's
+// - September: in the first winter, Bat left Uvs and missed its aid. replay.json is d613bdf's
 //   replay of it. Saran has now been let into the reserve.
 // - October: in the first winter, Bat's last animal died in week 6. This autumn Uvs has been
 //   warned, Saran has left it, and Tuya has had aid as its guest.
 import exec
-import io
 import json
 import web
-import ./built_server { end_turn, exercise_ids, log_in, start }
+import ./built_server { end_turn, exercise_ids, log_in, start_on }
 
 const saved_files = embed "before_final_treks/store/"
 const first_replay: [u8] = embed "before_final_treks/replay.json"
@@ -61,11 +60,7 @@ fn check_october(fay: web.Client, id: Str) {
 }
 
 fn main() {
-  folder: Path = "data"
-  io.make_folders("{folder}/store")
-  for (name, bytes) in saved_files { io.save(folder.inside(name) else panic("a bad name"), bytes) }
-
-  server = start()
+  server = start_on(saved_files)
   fay = log_in("fay")
   check_september(fay, id_of(fay, "September"))
   check_october(fay, id_of(fay, "October"))

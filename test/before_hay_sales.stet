@@ -1,23 +1,17 @@
 // A herder can sell hay in an exercise that was saved before there were such sales.
 //
-// That build wrote before_hay_sales/store, in the second October. Bat has traded and had aid in
-// both autumns, and has 8,000 kg and 3,350,000. replay.json is that build's replay of his first
-// winter.
+// The build of commit 2b9ecfe saved the store, in the second October. Bat has traded and had aid in
+// both autumns, and has 8,000 kg and 3,350,000. replay.json is its replay of his first winter.
 import exec
-import io
 import json
-import ./built_server { end_turn, exercise_ids, log_in, start }
+import ./built_server { end_turn, exercise_ids, log_in, start_on }
 
 const saved_files = embed "before_hay_sales/store/"
 const first_replay: [u8] = embed "before_hay_sales/replay.json"
 const no_sales = `,"hay_sold_kg":0,"hay_income":0`
 
 fn main() {
-  folder: Path = "data"
-  io.make_folders("{folder}/store")
-  for (name, bytes) in saved_files { io.save(folder.inside(name) else panic("a bad name"), bytes) }
-
-  server = start()
+  server = start_on(saved_files)
   (fay, bat) = (log_in("fay"), log_in("bat"))
   [id] = exercise_ids(fay) else panic("the saved exercise is missing")
   sold = bat.post_json<json.Tree>("/exercises/{id}/hay-sales", `{"turn":5,"kg":8000}`)
