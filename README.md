@@ -226,7 +226,7 @@ Those rules share two gaps, which are only tested:
   reach its report unchanged.
 
 Proved of every write that any route can make, and checked again on each one (src/fair_play.stet and
-src/state.stet):
+src/state_rules.stet):
 - **Nobody else makes my moves (5).** In autumn, only its herder trades for a household, or makes or
   withdraws its request, and only at that month's prices. Only a host or the facilitator answers a
   request, once. A forecast comes from its own desk, for the current month. The prices themselves are

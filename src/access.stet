@@ -81,7 +81,7 @@ fn advance(edit exercise: Exercise, turn: Int) -> Report? {
   }
 
   claim if succeeds and result is some(report) {
-    fair_play.is_reported(old exercise, exercise, report)
+    fair_play.report_joins_the_autumns(old exercise, exercise, report)
       and fair_play.reports_equal_aid(old exercise, exercise, report)
       and fair_play.reports_spending(old exercise, exercise, report)
   }

@@ -96,7 +96,7 @@ pub fn keeps_granted_treks(was: Exercise, now: Exercise) -> Bool {
 
 // When a winter is played, its report has the forecasts and preparations as they stood, and each
 // household starts the next autumn with just what the report leaves it.
-pub fn is_reported(was: Exercise, now: Exercise, report: Report) -> Bool {
+pub fn report_joins_the_autumns(was: Exercise, now: Exercise, report: Report) -> Bool {
   outcomes = report.winter.outcomes
   report.number == now.winters_played
     and report.forecasts == was.bulletin.forecasts

@@ -1,6 +1,6 @@
 // Proves that a copy has its original's winters. A copy starts with the same seed (access.stet),
-// and no write changes a seed (state.stet). Anything else about the two may differ. The server
-// doesn't call any of this.
+// and no write changes a seed (state_rules.stet). Anything else about the two may differ. The
+// server doesn't call any of this.
 part of exercise
 
 spec fn Exercise.awaits_same_winter(self, other: Exercise) -> Bool {

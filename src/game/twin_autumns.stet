@@ -67,7 +67,7 @@ pub fn replay_has_the_aid_of_doing_nothing(
   var funds = TwinFunds { lived: Fund(left), twin: Fund(left), hay_kg, winter, district_count }
   var ledger = Ledger { left, aid_kg: List.filled(turns[0].twins.size, 0) }
 
-  // No move changes the fund or anyone's aid (state.stet), so each turn has what the last one left.
+  // No move changes the fund or any aid (state_rules.stet), so each turn has what the last left.
   if Ledger.of(funds.twin, turns[0].twins) != ledger { return proof_only(true) }
   ledger = funds.end_turn(:september, turns[0], idle)
   if Ledger.of(funds.twin, turns[1].twins) != ledger { return proof_only(true) }
