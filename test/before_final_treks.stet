@@ -1,8 +1,8 @@
 // Exercises that were saved when a trek could be called off follow today's rules, and their
 // finished winters keep their numbers.
 //
-// The build of commit d613bdf saved the store, with two exercises that are named for the month of
-// their second autumn.
+// The build of commit d613bdf saved the store. Two of its exercises are used here, which are named
+// for the month of their second autumn.
 // - September: in the first winter, Bat left Uvs and missed its aid. replay.json is d613bdf's
 //   replay of it. Saran has now been let into the reserve.
 // - October: in the first winter, Bat's last animal died in week 6. This autumn Uvs has been

@@ -1,0 +1,1 @@
+XõýkÀlN¨aû³3ñ™M“ëÉ¯v~+eÜÆl–›²+
