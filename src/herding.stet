@@ -13,7 +13,7 @@ pub fn add_routes(edit router: http.Router<Text>) {
   router.read("GET /exercises/:id/households/:number", show)
   router.write("POST /exercises/:id/hay", buy_hay)
   router.write("POST /exercises/:id/hay-sales", sell_hay)
-  router.write("POST /exercises/:id/sales", sell)
+  router.write("POST /exercises/:id/sales", sell_animals)
   router.read("GET /exercises/:id/pasture-requests", list_requests)
   router.write("POST /exercises/:id/pasture-requests", ask)
   router.write("POST /exercises/:id/pasture-withdrawals", withdraw)
@@ -79,10 +79,15 @@ fn sell_hay(caller: SignedIn<Text>, request: Request, id: Str, order: HayOrder) 
   )
 }
 
-data Sale is Json { turn: Int, animals: Amount }
+data AnimalSale is Json { turn: Int, animals: Amount }
 
-fn sell(caller: SignedIn<Text>, request: Request, id: Str, sale: Sale) -> Response {
-  prepare(caller, request, id, (exercise, number) => exercise.sell(sale.turn, number, sale.animals))
+fn sell_animals(caller: SignedIn<Text>, request: Request, id: Str, sale: AnimalSale) -> Response {
+  prepare(
+    caller,
+    request,
+    id,
+    (exercise, number) => exercise.sell_animals(sale.turn, number, sale.animals),
+  )
 }
 
 data Asking is Json { turn: Int, district: Int }

@@ -51,7 +51,7 @@ fn is_allowed(user_id: Str, make_edit: fn(edit State)) -> Bool {
 test "only its players change an exercise, and only its facilitator deletes it" {
   user = each("fay", "bat", "stranger")
   var changed = at_turn(4)
-  if user == "fay" { end_turns(edit changed, 4, 4) } else { changed.sell(4, 1, 5) }
+  if user == "fay" { end_turns(edit changed, 4, 4) } else { changed.sell_animals(4, 1, 5) }
   expect is_allowed(user, state => state.exercises.put("drill", stored(changed)))
     == (user != "stranger")
   expect is_allowed(user, state => state.exercises.remove("drill")) == (user == "fay")
@@ -166,13 +166,13 @@ test "a forecast can't be backdated" {
   expect who_may(at_turn(2), backdated) == []
 }
 
-type Move = buy_hay | sell_hay | sell | ask
+type Move = buy_hay | sell_hay | sell_animals | ask
 
 fn make(edit exercise: Exercise, turn: Int, household: Int, move: Move) {
   match move {
     :buy_hay => exercise.buy_hay(turn, household, 100)
     :sell_hay => exercise.sell_hay(turn, household, 100)
-    :sell => exercise.sell(turn, household, 5)
+    :sell_animals => exercise.sell_animals(turn, household, 5)
     :ask => exercise.ask_for_pasture(turn, household, 2)
   }
 }
@@ -186,7 +186,7 @@ test "only its herder moves a household, and only a request can be taken back" {
 
 test "a herder's own move doesn't cover another in the same write" {
   both = after_moves(exercise => {
-    exercise.sell(1, 1, 5)
+    exercise.sell_animals(1, 1, 5)
     make(edit exercise, 1, 2, each(Move.all))
   })
 
@@ -196,7 +196,7 @@ test "a herder's own move doesn't cover another in the same write" {
 // A sale of hay has the same price in both.
 test "a move in October can't have September's price" {
   backdated = after_moves(exercise => {
-    make(edit exercise, 1, 1, each(:buy_hay, :sell, :ask))
+    make(edit exercise, 1, 1, each(:buy_hay, :sell_animals, :ask))
     end_turns(edit exercise, 1, 1)
   })
 
@@ -218,7 +218,7 @@ test "only its hosts or the facilitator answer a request, and only once" {
   expect who_may(answered(not is_granted), answered(is_granted)) == []
 
   var robbed = answered(is_granted)
-  robbed.sell(1, 1, 5)
+  robbed.sell_animals(1, 1, 5)
   expect who_may(asked, robbed) == []
 }
 
@@ -245,7 +245,7 @@ test "a granted trek is final, and a refused request can be withdrawn or replace
 
 test "what a household began the autumn with doesn't change" {
   richer = after_moves(exercise => {
-    exercise.sell(1, 1, 100)
+    exercise.sell_animals(1, 1, 100)
     end_turns(edit exercise, 1, 3)
   })
 
@@ -277,7 +277,12 @@ test "a winter is reported as it stood, and the next autumn starts from its repo
 test "the write that ends a winter makes no move in the next autumn" {
   (ended, report) = play_winter(at_turn(3))
   var moved = ended
-  if each(true, false) { moved.sell(4, 1, 5) } else { _ = moved.forecast(4, 1, 1, 80, false) }
+  if each(true, false) {
+    moved.sell_animals(4, 1, 5)
+  } else {
+    _ = moved.forecast(4, 1, 1, 80, false)
+  }
+
   expect who_may(at_turn(3), moved, report) == []
 }
 
@@ -300,7 +305,7 @@ test "aid goes out only as a turn ends, once, and to those that are due" {
 
   // These pairs differ in their moves too, so other rules would hide a gap in this one.
   var sold_up = warned_at(1), in_november = warned_at(2)
-  sold_up.sell(1, 1, 200)
+  sold_up.sell_animals(1, 1, 200)
   end_turns(edit in_november, 2, 2)
   for was in [sold_up, drill(aid: aided.setup.aid), warned_at(2)] {
     expect not fair_play.gives_aid_fairly(was, aided)

@@ -126,9 +126,9 @@ pub fn Exercise.sell_hay(edit self, turn: Int, number: Int, kg: Amount) {
   @households[number - 1].sell_hay(kg)
 }
 
-pub fn Exercise.sell(edit self, turn: Int, number: Int, animals: Amount) {
+pub fn Exercise.sell_animals(edit self, turn: Int, number: Int, animals: Amount) {
   @must_be_at(turn)
-  @households[number - 1].sell(animals, prices_in(@month))
+  @households[number - 1].sell_animals(animals, prices_in(@month))
 }
 
 pub fn Exercise.ask_for_pasture(edit self, turn: Int, number: Int, district: Int) {

@@ -8,7 +8,7 @@ type HouseholdNumber = Int where 1 <= it <= 4
 
 type Move =
   | forecast(desk: Number, district: Number, warning: Bool)
-  | sell_all(HouseholdNumber)
+  | sell_herd(HouseholdNumber)
   | ask(HouseholdNumber, district: Number, is_granted: Bool?)
   | withdraw(HouseholdNumber)
 
@@ -17,9 +17,9 @@ fn make(edit exercise: Exercise, turn: Int, move: Move) {
     :forecast(desk, district, warning) => {
       _ = exercise.forecast(turn, desk, district, 50, warning)
     }
-    :sell_all(number) => {
+    :sell_herd(number) => {
       animals = Amount.of(exercise.households[number - 1].assets().animals) else return
-      exercise.sell(turn, number, animals)
+      exercise.sell_animals(turn, number, animals)
     }
     :ask(number, district, is_granted) => {
       exercise.ask_for_pasture(turn, number, district)
@@ -100,7 +100,7 @@ fn play_autumn(edit exercise: Exercise, turns: [List<Move>], idle: Int? = none) 
   for moves in turns {
     turn = exercise.turn() else panic("there's a winter to come")
     for move in moves {
-      if move is :sell_all(number) | :ask(number, _, _) | :withdraw(number) and number == idle {
+      if move is :sell_herd(number) | :ask(number, _, _) | :withdraw(number) and number == idle {
         continue
       }
 

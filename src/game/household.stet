@@ -225,7 +225,7 @@ pub fn Household.sell_hay(edit self, kg: Amount) {
   @preparations.hay_income += kg * hay_sale_kg
 }
 
-pub fn Household.sell(edit self, animals: Amount, prices: Prices) {
+pub fn Household.sell_animals(edit self, animals: Amount, prices: Prices) {
   claim succeeds == (animals <= (old self).assets().animals)
   claim if fails { self == old self }
   claim if succeeds {

@@ -28,7 +28,7 @@ test "a herd grows by up to 14 percent, by its condition in spring" {
 
 test "survivors earn 5,000 each, half of the hay spoils, and worth prices what's left" {
   var household = Household(1, first_assets)
-  household.sell(100, prices_in(:september))
+  household.sell_animals(100, prices_in(:september))
   outcome = after_summer(household, Herd(100, 301, 80))
   expect outcome.closing == Assets { animals: 110, hay_kg: 150, cash: 14_500_000 }
   expect outcome.worth() == 14_500_000 + 110 * 150_000 + 150 * 400

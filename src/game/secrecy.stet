@@ -10,7 +10,7 @@ pub type Question =
   | forecast(forecaster: Int, district: Int, percent: Percent, warning: Bool)
   | buy_hay(number: Int, kg: Amount)
   | sell_hay(number: Int, kg: Amount)
-  | sell(number: Int, animals: Amount)
+  | sell_animals(number: Int, animals: Amount)
   | ask_for_pasture(number: Int, district: Int)
   | withdraw_request(Int)
   | answer_request(guest: Int, district: Int, is_granted: Bool)
@@ -35,7 +35,7 @@ fn Exercise.respond(edit self, turn: Int, question: Question) -> Answer {
     }
     :buy_hay(number, kg) => @buy_hay(turn, number, kg)
     :sell_hay(number, kg) => @sell_hay(turn, number, kg)
-    :sell(number, animals) => @sell(turn, number, animals)
+    :sell_animals(number, animals) => @sell_animals(turn, number, animals)
     :ask_for_pasture(number, district) => @ask_for_pasture(turn, number, district)
     :withdraw_request(number) => @withdraw_request(turn, number)
     :answer_request(guest, district, is_granted) =>

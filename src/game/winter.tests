@@ -17,7 +17,7 @@ fn lands_for(seed: Int) -> List<Land> {
 
 type Position = Int where 0 <= it < 4
 type DistrictNumber = Int where 1 <= it <= 3
-type Move = buy_hay(u16) | sell_hay(u16) | sell(u8) | trek(DistrictNumber)
+type Move = buy_hay(u16) | sell_hay(u16) | sell_animals(u8) | trek(DistrictNumber)
 
 // A move that the rules refuse is left out.
 fn prepared(moves: [(Position, Move)]) -> List<Household> {
@@ -34,7 +34,7 @@ fn make(edit household: Household, move: Move) {
   match move {
     :buy_hay(kg) => household.buy_hay(Int(kg) + 1, prices)
     :sell_hay(kg) => household.sell_hay(Int(kg) + 1)
-    :sell(animals) => household.sell(Int(animals) + 1, prices)
+    :sell_animals(animals) => household.sell_animals(Int(animals) + 1, prices)
     :trek(district) => {
       household.ask_for_pasture(district, prices)
       household.hear_answer(district, true)
@@ -89,7 +89,7 @@ test "each week's count is the last one less its deaths" (
 }
 
 test "a household that sells every animal still gets through the year" {
-  outcome = resolve(prepared([(0, :sell(199))]), no_aid, lands_for(1)).outcomes[0]
+  outcome = resolve(prepared([(0, :sell_animals(199))]), no_aid, lands_for(1)).outcomes[0]
   expect outcome.closing.animals == 0
     and outcome.closing.cash == 26_000_000
     and outcome.closing.hay_kg == 500
@@ -218,8 +218,8 @@ fn take_step(edit household: Household, edit twin: Household, step: Step, month:
       twin.sell_hay(Amount.of(min(kg, twin.assets().hay_kg)) else return)
     }
     :sell_five => {
-      household.sell(5, prices)
-      twin.sell(5, prices)
+      household.sell_animals(5, prices)
+      twin.sell_animals(5, prices)
     }
     :ask => {
       household.ask_for_pasture(2, prices)
@@ -286,7 +286,7 @@ fn mean_gain(moves: [(Position, Move)], counts: fn(Season) -> Bool) -> Int {
 }
 
 test "each preparation pays in a dzud, and costs in any other winter" {
-  move: Move = each(:buy_hay(3_999), :sell(39), :trek(3))
+  move: Move = each(:buy_hay(3_999), :sell_animals(39), :trek(3))
   expect mean_gain([(0, move)], season => season.weather.is_dzud()) > 1_000_000
   expect mean_gain([(0, move)], season => not season.weather.is_dzud()) < -1_000_000
 }
