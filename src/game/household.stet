@@ -4,6 +4,8 @@ import server/store
 import ./calendar { Month }
 import ./refusal { Refusal }
 
+part thanks_to_aid
+
 pub type Amount = Int where it >= 1
 
 pub data Prices is Json { hay_kg: Amount, animal: Amount, trek: Amount, hay_sale_kg: Amount }
@@ -52,31 +54,6 @@ fn Preparations.trek_cost(self) -> Size {
   }
 }
 
-// The part of a household's preparations that it couldn't have made without this autumn's aid: hay
-// that it wouldn't have had to sell, and what it then couldn't have paid for. Each move adds its
-// own part, since that depends on the order of the moves. If it `has_request` only thanks to aid,
-// then `earlier_request` is any refused one that it would still have had.
-pub data ThanksToAid {
-  hay_sold_kg: Size = 0,
-  hay_bought_kg: Size = 0,
-  hay_cost: Size = 0,
-  has_request: Bool = false,
-  earlier_request: PastureRequest? = none,
-}
-
-spec fn is_affordable_without_aid(opening: Assets, done: Preparations, extra: ThanksToAid) -> Bool {
-  opaque
-  bought_kg = done.hay_bought_kg - extra.hay_bought_kg
-  sold_kg = done.hay_sold_kg - extra.hay_sold_kg
-  hay_cost = done.hay_cost - extra.hay_cost
-  trek_cost = if extra.has_request { 0 } else { done.trek_cost() }
-  bought_kg >= 0
-    and hay_cost >= 0
-    and 0 <= sold_kg <= opening.hay_kg + bought_kg
-    and hay_cost + trek_cost <= opening.cash + done.sale_income + 300 * sold_kg
-    and extra.earlier_request?.status is not some(:asked | :granted)
-}
-
 // `opening` is what the household had at the start of September. Its preparations and this
 // autumn's aid are kept apart from that, so that a replay can leave either out.
 pub type Household {
@@ -108,33 +85,6 @@ pub fn Household.with_aid(self, aid_kg: Size) -> Household {
   require aid_kg >= @aid_kg
 
   Household { ..self, aid_kg }
-}
-
-// The household as it would be if it had got no aid this autumn, and had made each of its moves as
-// far as it then could.
-pub fn Household.without_aid(self) -> Household {
-  claim result.home == @home and result.opening == @opening and result.aid_kg == 0
-  claim result.preparations.animals_sold == @preparations.animals_sold
-    and result.preparations.sale_income == @preparations.sale_income
-  claim if @aid_kg == 0 or @preparations.hay_sold_kg <= @opening.hay_kg {
-    result.preparations == @preparations
-  }
-
-  hay_sold_kg = @preparations.hay_sold_kg - @thanks_to_aid.hay_sold_kg
-  preparations = Preparations {
-    ..@preparations,
-    hay_bought_kg: @preparations.hay_bought_kg - @thanks_to_aid.hay_bought_kg,
-    hay_cost: @preparations.hay_cost - @thanks_to_aid.hay_cost,
-    hay_sold_kg,
-    hay_income: hay_sold_kg * hay_sale_kg,
-    pasture_request: if @thanks_to_aid.has_request {
-      @thanks_to_aid.earlier_request
-    } else {
-      @preparations.pasture_request
-    },
-  }
-
-  Household { home: @home, opening: @opening, preparations, thanks_to_aid: ThanksToAid {} }
 }
 
 pub fn Household.has_animals(self) -> Bool { @preparations.animals_sold < @opening.animals }
@@ -186,22 +136,14 @@ spec fn Household.differs_by(
 pub fn Household.buy_hay(edit self, kg: Amount, prices: Prices) {
   claim succeeds == (kg * prices.hay_kg <= (old self).assets().cash)
   claim if fails { self == old self }
+  claim if succeeds { replays_hay_purchase(old self, self, kg, prices) }
   claim if succeeds {
     @differs_by(old self, animals: 0, hay_kg: kg, cash: -kg * prices.hay_kg)
   }
 
-  spec unaided = (old self).without_aid()
-  spec unaided_kg = min(kg, unaided.assets().cash / prices.hay_kg)
-  claim if succeeds {
-    @without_aid()
-      .differs_by(unaided, animals: 0, hay_kg: unaided_kg, cash: -unaided_kg * prices.hay_kg)
-  }
-
   // This divides, since the cost of an absurd order would overflow.
   if kg > @assets().cash / prices.hay_kg { fail Refusal.too_little_cash }
-  extra_kg = max(kg - @without_aid().assets().cash / prices.hay_kg, 0)
-  @thanks_to_aid.hay_bought_kg += extra_kg
-  @thanks_to_aid.hay_cost += extra_kg * prices.hay_kg
+  @thanks_to_aid.record_hay_purchase(@without_aid(), kg, prices)
   @preparations.hay_bought_kg += kg
   @preparations.hay_cost += kg * prices.hay_kg
 }
@@ -209,18 +151,13 @@ pub fn Household.buy_hay(edit self, kg: Amount, prices: Prices) {
 pub fn Household.sell_hay(edit self, kg: Amount) {
   claim succeeds == (kg <= (old self).assets().hay_kg)
   claim if fails { self == old self }
+  claim if succeeds { replays_hay_sale(old self, self, kg) }
   claim if succeeds {
     @differs_by(old self, animals: 0, hay_kg: -kg, cash: kg * 300)
   }
 
-  spec unaided = (old self).without_aid()
-  spec unaided_kg = min(kg, unaided.assets().hay_kg)
-  claim if succeeds {
-    @without_aid().differs_by(unaided, animals: 0, hay_kg: -unaided_kg, cash: unaided_kg * 300)
-  }
-
   if kg > @assets().hay_kg { fail Refusal.too_little_hay }
-  @thanks_to_aid.hay_sold_kg += max(kg - @without_aid().assets().hay_kg, 0)
+  @thanks_to_aid.record_hay_sale(@without_aid(), kg)
   @preparations.hay_sold_kg += kg
   @preparations.hay_income += kg * hay_sale_kg
 }
@@ -239,22 +176,13 @@ pub fn Household.sell_animals(edit self, animals: Amount, prices: Prices) {
 }
 
 pub fn Household.ask_for_pasture(edit self, district: Int, prices: Prices) {
-  // Without aid, the household makes the same request if it can pay, and otherwise changes nothing.
-  spec unaided = (old self).without_aid()
-  claim if succeeds and prices.trek <= unaided.assets().cash {
-    @without_aid().preparations
-      == Preparations { ..unaided.preparations, pasture_request: @preparations.pasture_request }
-  } else {
-    @without_aid() == unaided
-  }
+  claim if fails { self == old self }
+  claim if succeeds { replays_request(old self, self, prices) }
 
   if district == @home { fail Refusal.home_district }
   if @preparations.pasture_request?.status is some(:asked | :granted) { fail Refusal.already_asked }
   if prices.trek > @assets().cash { fail Refusal.too_little_cash }
-  needs_aid = prices.trek > @without_aid().assets().cash
-  earlier = @without_aid().preparations.pasture_request
-  @thanks_to_aid.has_request = needs_aid
-  @thanks_to_aid.earlier_request = if needs_aid { earlier } else { none }
+  @thanks_to_aid.record_request(@without_aid(), prices)
   @preparations.pasture_request = PastureRequest {
     district,
     trek_cost: prices.trek,
@@ -266,8 +194,7 @@ pub fn Household.ask_for_pasture(edit self, district: Int, prices: Prices) {
 pub fn Household.withdraw_request(edit self) {
   if @preparations.pasture_request is none { fail Refusal.no_request }
   if @has_been_let_in() { fail Refusal.already_granted }
-  @thanks_to_aid.has_request = false
-  @thanks_to_aid.earlier_request = none
+  @thanks_to_aid.record_withdrawal()
   @preparations.pasture_request = none
 }
 
