@@ -3,15 +3,41 @@ part of household
 
 // The part of a household's preparations that it couldn't have made without this autumn's aid: hay
 // that it wouldn't have had to sell, and what it then couldn't have paid for. Each move adds its
-// own part, since that depends on the order of the moves. If it `has_request` only thanks to aid,
-// then `earlier_request` is any refused one that it would still have had.
+// own part, since that depends on the order of the moves.
 pub data ThanksToAid {
+  hay_sold_kg: Size = 0,
+  hay_bought_kg: Size = 0,
+  hay_cost: Size = 0,
+  request: RequestWithoutAid = :same,
+}
+
+// Without aid, a household has the same request for pasture, unless only aid paid for it. Then it
+// has what it had before, which is a refused request or none.
+pub type RequestWithoutAid = same | earlier(PastureRequest?)
+
+pub ThanksToAid is store.Row {
+  version = 2
+
+  fn upgrade(take old: ThanksToAidV1) -> ThanksToAid {
+    ThanksToAid {
+      hay_sold_kg: old.hay_sold_kg,
+      hay_bought_kg: old.hay_bought_kg,
+      hay_cost: old.hay_cost,
+      request: if old.has_request { :earlier(old.earlier_request) } else { :same },
+    }
+  }
+}
+
+// Older builds saved this.
+data ThanksToAidV1 {
   hay_sold_kg: Size = 0,
   hay_bought_kg: Size = 0,
   hay_cost: Size = 0,
   has_request: Bool = false,
   earlier_request: PastureRequest? = none,
 }
+
+pub ThanksToAidV1 is store.Row
 
 // Each of these records a move that's about to be made. `unaided` is the household without its aid.
 fn ThanksToAid.record_hay_purchase(edit self, unaided: Household, kg: Amount, prices: Prices) {
@@ -25,14 +51,11 @@ fn ThanksToAid.record_hay_sale(edit self, unaided: Household, kg: Amount) {
 }
 
 fn ThanksToAid.record_request(edit self, unaided: Household, prices: Prices) {
-  @has_request = prices.trek > unaided.assets().cash
-  @earlier_request = if @has_request { unaided.preparations.pasture_request } else { none }
+  needs_aid = prices.trek > unaided.assets().cash
+  @request = if needs_aid { :earlier(unaided.preparations.pasture_request) } else { :same }
 }
 
-fn ThanksToAid.record_withdrawal(edit self) {
-  @has_request = false
-  @earlier_request = none
-}
+fn ThanksToAid.record_withdrawal(edit self) { @request = :same }
 
 // The household as it would be if it had got no aid this autumn, and had made each of its moves as
 // far as it then could.
@@ -51,10 +74,9 @@ pub fn Household.without_aid(self) -> Household {
     hay_cost: @preparations.hay_cost - @thanks_to_aid.hay_cost,
     hay_sold_kg,
     hay_income: hay_sold_kg * hay_sale_kg,
-    pasture_request: if @thanks_to_aid.has_request {
-      @thanks_to_aid.earlier_request
-    } else {
-      @preparations.pasture_request
+    pasture_request: match @thanks_to_aid.request {
+      :same => @preparations.pasture_request
+      :earlier(request) => request
     },
   }
 
@@ -67,12 +89,12 @@ spec fn is_affordable_without_aid(opening: Assets, done: Preparations, extra: Th
   bought_kg = done.hay_bought_kg - extra.hay_bought_kg
   sold_kg = done.hay_sold_kg - extra.hay_sold_kg
   hay_cost = done.hay_cost - extra.hay_cost
-  trek_cost = if extra.has_request { 0 } else { done.trek_cost() }
+  trek_cost = if extra.request is :same { done.trek_cost() } else { 0 }
   bought_kg >= 0
     and hay_cost >= 0
     and 0 <= sold_kg <= opening.hay_kg + bought_kg
     and hay_cost + trek_cost <= opening.cash + done.sale_income + 300 * sold_kg
-    and extra.earlier_request?.status is not some(:asked | :granted)
+    and not (extra.request is :earlier(some(earlier)) and earlier.status is :asked | :granted)
 }
 
 // Whether, without aid, the household bought as much of this hay as it could pay for.
