@@ -145,7 +145,7 @@ fn Effect.of(lived: Outcome, replayed: Outcome) -> Effect {
 }
 
 fn effect_at(winter: Winter, at: Size) -> Effect {
-  Effect.of(winter.outcomes[at], winter.unprepared[at])
+  Effect.of(winter.outcomes[at], winter.without_preparations[at])
 }
 
 fn aid_effect_at(report: Report, at: Size) -> Effect? {
@@ -205,7 +205,7 @@ fn show_replay(
       effect: effect_at(played, at),
       aid_effect: aid_effect_at(report, at),
       with_preparations: outcome_view(report, played.outcomes[at]),
-      without_preparations: outcome_view(report, played.unprepared[at]),
+      without_preparations: outcome_view(report, played.without_preparations[at]),
       without_aid: report.aid.map(aid => outcome_view(report, aid.unaided[at])),
     }
   })

@@ -19,7 +19,7 @@ test "a week shows the herd's condition if it begins with animals, and otherwise
 
   outcome = after_summer(Household(1, Assets { animals, hay_kg: 0, cash: 0 }), herd)
   district = DistrictWinter { weather: weather.draw(7, 1, 1)[0].weather, pasture: [] }
-  winter = Winter { districts: [district], outcomes: [outcome], unprepared: [outcome] }
+  winter = Winter { districts: [district], outcomes: [outcome], without_preparations: [outcome] }
   shown = json.encode(outcome_view(Report { number: 1, forecasts: [], winter }, outcome))
   expect json.parse(shown)
       .at("weeks")

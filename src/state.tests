@@ -25,7 +25,7 @@ fn stored_report(number: Int) -> Private<Report> {
   Private("drill", Report {
     number,
     forecasts: [],
-    winter: Winter { districts: [], outcomes: [], unprepared: [] },
+    winter: Winter { districts: [], outcomes: [], without_preparations: [] },
   })
 }
 

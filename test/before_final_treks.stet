@@ -27,7 +27,7 @@ fn replay(facilitator: web.Client, id: Str, winter: Int, household: Int) -> json
   facilitator.get_json<json.Tree>("/exercises/{id}/winters/{winter}/replays/{household}")
 }
 
-fn idle_aid_kg(facilitator: web.Client, id: Str) -> List<Int> {
+fn aid_without_preparations(facilitator: web.Client, id: Str) -> List<Int> {
   [1, 2, 3].map(household => {
     replay(facilitator, id, 2, household).at("without_preparations").at("aid_kg").int()
   })
@@ -48,7 +48,9 @@ fn check_september(fay: web.Client, id: Str) {
   warning = `{"turn":4,"district":1,"percent":50,"warning":true}`
   _ = log_in("oyun").post_json<json.Tree>("/exercises/{id}/forecasts", warning)
   for turn in 4..=9 { end_turn(fay, id, turn) }
-  if idle_aid_kg(fay, id) != [6_000, 6_000, 0] { panic("a replay lacks the aid of doing nothing") }
+  if aid_without_preparations(fay, id) != [6_000, 6_000, 0] {
+    panic("a replay lacks the aid of doing nothing")
+  }
 }
 
 fn check_october(fay: web.Client, id: Str) {
@@ -56,7 +58,9 @@ fn check_october(fay: web.Client, id: Str) {
   if json.encode(lived).count("condition") != 6 { panic("a dead herd has a condition") }
 
   for turn in 5..=9 { end_turn(fay, id, turn) }
-  if idle_aid_kg(fay, id) != [0, 0, 6_000] { panic("a replay lacks the aid that was given") }
+  if aid_without_preparations(fay, id) != [0, 0, 6_000] {
+    panic("a replay lacks the aid that was given")
+  }
 }
 
 fn main() {

@@ -183,10 +183,10 @@ fn Exercise.release_aid(edit self) {
 
 // Each household's aid in the replay without its preparations. An autumn that the fund can't replay
 // keeps the aid that was really given.
-fn Exercise.idle_aid_kg(self) -> List<Size> {
+fn Exercise.aid_without_preparations(self) -> List<Size> {
   List.filled_by(@households.size, at => {
     aid = @setup.aid else return 0
-    @fund.aid_if_idle(at, aid.hay_kg) else @households[at].aid_kg
+    @fund.aid_without_preparations(at, aid.hay_kg) else @households[at].aid_kg
   })
 }
 
@@ -236,7 +236,7 @@ fn Exercise.play_winter(edit self) -> Report {
   report = Report {
     number: @winters_played + 1,
     forecasts: @bulletin.forecasts,
-    winter: resolve(@households, @idle_aid_kg(), lands),
+    winter: resolve(@households, @aid_without_preparations(), lands),
     aid: @setup.aid.map(_ => AidReport {
       deliveries: @fund.deliveries,
       unaided: replay_without_aid(@households, lands),

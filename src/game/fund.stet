@@ -6,7 +6,7 @@ import ./forecasts { Bulletin }
 import ./household { Amount, Household, Preparations, prices_in }
 import ./setup { AidKg }
 
-part idle_aid, twin_autumns
+part aid_without_preparations, twin_autumns
 
 // The aid that went out to one district as one turn ended.
 pub data Delivery is Json {
@@ -33,7 +33,7 @@ pub Fund is store.Row
 pub fn Fund.new(left: Size) -> Fund { Fund { left } }
 
 // Whether the household is due aid, if it has had none this autumn.
-fn qualifies(household: Household, bulletin: Bulletin) -> Bool {
+fn qualifies_for_aid(household: Household, bulletin: Bulletin) -> Bool {
   household.has_animals() and bulletin.is_warned(household.camp())
 }
 
@@ -45,7 +45,7 @@ fn is_due(household: Household, bulletin: Bulletin) -> Bool {
         forecast.warning and forecast.district == household.camp()
       })
 
-  household.aid_kg == 0 and qualifies(household, bulletin)
+  household.aid_kg == 0 and qualifies_for_aid(household, bulletin)
 }
 
 fn due_in(households: [Household], bulletin: Bulletin, district: Int) -> Size {
@@ -147,6 +147,7 @@ pub fn Fund.release(
   district_count: Size,
 ) {
   spec month_price = prices_in(turn.month).hay_kg
+  spec qualified = (old households).map(household => qualifies_for_aid(household, bulletin))
   spec all_due = (old households).count(household => is_due(household, bulletin))
   claim households.size == (old households).size
   claim every at, was in old households {
@@ -172,7 +173,7 @@ pub fn Fund.release(
   // A replay of this turn, from the standings that are kept, shares the aid out in the same way.
   claim @standings == old @standings + [standings_of(old households, bulletin)]
   claim if Ledger.of(old self, old households)
-      .after_turn(turn.month, qualified_in(old households, bulletin), hay_kg) returns replayed {
+      .after_turn(turn.month, qualified, hay_kg) returns replayed {
     replayed == Ledger.of(self, households)
   }
 

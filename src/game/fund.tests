@@ -95,12 +95,13 @@ test "aid goes out as the model says" (
   }
 }
 
-// Plays an autumn, and returns its winter's report. The `idle` household makes none of its moves.
-fn play_autumn(edit exercise: Exercise, turns: [List<Move>], idle: Int? = none) -> Report {
+// Plays an autumn, and returns its winter's report. Household `left_out` makes none of its moves.
+fn play_autumn(edit exercise: Exercise, turns: [List<Move>], left_out: Int? = none) -> Report {
   for moves in turns {
     turn = exercise.turn() else panic("there's a winter to come")
     for move in moves {
-      if move is :sell_herd(number) | :ask(number, _, _) | :withdraw(number) and number == idle {
+      if move is :sell_herd(number) | :ask(number, _, _) | :withdraw(number)
+          and number == left_out {
         continue
       }
 
@@ -127,9 +128,10 @@ test "a replay has the aid that the household gets in an autumn in which it real
   for turns in autumns {
     september = copy exercise
     winter = play_autumn(edit exercise, turns).winter
-    for at, replay in winter.unprepared {
+    for at, replay in winter.without_preparations {
       var twin = copy september
-      expect replay.aid_kg == play_autumn(edit twin, turns, idle: at + 1).winter.outcomes[at].aid_kg
+      expect replay.aid_kg
+        == play_autumn(edit twin, turns, left_out: at + 1).winter.outcomes[at].aid_kg
       if winter.outcomes[at].preparations == Preparations {} {
         expect replay == winter.outcomes[at]
       }

@@ -1,25 +1,16 @@
-// Proves that `aid_if_idle` is what `release` gives a household in an autumn in which it really
-// does nothing. The server doesn't call any of this.
+// Proves that `aid_without_preparations` is what `release` gives a household in an autumn in which
+// it really does nothing. The server doesn't call any of this.
 part of fund
-
-// `release` claims that it does to these just what a replayed turn does.
-fn qualified_in(households: [Household], bulletin: Bulletin) -> List<Bool> {
-  households.map(household => qualifies(household, bulletin))
-}
-
-fn Ledger.of(fund: Fund, households: [Household]) -> Ledger {
-  Ledger { left: fund.left, aid_kg: households.map(household => household.aid_kg) }
-}
 
 // One turn as it ends, with the households as they `lived`, and as they are in a twin autumn.
 pub data TwinTurn { bulletin: Bulletin, lived: List<Household>, twins: List<Household> }
 
-// Whether the twin at position `idle` has done nothing, and the others have their real animals and
+// Whether the twin at this position has done nothing, and the others have their real animals and
 // camps.
-spec fn TwinTurn.leaves_out(self, idle: Int) -> Bool {
+spec fn TwinTurn.leaves_out(self, position: Int) -> Bool {
   @twins.size == @lived.size and every at, household in @lived {
     twin = @twins[at]
-    if at == idle {
+    if at == position {
       twin.home == household.home
         and twin.opening == household.opening
         and twin.preparations == Preparations {}
@@ -32,8 +23,8 @@ spec fn TwinTurn.leaves_out(self, idle: Int) -> Bool {
 data TwinFunds { lived: Fund, twin: Fund, hay_kg: AidKg, winter: Int, district_count: Size }
 
 // Releases this month's aid in both autumns. Returns the twin's ledger.
-fn TwinFunds.end_turn(edit self, month: Month, take turn: TwinTurn, idle: Size) -> Ledger {
-  proved require turn.leaves_out(idle)
+fn TwinFunds.end_turn(edit self, month: Month, take turn: TwinTurn, position: Size) -> Ledger {
+  proved require turn.leaves_out(position)
   claim @hay_kg == old @hay_kg and result.left == @twin.left
   claim @lived.left + @lived.deliveries.sum(delivery => delivery.cost)
     == (old @lived).left + (old @lived).deliveries.sum(delivery => delivery.cost)
@@ -41,11 +32,12 @@ fn TwinFunds.end_turn(edit self, month: Month, take turn: TwinTurn, idle: Size) 
   claim @lived.standings == (old @lived).standings + [standings]
   claim standings.size == (old turn).twins.size
   claim if Ledger.of(old @twin, (old turn).twins)
-      .after_turn(month, qualified_with(standings, idle), @hay_kg) returns replayed {
+      .after_turn(month, who_would_have_qualified(standings, position), @hay_kg) returns replayed {
     replayed == result
   }
 
-  prove qualified_with(standings, idle) == qualified_in(turn.twins, turn.bulletin)
+  prove who_would_have_qualified(standings, position)
+    == turn.twins.map(twin => qualifies_for_aid(twin, turn.bulletin))
   ending = Turn.of(@winter, month)
   @lived.release(edit turn.lived, turn.bulletin, ending, @hay_kg, @district_count)
   @twin.release(edit turn.twins, turn.bulletin, ending, @hay_kg, @district_count)
@@ -59,9 +51,9 @@ pub fn replay_has_the_aid_of_doing_nothing(
   winter: Int,
   district_count: Size,
   turns: [TwinTurn; 3],
-  idle: Size,
+  position: Size,
 ) -> ProofOnly<Bool> {
-  proved require every turn in turns { turn.leaves_out(idle) }
+  proved require every turn in turns { turn.leaves_out(position) }
   claim result
 
   var funds = TwinFunds { lived: Fund(left), twin: Fund(left), hay_kg, winter, district_count }
@@ -69,11 +61,11 @@ pub fn replay_has_the_aid_of_doing_nothing(
 
   // No move changes the fund or any aid (state_rules.stet), so each turn has what the last left.
   if Ledger.of(funds.twin, turns[0].twins) != ledger { return proof_only(true) }
-  ledger = funds.end_turn(:september, turns[0], idle)
+  ledger = funds.end_turn(:september, turns[0], position)
   if Ledger.of(funds.twin, turns[1].twins) != ledger { return proof_only(true) }
-  ledger = funds.end_turn(:october, turns[1], idle)
+  ledger = funds.end_turn(:october, turns[1], position)
   if Ledger.of(funds.twin, turns[2].twins) != ledger { return proof_only(true) }
-  ledger = funds.end_turn(:november, turns[2], idle)
-  replayed = funds.lived.aid_if_idle(idle, hay_kg)
-  proof_only(replayed is not none and replayed == ledger.aid_kg.get(idle))
+  ledger = funds.end_turn(:november, turns[2], position)
+  replayed = funds.lived.aid_without_preparations(position, hay_kg)
+  proof_only(replayed is not none and replayed == ledger.aid_kg.get(position))
 }

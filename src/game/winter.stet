@@ -1,4 +1,5 @@
 // Resolves one winter for every district and household.
+import server/store
 import ./herd { grazed_in, Herd }
 import ./household { Household, Preparations }
 import ./outcome { accounts_for_every_animal, after_summer, herd_of, Outcome }
@@ -24,12 +25,14 @@ pub fn Land.of(district: District, take weather: Weather) -> Land {
 
 pub data DistrictWinter { weather: Weather, pasture: List<PastureWeek> }
 
-// `unprepared` has what each household's outcome would have been without its own preparations.
+// `without_preparations` has what each household's outcome would have been if it had done nothing.
 pub data Winter {
   districts: List<DistrictWinter>,
   outcomes: List<Outcome>,
-  unprepared: List<Outcome>,
+  without_preparations: List<Outcome>,
 }
+
+pub Winter is store.Row { without_preparations as "unprepared" }
 
 // The result has a herd for every household, in order. It's empty for those that camp elsewhere.
 fn graze_district(households: [Household], district: Int, land: Land) -> Grazing {
@@ -71,7 +74,7 @@ fn outcome_at(households: [Household], at: Size, lands: [Land]) -> Outcome {
 
 // The same households, except that the one at this position has done nothing since September,
 // and has this much aid.
-fn without_preparations(households: [Household], at: Size, aid_kg: Size) -> List<Household> {
+fn undo_preparations(households: [Household], at: Size, aid_kg: Size) -> List<Household> {
   require at < households.size
   claim result.size == households.size
   claim every other, household in result {
@@ -93,9 +96,9 @@ pub fn replay_without_aid(households: [Household], lands: [Land]) -> List<Outcom
   List.filled_by(unaided.size, at => outcome_at(unaided, at, lands))
 }
 
-// `idle_aid_kg` has the aid that each household would have got by doing nothing.
-pub fn resolve(households: [Household], idle_aid_kg: [Size], lands: [Land]) -> Winter {
-  require idle_aid_kg.size == households.size
+// `replay_aid_kg` has the aid that each household would have got by doing nothing.
+pub fn resolve(households: [Household], replay_aid_kg: [Size], lands: [Land]) -> Winter {
+  require replay_aid_kg.size == households.size
   claim result.outcomes.size == households.size
   claim every at, household in households {
     accounts_for_every_animal(result.outcomes[at], household)
@@ -106,19 +109,19 @@ pub fn resolve(households: [Household], idle_aid_kg: [Size], lands: [Land]) -> W
   claim is_winter_on(result, households, lands)
 
   // What happened and each replay are the same calculation on the same lands, which are reported.
-  claim result.unprepared.size == households.size and result.districts.size == lands.size
+  claim result.without_preparations.size == households.size and result.districts.size == lands.size
   claim every at, land in lands { result.districts[at].weather == land.weather }
   claim every at in 0..households.size {
     result.outcomes[at] == outcome_at(households, at, lands)
-      and result.unprepared[at]
-        == outcome_at(without_preparations(households, at, idle_aid_kg[at]), at, lands)
+      and result.without_preparations[at]
+        == outcome_at(undo_preparations(households, at, replay_aid_kg[at]), at, lands)
   }
 
   // So luck is never put down to preparing: a household that did nothing gets its own winter back,
   // given its own aid.
   claim every at, household in households {
-    if household.preparations == Preparations {} and idle_aid_kg[at] == household.aid_kg {
-      result.unprepared[at] == result.outcomes[at]
+    if household.preparations == Preparations {} and replay_aid_kg[at] == household.aid_kg {
+      result.without_preparations[at] == result.outcomes[at]
     }
   }
 
@@ -128,9 +131,9 @@ pub fn resolve(households: [Household], idle_aid_kg: [Size], lands: [Land]) -> W
       pasture: graze_district(households, at + 1, lands[at]).weeks,
     }),
     outcomes: List.filled_by(households.size, at => outcome_at(households, at, lands)),
-    unprepared: List.filled_by(
+    without_preparations: List.filled_by(
       households.size,
-      at => outcome_at(without_preparations(households, at, idle_aid_kg[at]), at, lands),
+      at => outcome_at(undo_preparations(households, at, replay_aid_kg[at]), at, lands),
     ),
   }
 

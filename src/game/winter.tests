@@ -101,7 +101,7 @@ test "a replay is the winter that would have been played without that household'
   at: Position,
 ) {
   others_moves = moves.filter(((mover, _)) => mover != at)
-  expect resolve(prepared(moves), no_aid, lands_for(seed)).unprepared[at]
+  expect resolve(prepared(moves), no_aid, lands_for(seed)).without_preparations[at]
     == resolve(prepared(others_moves), no_aid, lands_for(seed)).outcomes[at]
 }
 
@@ -164,7 +164,7 @@ fn model_year(households: [Household], seasons: [Season]) -> List<Assets> {
 test "a year and its replays end as the model says" (seed: Int, moves: List<(Position, Move)>) {
   (winter, seasons) = (resolve(prepared(moves), no_aid, lands_for(seed)), draw(seed, 1, 3))
   expect winter.outcomes.map(outcome => outcome.closing) == model_year(prepared(moves), seasons)
-  for at, replay in winter.unprepared {
+  for at, replay in winter.without_preparations {
     others_moves = moves.filter(((mover, _)) => mover != at)
     expect replay.closing == model_year(prepared(others_moves), seasons)[at]
   }
@@ -178,16 +178,16 @@ test "a year with aid and both of its replays end as the model says" (
   seed: Int,
   moves: List<(Position, Move)>,
   aid_kg: [u16; 4],
-  idle_aid_kg: [u16; 4],
+  replay_aid_kg: [u16; 4],
 ) {
   (households, lands, seasons) = (aided(prepared(moves), aid_kg), lands_for(seed), draw(seed, 1, 3))
-  winter = resolve(households, idle_aid_kg.map(kg => Size(kg)), lands)
+  winter = resolve(households, replay_aid_kg.map(kg => Size(kg)), lands)
   expect winter.outcomes.map(outcome => outcome.closing) == model_year(households, seasons)
   expect replay_without_aid(households, lands) == resolve(prepared(moves), no_aid, lands).outcomes
-  for at, replay in winter.unprepared {
+  for at, replay in winter.without_preparations {
     others_moves = moves.filter(((mover, _)) => mover != at)
     var replayed_kg = copy aid_kg
-    replayed_kg[at] = idle_aid_kg[at]
+    replayed_kg[at] = replay_aid_kg[at]
     expect replay.closing == model_year(aided(prepared(others_moves), replayed_kg), seasons)[at]
   }
 }

@@ -64,19 +64,19 @@ pub spec fn is_winter_on(winter: Winter, households: [Household], lands: [Land])
 // aid of doing nothing.
 pub proof fn replay_is_a_winter_on_the_same_lands(
   households: [Household],
-  idle_aid_kg: [Size],
+  replay_aid_kg: [Size],
   lands: [Land],
   at: Size,
 ) {
-  require at < households.size, idle_aid_kg.size == households.size
-  claim if resolve(households, idle_aid_kg, lands) returns lived
-      and without_preparations(households, at, idle_aid_kg[at]) returns idle
-      and resolve(idle, idle_aid_kg, lands) returns replayed {
-    lived.unprepared[at] == replayed.outcomes[at]
-      and is_winter_on(replayed, idle, lands)
-      and lived.unprepared[at].camp == households[at].home
+  require at < households.size, replay_aid_kg.size == households.size
+  claim if resolve(households, replay_aid_kg, lands) returns lived
+      and undo_preparations(households, at, replay_aid_kg[at]) returns undone
+      and resolve(undone, replay_aid_kg, lands) returns replayed {
+    lived.without_preparations[at] == replayed.outcomes[at]
+      and is_winter_on(replayed, undone, lands)
+      and lived.without_preparations[at].camp == households[at].home
       and every i, outcome in lived.outcomes {
-        replayed.outcomes[i].aid_kg == if i == at { idle_aid_kg[at] } else { outcome.aid_kg }
+        replayed.outcomes[i].aid_kg == if i == at { replay_aid_kg[at] } else { outcome.aid_kg }
       }
       and every i, district in lived.districts { district.weather == replayed.districts[i].weather }
   }
@@ -88,10 +88,10 @@ pub proof fn replay_is_a_winter_on_the_same_lands(
 pub proof fn replay_without_aid_lacks_only_the_aid(
   households: [Household],
   unaided: [Household],
-  idle_aid_kg: [Size],
+  replay_aid_kg: [Size],
   lands: [Land],
 ) {
-  require unaided.size == households.size, idle_aid_kg.size == households.size
+  require unaided.size == households.size, replay_aid_kg.size == households.size
   require every at, household in households {
     unaided[at].home == household.home
       and unaided[at].opening == household.opening
@@ -100,7 +100,7 @@ pub proof fn replay_without_aid_lacks_only_the_aid(
   }
 
   claim if replay_without_aid(households, lands) returns replay
-      and resolve(unaided, idle_aid_kg, lands) returns winter {
+      and resolve(unaided, replay_aid_kg, lands) returns winter {
     replay == winter.outcomes
   }
 

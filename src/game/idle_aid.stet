@@ -1,53 +1,0 @@
-// The aid that a household would have got by doing nothing all autumn. Its moves may have changed
-// what the fund spent in an earlier turn, so the whole autumn's aid is shared out again.
-part of fund
-
-// Whether a household qualified for aid as a turn ended, and whether it would have by doing
-// nothing.
-pub data Standing { qualified: Bool, qualified_if_idle: Bool }
-
-fn standings_of(households: [Household], bulletin: Bulletin) -> List<Standing> {
-  households.map(household => Standing {
-    qualified: qualifies(household, bulletin),
-    qualified_if_idle: qualifies(Household(household.home, household.opening), bulletin),
-  })
-}
-
-// Who would have qualified, if the household at position `idle` had done nothing.
-fn qualified_with(standings: [Standing], idle: Size) -> List<Bool> {
-  List.filled_by(standings.size, at => if at == idle {
-    standings[at].qualified_if_idle
-  } else {
-    standings[at].qualified
-  })
-}
-
-// What's left of the fund, and each household's aid, partway through an autumn.
-data Ledger { left: Size, aid_kg: List<Size> }
-
-fn Ledger.after_turn(self, month: Month, qualified: [Bool], hay_kg: AidKg) -> Ledger {
-  due = List.filled_by(@aid_kg.size, at => qualified[at] and @aid_kg[at] == 0)
-  due_count = due.count(is_owed => is_owed)
-  if due_count == 0 { return self }
-  price = prices_in(month).hay_kg
-  kg_each = share_kg(hay_kg, @left, due_count, price)
-  Ledger {
-    left: @left - due_count * kg_each * price,
-    aid_kg: List.filled_by(due.size, at => if due[at] { kg_each } else { @aid_kg[at] }),
-  }
-}
-
-// Returns none unless the fund has the standings of all three turns. It lacks some in an autumn
-// that was under way before they were kept.
-pub fn Fund.aid_if_idle(self, idle: Size, hay_kg: AidKg) -> Size? {
-  [september, october, november] = @standings else return none
-  opening = Ledger {
-    left: @left + @deliveries.sum(delivery => delivery.cost),
-    aid_kg: List.filled(september.size, 0),
-  }
-
-  opening
-    .after_turn(:september, qualified_with(september, idle), hay_kg)
-    .after_turn(:october, qualified_with(october, idle), hay_kg)
-    .after_turn(:november, qualified_with(november, idle), hay_kg).aid_kg[idle]
-}
