@@ -47,17 +47,23 @@ fn Ledger.after_turn(self, month: Month, qualified: [Bool], hay_kg: AidKg) -> Le
   }
 }
 
-// Returns none unless the fund has the standings of all three turns. It lacks some in an autumn
-// that was under way before they were kept.
-pub fn Fund.aid_without_preparations(self, position: Size, hay_kg: AidKg) -> Size? {
-  [september, october, november] = @standings else return none
+// Each household's aid in its own replay, once November's aid has gone out.
+pub fn Fund.aid_without_preparations(self, households: [Household], hay_kg: AidKg) -> List<Size> {
+  // An older build kept no standings. If it ended any of this autumn's turns, the aid can't be
+  // shared out again, so each replay has the aid that was really given.
+  [september, october, november] =
+    @standings else return households.map(household => household.aid_kg)
+
   opening = Ledger {
     left: @left + @deliveries.sum(delivery => delivery.cost),
     aid_kg: List.filled(september.size, 0),
   }
 
-  opening
-    .after_turn(:september, who_would_have_qualified(september, position), hay_kg)
-    .after_turn(:october, who_would_have_qualified(october, position), hay_kg)
-    .after_turn(:november, who_would_have_qualified(november, position), hay_kg).aid_kg[position]
+  List.filled_by(households.size, position => {
+    closing = opening
+      .after_turn(:september, who_would_have_qualified(september, position), hay_kg)
+      .after_turn(:october, who_would_have_qualified(october, position), hay_kg)
+      .after_turn(:november, who_would_have_qualified(november, position), hay_kg)
+    closing.aid_kg[position]
+  })
 }

@@ -181,13 +181,9 @@ fn Exercise.release_aid(edit self) {
   @fund.release(edit @households, @bulletin, turn, aid.hay_kg, @setup.districts.size)
 }
 
-// Each household's aid in the replay without its preparations. An autumn that the fund can't replay
-// keeps the aid that was really given.
 fn Exercise.aid_without_preparations(self) -> List<Size> {
-  List.filled_by(@households.size, at => {
-    aid = @setup.aid else return 0
-    @fund.aid_without_preparations(at, aid.hay_kg) else @households[at].aid_kg
-  })
+  aid = @setup.aid else return List.filled(@households.size, 0)
+  @fund.aid_without_preparations(@households, aid.hay_kg)
 }
 
 fn Exercise.play_winter(edit self) -> Report {

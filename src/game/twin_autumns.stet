@@ -66,6 +66,6 @@ pub fn replay_has_the_aid_of_doing_nothing(
   ledger = funds.end_turn(:october, turns[1], position)
   if Ledger.of(funds.twin, turns[2].twins) != ledger { return proof_only(true) }
   ledger = funds.end_turn(:november, turns[2], position)
-  replayed = funds.lived.aid_without_preparations(position, hay_kg)
-  proof_only(replayed is not none and replayed == ledger.aid_kg.get(position))
+  replayed_kg = funds.lived.aid_without_preparations(turns[2].lived, hay_kg)[position]
+  proof_only(ledger.aid_kg.get(position) == replayed_kg)
 }

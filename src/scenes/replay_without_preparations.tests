@@ -20,25 +20,26 @@ fn Team.bats_debrief(self) -> List<Int> {
 // Two teams play the same seed, and Bat prepares in only one of them.
 test "the facilitator's replay is exactly the winter of a team in which that herder did nothing" {
   with_server(() => {
-    (active, idle) = (new_team(prefix: "a"), new_team(prefix: "b"))
-    Team { path, fay, oyun, bat, .. } = active
+    (prepared, twin) = (new_team(prefix: "a"), new_team(prefix: "b"))
+    Team { path, fay, oyun, bat, .. } = prepared
     expect bat.post("{path}/sales", move(1, "animals", 20)).status() == 200
     expect bat.post("{path}/hay", move(1, "kg", 4_000)).status() == 200
-    active.ask_fay(1, household: 1, district: 3, granted: true)
-    for team in [active, idle] {
+    prepared.ask_fay(1, household: 1, district: 3, granted: true)
+    for team in [prepared, twin] {
       expect team.saran.post("{team.path}/sales", move(1, "animals", 10)).status() == 200
       team.advance(1, 3)
     }
 
     replay = fay.get("{path}/winters/1/replays/1")
-    (lived, idled) =
-      (bat.get("{path}/winters/1/households/1"), idle.bat.get("{idle.path}/winters/1/households/1"))
+    (lived, twins_winter) =
+      (bat.get("{path}/winters/1/households/1"), twin.bat.get("{twin.path}/winters/1/households/1"))
     expect replay.json_at("with_preparations") == lived.body
-    expect replay.json_at("without_preparations") == idled.body
+    expect replay.json_at("without_preparations") == twins_winter.body
     expect replay.int_at("effect.deaths_avoided")
-      == idled.int_at("animals.died") - lived.int_at("animals.died")
+      == twins_winter.int_at("animals.died") - lived.int_at("animals.died")
       > 0
-    expect replay.int_at("effect.worth_gained") == lived.int_at("worth") - idled.int_at("worth")
+    expect replay.int_at("effect.worth_gained")
+      == lived.int_at("worth") - twins_winter.int_at("worth")
 
     summary = fay.get("{path}/winters/1/replays")
     expect summary.json_at("households.0.effect") == replay.json_at("effect")
