@@ -17,29 +17,61 @@ fn lands_for(seed: Int) -> List<Land> {
 
 type Position = Int where 0 <= it < 4
 type DistrictNumber = Int where 1 <= it <= 3
-type Move = buy_hay(u16) | sell_hay(u16) | sell_animals(u8) | trek(DistrictNumber)
+type Kg = Int where 1 <= it <= 65_536
+type Count = Int where 1 <= it <= 256
 
-// A move that the rules refuse is left out.
-fn prepared(moves: [(Position, Move)]) -> List<Household> {
-  var households = neighbors()
-  for (at, move) in moves {
-    make(edit households[at], move) catch _ {}
+// A household can seldom trade a drawn number of kilograms. It usually can trade loads of 25 kg,
+// and `most` is as much as it can.
+type Hay = kg(Kg) | loads(Count) | most
+
+type Move =
+  | buy_hay(Hay)
+  | sell_hay(Hay)
+  | sell_animals(Count)
+  | sell_five_animals     // which leaves cash short enough to matter
+  | trek(DistrictNumber)  // a request that's granted at once
+  | ask(DistrictNumber)
+  | hear(is_granted: Bool)
+  | withdraw
+
+fn Hay.in_kg(self, most_kg: Int) -> Int {
+  match self {
+    :kg(kg) => kg
+    :loads(count) => 25 * count
+    :most => most_kg
   }
-
-  households
 }
 
-fn make(edit household: Household, move: Move) {
-  prices = prices_in(:september)
+fn make(edit household: Household, move: Move, month: Month) {
+  (prices, had) = (prices_in(month), household.assets())
   match move {
-    :buy_hay(kg) => household.buy_hay(Int(kg) + 1, prices)
-    :sell_hay(kg) => household.sell_hay(Int(kg) + 1)
-    :sell_animals(animals) => household.sell_animals(Int(animals) + 1, prices)
+    :buy_hay(hay) =>
+      household.buy_hay(Amount.of(hay.in_kg(had.cash / prices.hay_kg)) else return, prices)
+    :sell_hay(hay) => household.sell_hay(Amount.of(hay.in_kg(had.hay_kg)) else return)
+    :sell_animals(count) => household.sell_animals(count, prices)
+    :sell_five_animals => household.sell_animals(5, prices)
     :trek(district) => {
       household.ask_for_pasture(district, prices)
       household.hear_answer(district, true)
     }
+    :ask(district) => household.ask_for_pasture(district, prices)
+    :hear(is_granted) => {
+      district = household.preparations.pasture_request?.district else return
+      household.hear_answer(district, is_granted)
+    }
+    :withdraw => household.withdraw_request()
   }
+}
+
+// The households as winter comes, after these moves in September. One that's refused is left out.
+fn prepared(moves: [(Position, Move)]) -> List<Household> {
+  var households = neighbors()
+  for (at, move) in moves {
+    make(edit households[at], move, :september) catch _ {}
+  }
+
+  for edit household in households { household.stop_waiting() }
+  households
 }
 
 test "a full pasture has 80 tonnes for each household, and a reserve has 160" {
@@ -89,7 +121,7 @@ test "each week's count is the last one less its deaths" (
 }
 
 test "a household that sells every animal still gets through the year" {
-  outcome = resolve(prepared([(0, :sell_animals(199))]), no_aid, lands_for(1)).outcomes[0]
+  outcome = resolve(prepared([(0, :sell_animals(200))]), no_aid, lands_for(1)).outcomes[0]
   expect outcome.closing.animals == 0
     and outcome.closing.cash == 26_000_000
     and outcome.closing.hay_kg == 500
@@ -192,64 +224,33 @@ test "a year with aid and both of its replays end as the model says" (
   }
 }
 
-// Hay is counted in loads of 25 kg, so that most trades can be made.
-type Step =
-  | buy_hay(u8)
-  | sell_hay(u8)
-  | sell_all_hay
-  | spend_all
-  | sell_five
-  | ask
-  | hear(Bool)
-  | withdraw
-
-// Takes a step, and has a twin that gets no aid follow it as far as it can.
-fn take_step(edit household: Household, edit twin: Household, step: Step, month: Month) {
-  (prices, had) = (prices_in(month), household.assets())
-  match step {
-    :buy_hay(_) | :spend_all => {
-      kg = if step is :buy_hay(loads) { 25 * Int(loads) } else { had.cash / prices.hay_kg }
-      household.buy_hay(Amount.of(kg) else return, prices)
-      twin.buy_hay(Amount.of(min(kg, twin.assets().cash / prices.hay_kg)) else return, prices)
-    }
-    :sell_hay(_) | :sell_all_hay => {
-      kg = if step is :sell_hay(loads) { 25 * Int(loads) } else { had.hay_kg }
-      household.sell_hay(Amount.of(kg) else return)
-      twin.sell_hay(Amount.of(min(kg, twin.assets().hay_kg)) else return)
-    }
-    :sell_five => {
-      household.sell_animals(5, prices)
-      twin.sell_animals(5, prices)
-    }
-    :ask => {
-      household.ask_for_pasture(2, prices)
-      twin.ask_for_pasture(2, prices)
-    }
-    :hear(is_granted) => {
-      household.hear_answer(2, is_granted)
-      twin.hear_answer(2, is_granted)
-    }
-    :withdraw => {
-      household.withdraw_request()
-      twin.withdraw_request()
-    }
+// Makes a move, and has a twin that gets no aid follow it as far as it can.
+fn make_with_twin(edit household: Household, edit twin: Household, move: Move, month: Month) {
+  (prices, had_kg, twin_has) = (prices_in(month), household.assets().hay_kg, twin.assets())
+  make(edit household, move, month)
+  kg = (household.assets().hay_kg - had_kg).abs()
+  match move {
+    :buy_hay(_) =>
+      twin.buy_hay(Amount.of(min(kg, twin_has.cash / prices.hay_kg)) else return, prices)
+    :sell_hay(_) => twin.sell_hay(Amount.of(min(kg, twin_has.hay_kg)) else return)
+    else => make(edit twin, move, month)
   }
 }
 
 test "the replay without aid is the winter of a twin that got none, and tried the same moves" (
   seed: Int,
-  before_aid: List<(Step, Month)>,
+  before_aid: List<(Move, Month)>,
   aid_kg: u16,
-  after_aid: List<(Step, Month)>,
+  after_aid: List<(Move, Month)>,
 ) {
   var households = neighbors(), twins = neighbors()
-  for (step, month) in before_aid {
-    take_step(edit households[0], edit twins[0], step, month) catch _ {}
+  for (move, month) in before_aid {
+    make_with_twin(edit households[0], edit twins[0], move, month) catch _ {}
   }
 
   households[0] = households[0].with_aid(aid_kg)
-  for (step, month) in after_aid {
-    take_step(edit households[0], edit twins[0], step, month) catch _ {}
+  for (move, month) in after_aid {
+    make_with_twin(edit households[0], edit twins[0], move, month) catch _ {}
     expect households[0].without_aid() == twins[0]
   }
 
@@ -257,19 +258,26 @@ test "the replay without aid is the winter of a twin that got none, and tried th
     == resolve(twins, no_aid, lands_for(seed)).outcomes
 }
 
-fn try_every_order(household: Household, twin: Household, steps_left: Int) {
+fn try_every_order(household: Household, twin: Household, moves_left: Int) {
   expect household.without_aid() == twin
-  if steps_left == 0 { return }
-  steps: List<Step> = [:sell_all_hay, :spend_all, :ask, :hear(true), :hear(false), :withdraw]
-  for step in steps {
+  if moves_left == 0 { return }
+  moves: List<Move> = [
+    :sell_hay(:most),
+    :buy_hay(:most),
+    :ask(2),
+    :hear(true),
+    :hear(false),
+    :withdraw,
+  ]
+  for move in moves {
     var next = copy household, next_twin = copy twin
-    take_step(edit next, edit next_twin, step, :november) catch _ {}
-    if next != household { try_every_order(next, next_twin, steps_left - 1) }
+    make_with_twin(edit next, edit next_twin, move, :november) catch _ {}
+    if next != household { try_every_order(next, next_twin, moves_left - 1) }
   }
 }
 
-// Drawn steps seldom get as far as a second request that only aid could pay for.
-test "the twin has the same request as the replay without aid, after any ten steps" {
+// Drawn moves seldom get as far as a second request that only aid could pay for.
+test "the twin has the same request as the replay without aid, after any ten moves" {
   try_every_order(Household(1, first_assets).with_aid(6_000), Household(1, first_assets), 10)
 }
 
@@ -286,13 +294,13 @@ fn mean_gain(moves: [(Position, Move)], counts: fn(Season) -> Bool) -> Int {
 }
 
 test "each preparation pays in a dzud, and costs in any other winter" {
-  move: Move = each(:buy_hay(3_999), :sell_animals(39), :trek(3))
+  move: Move = each(:buy_hay(:kg(4_000)), :sell_animals(40), :trek(3))
   expect mean_gain([(0, move)], season => season.weather.is_dzud()) > 1_000_000
   expect mean_gain([(0, move)], season => not season.weather.is_dzud()) < -1_000_000
 }
 
 test "hay is a toss-up without a forecast, and September's signs tip it" {
-  hay: List<(Position, Move)> = [(0, :buy_hay(3_999))]
+  hay: List<(Position, Move)> = [(0, :buy_hay(:kg(4_000)))]
   expect mean_gain(hay, _ => true).abs() < 200_000
   expect mean_gain(hay, season => season.signs[0].snow_percent >= 135) > 500_000
   expect mean_gain(hay, season => season.signs[0].snow_percent < 80) < -500_000
