@@ -193,34 +193,27 @@ fn model_year(households: [Household], seasons: [Season]) -> List<Assets> {
   })
 }
 
-test "a year and its replays end as the model says" (seed: Int, moves: List<(Position, Move)>) {
-  (winter, seasons) = (resolve(prepared(moves), no_aid, lands_for(seed)), draw(seed, 1, 3))
-  expect winter.outcomes.map(outcome => outcome.closing) == model_year(prepared(moves), seasons)
-  for at, replay in winter.without_preparations {
-    others_moves = moves.filter(((mover, _)) => mover != at)
-    expect replay.closing == model_year(prepared(others_moves), seasons)[at]
-  }
-}
-
 fn aided(households: [Household], aid_kg: [u16; 4]) -> List<Household> {
   List.filled_by(4, at => households[at].with_aid(aid_kg[at]))
 }
 
-test "a year with aid and both of its replays end as the model says" (
+test "a year and both of its replays end as the model says, with or without aid" (
   seed: Int,
   moves: List<(Position, Move)>,
-  aid_kg: [u16; 4],
-  replay_aid_kg: [u16; 4],
+  drawn_kg: ([u16; 4], [u16; 4]),
 ) {
-  (households, lands, seasons) = (aided(prepared(moves), aid_kg), lands_for(seed), draw(seed, 1, 3))
-  winter = resolve(households, replay_aid_kg.map(kg => Size(kg)), lands)
-  expect winter.outcomes.map(outcome => outcome.closing) == model_year(households, seasons)
-  expect replay_without_aid(households, lands) == resolve(prepared(moves), no_aid, lands).outcomes
-  for at, replay in winter.without_preparations {
-    others_moves = moves.filter(((mover, _)) => mover != at)
-    var replayed_kg = copy aid_kg
-    replayed_kg[at] = replay_aid_kg[at]
-    expect replay.closing == model_year(aided(prepared(others_moves), replayed_kg), seasons)[at]
+  (lands, seasons) = (lands_for(seed), draw(seed, 1, 3))
+  for (aid_kg, replay_aid_kg) in [drawn_kg, ([0; 4], [0; 4])] {
+    households = aided(prepared(moves), aid_kg)
+    winter = resolve(households, replay_aid_kg.map(kg => Size(kg)), lands)
+    expect winter.outcomes.map(outcome => outcome.closing) == model_year(households, seasons)
+    expect replay_without_aid(households, lands) == resolve(prepared(moves), no_aid, lands).outcomes
+    for at, replay in winter.without_preparations {
+      others_moves = moves.filter(((mover, _)) => mover != at)
+      var replayed_kg = copy aid_kg
+      replayed_kg[at] = replay_aid_kg[at]
+      expect replay.closing == model_year(aided(prepared(others_moves), replayed_kg), seasons)[at]
+    }
   }
 }
 
