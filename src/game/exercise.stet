@@ -7,10 +7,10 @@ import ./household { Amount, first_assets, Household, Preparations, prices_in }
 import ./outcome { Outcome }
 import ./refusal { Refusal }
 import ./setup { Seed, Setup }
-import ./weather { foretell, Percent, Season, Signs }
+import ./weather { Percent, Season, Signs }
 import ./winter { is_winter_on, Land, replay_without_aid, resolve, Winter }
 
-part copies, secrecy
+part copies, foretelling, secrecy
 
 // The seed gives away every winter, so nobody chooses it or is shown it. If you add a method,
 // add a `Question` for it in secrecy.stet.
@@ -248,36 +248,4 @@ fn Exercise.play_winter(edit self) -> Report {
   @bulletin = Bulletin()
   @fund = Fund(@fund.left)
   report
-}
-
-// The signs that a district shows in one month are those of the winter that's then played there,
-// whatever the players do meanwhile. The server doesn't call this.
-pub fn signs_foretell_the_winter(
-  earlier: Exercise,
-  edit later: Exercise,
-  turn: Int,
-) -> ProofOnly<Bool> fails nothing {
-  claim result
-
-  is_same_autumn = later.seed == earlier.seed
-    and later.setup == earlier.setup
-    and later.winters_played == earlier.winters_played
-  if not is_same_autumn { return proof_only(true) }
-  signs = earlier.signs() catch _ { return proof_only(true) }
-  ended = later.advance(turn) catch _ { return proof_only(true) }
-  report = ended else return proof_only(true)
-
-  // Without this step, the proof needs the longer search.
-  prove report.winter.districts.size == signs.size
-    and every at, district in report.winter.districts {
-      district.weather == earlier.coming_seasons()[at].weather
-    }
-
-  proof_only(
-    signs.size == report.winter.districts.size and every at,
-    district in report.winter.districts {
-      district.weather == earlier.coming_seasons()[at].weather
-        and foretell(signs[at], district.weather)
-    },
-  )
 }

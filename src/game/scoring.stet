@@ -20,14 +20,8 @@ spec fn error_over(percent: Percent, dzuds: Int, winters: Int) -> Int {
   dzuds * squared_error(percent, true) + (winters - dzuds) * squared_error(percent, false)
 }
 
-// A forecaster who believes in `belief` percent expects to do worse by saying anything else.
-pub proof fn honesty_scores_best(belief: Percent, said: Percent) {
-  claim if said != belief {
-    error_over(said, belief, 100) > error_over(belief, belief, 100)
-  }
-}
-
-// The same for a belief that isn't a whole percentage: the forecast that's nearer to it is better.
+// A forecaster who believes that `dzuds` of `winters` are dzuds expects less error from a forecast
+// that's nearer to that. So if the belief is a whole percentage, saying it is best.
 pub proof fn nearer_scores_better(dzuds: Int, winters: Int, near: Percent, far: Percent) {
   require 0 <= dzuds <= winters and winters > 0
 
