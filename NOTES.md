@@ -44,11 +44,7 @@ None.
 - A reply that's repeated under an idempotency key still has any seed that an older build put in it.
 
 ### Forecasts
-- A forecast is the probability of a dzud in one district in the coming winter. The weather alone
-  decides that, so a warning that saves the herds isn't scored as wrong.
 - A forecaster issues at most one forecast a month for a district.
-- A forecaster who keeps silent is scored as if their last forecast still stood, or at the long-run
-  rate if they've issued none. So it doesn't pay to skip the hard districts.
 - In a score, a district counts as warned if that forecaster warned it in any month of the autumn.
 
 ### Treks
