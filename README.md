@@ -92,7 +92,7 @@ don't change the score.
 ```
 
 `effect` compares a household's real winter with a replay in the same weather, in which it stayed at home
-and did nothing. Bat lost 0 animals, and would have lost 127 without his preparations. By the next
+and did nothing. Bat lost no animals, and would have lost 127 without his preparations. By the next
 September, his animals, hay and cash were worth 15,706,200 tögrög more than they would have been. Either
 number can be negative, and in a mild winter preparing usually costs more than it saves. Nobody played
 household 2, so its effect is zero. `get $fay $drill/winters/1/replays/1` shows both of Bat's winters, week
@@ -259,7 +259,8 @@ and its neighbors keep their moves and aid. The aid that's worked out for it is 
 have given it for doing nothing, with the same warnings and the others' animals and camps as they were. A
 household that did nothing gets exactly its own winter back, given that aid.
 
-**Only tested:** Tests show that the replayed winter is handed the aid that was worked out.
+**Only tested:** Tests show that the replayed winter is handed the aid that was worked out. They also cover
+the one exception, for an autumn that an older build began, which NOTES.md gives.
 
 ### 3. Herds eat only what the snow leaves reachable
 **Proved:** A herd has the weather and grass of the district where it camps. Each week it grazes its share
